@@ -1,0 +1,84 @@
+fn bar(landings: [Int]) -> Bar { Bar { landings, was_airborne: true } }
+
+fn listener_after(bars: [List<Int>]) -> Listener {
+  var listener = Listener()
+  for landings in bars { listener.hear(bar(landings)) }
+  listener
+}
+
+const rounds: List<(Rhythm, List<List<Int>>)> = [
+  (:once, [[7]]),
+  (:rattle, [[7, 12]]),
+  (:every_other, [[], [7]]),
+  (:limp, [[7], [9]]),
+  (:every_third, [[], [], [3]]),
+  (:waltz, [[7], [], [9, 20]]),
+  (:phrase, [[1], [2], [1], [3]]),
+  (:phrase, [[1], [2], [3], [4], []]),
+  (:phrase, [[1], [1], [1], [2], [2], [2]]),
+]
+
+test "a round is named as it ends for the fourth time, and no sooner" {
+  (rhythm, round) = rounds[each(0..rounds.size)]
+  var listener = Listener()
+  for _ in 0..4 {
+    for landings in round {
+      expect listener.verdict.rhythm() is none
+      listener.hear(bar(landings))
+    }
+  }
+
+  expect listener.verdict == :repeating(round.map(landings => bar(landings)))
+  expect listener.verdict.rhythm() == rhythm
+}
+
+test "the rounds are counted while it listens" {
+  expect listener_after([[7]]).verdict == :listening(1)
+  expect listener_after([[7], [7], [7]]).verdict == :listening(3)
+  expect listener_after([[2], [], [7], [], [7]]).verdict == :listening(2)
+}
+
+test "a landing that's late, extra or missing takes the label away" {
+  var listener = listener_after([[7], [7], [7], [7], [7]])
+  odd_bars: List<List<Int>> = [[8], [7, 9], []]
+  listener.hear(bar(odd_bars[each(0..3)]))
+  for _ in 0..3 {
+    listener.hear(bar([7]))
+    expect listener.verdict.rhythm() is none
+  }
+}
+
+test "a silent cup is still only if it's seated" {
+  expect judge(List.filled(4, Bar {}), false) == :still
+  expect judge(List.filled(3, Bar {}), false) == :listening(0)
+  expect listener_after([[], [], [], []]).verdict == :listening(0)
+}
+
+test "twelve blows with no round are clatter, until a round is confirmed" {
+  var listener = listener_after(List.filled_by(11, i => List.filled(1, i)))
+  expect listener.verdict == :listening(1)
+  for _ in 0..3 {
+    listener.hear(bar([30]))
+    expect listener.verdict == :clatter
+  }
+
+  listener.hear(bar([30]))
+  expect listener.verdict.rhythm() == :once
+}
+
+test "the shortest round that has come four times is always found" (
+  before: List<Bool>,
+  tail: List<Bool>,
+) {
+  round = tail[..min(tail.size, 7)]
+  heard = before + round + round + round + round
+  bars = heard.map(is_late => bar([if is_late { 9 } else { 7 }]))
+  shortest = [1, 2, 3, 4, 5, 6].first_where(length => {
+    if heard.size < 4 * length { return false }
+    last = heard[heard.size - length..]
+    heard[heard.size - 4 * length..] == last + last + last + last
+  })
+
+  found: Int? = if judge(bars, false) is :repeating(repeated) { repeated.size } else { none }
+  expect found == shortest
+}
