@@ -13,15 +13,15 @@ pub data Physics { gravity: Size, bounce: Percent, grip: Size }
 pub data Motion { height: Int = 0, speed: Int = 0, is_seated: Bool = true }
 
 // Whether a cup that fell freely for a tick would still be above its saucer.
-pub spec fn clears(cup: Motion, saucer: Saucer, gravity: Int) -> Bool {
+pub spec fn clears(cup: Motion, saucer_height: Int, gravity: Int) -> Bool {
   fall = gravity - cup.speed
-  drop = cup.height - saucer.height
+  drop = cup.height - saucer_height
   drop > fall
 }
 
 // Moves the cup on by one tick. If it lands, this returns the speed at which it met the saucer.
 pub fn Motion.step(edit self, saucer: Saucer, physics: Physics) -> Size? {
-  spec is_clear = clears(old self, saucer, physics.gravity)
+  spec is_clear = clears(old self, saucer.height, physics.gravity)
 
   // A cup stays seated until the shelf drops away faster than it can fall.
   claim if old @is_seated { @is_seated == not is_clear }
