@@ -14,6 +14,9 @@ pub data Landing { cup: Cup, time: Int, tick: Size, impact: Int }
 pub data Blow { time: Int, force: Int }
 pub data Events { blows: List<Blow> = [], landings: List<Landing> = [] }
 
+// How hard a landing seems, from 0 to 1. Few impacts are over the one that gives 1.
+pub fn Landing.strength(self) -> F64 { min(F64(@impact) / 7e10, 1.0).sqrt() }
+
 // One cup and its saucer.
 pub data Place {
   cup: Cup,
@@ -121,3 +124,11 @@ pub fn Shelf.pattern(self) -> List<Rhythm>? {
   rhythms = @places.filter_map(place => place.listener.verdict.rhythm())
   if rhythms.size == @places.size { rhythms } else { none }
 }
+
+// Whether the driver is off, and everything has been still for long enough to say so.
+pub fn Shelf.is_at_rest(self) -> Bool {
+  @tick == 0 or (@setting.force == 0 and @places.all(place => place.listener.verdict is :still))
+}
+
+// How far it is from the last blow to the next, from 0 to 1.
+pub fn Shelf.phase(self) -> F64 { F64(@tick % ticks_per_blow) / F64(ticks_per_blow) }

@@ -1,0 +1,40 @@
+// The page's state: the control, and the shelf that it plays.
+import ./setting { Setting }
+import ./shelf { Landing, Shelf }
+import ./plank { ticks_per_blow }
+
+// How many blows back the landings are kept, for drawing.
+pub const blows_remembered = 12
+
+// A hidden tab gets no frames, so a longer gap than this many milliseconds is cut short.
+const longest_frame = 100.0
+
+pub var control = Setting { speed: 170, force: 30 }
+pub var is_running = false
+pub var tea_shelf = Shelf()
+pub var recent_landings: List<Landing> = []
+
+pub live next_blow = if @is_running { @control } else { Setting { ..@control, force: 0 } }
+
+pub fn switch_driver() { @is_running = not @is_running }
+
+// The cups go on moving after the driver stops, until they've all come down.
+task animate {
+  run while @is_running or not @tea_shelf.is_at_rest()
+
+  var last_frame = await Window.next_frame()
+  var time = @tea_shelf.time
+  loop {
+    now = await Window.next_frame()
+    time += (min(now - last_frame, longest_frame) * 1e6).to_int() else panic("a frame has no time")
+    last_frame = now
+    play_until(time)
+  }
+}
+
+fn play_until(time: Int) {
+  events = @tea_shelf.run_until(time, @next_blow)
+  if events.landings.is_empty() { return }
+  oldest = @tea_shelf.tick - blows_remembered * ticks_per_blow
+  @recent_landings = @recent_landings.filter(landing => landing.tick >= oldest) + events.landings
+}
