@@ -9,7 +9,7 @@
   --rule: light-dark(#e4d8c3, #3b352f);
 }
 
-body { background: var(--paper); }
+html, body { background: var(--paper); }
 
 main { max-width: 84rem; margin: 0 auto; padding: 1rem clamp(0.75rem, 2.5vw, 2rem) 3rem; }
 
@@ -17,6 +17,7 @@ main { max-width: 84rem; margin: 0 auto; padding: 1rem clamp(0.75rem, 2.5vw, 2re
 .masthead hgroup { flex: 1 1 20rem; }
 .masthead h1 { margin: 0; font-size: clamp(1.6rem, 4vw, 2.1rem); line-height: 1.1; }
 .masthead p { margin: 0; }
+.sound-switch { min-width: 6.5rem; }
 .driver-switch { min-width: 10.5rem; }
 
 .instrument { display: grid; grid-template-columns: minmax(0, 3fr) minmax(0, 2fr); gap: 0.75rem 1.5rem; }

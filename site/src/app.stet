@@ -2,6 +2,13 @@
 import icons { Icon }
 import ./player
 import ./scene { Scene }
+import ./speaker { Speaker }
+import ./web_audio { WebAudio }
+
+with Speaker = WebAudio {}
+
+// No handler can ring a cup by itself.
+claim never uses Speaker.chime except [speaker.play]
 
 view Page() {
   <main>
@@ -10,10 +17,23 @@ view Page() {
         <h1>"The Rattling Tea Shelf"</h1>
         <p>"You drive the piles next door. The best china plays along."</p>
       </hgroup>
+      <SoundSwitch/>
       <DriverSwitch/>
     </header>
     <div class="instrument"><Scene/></div>
   </main>
+}
+
+view SoundSwitch() {
+  <button class="ghost sound-switch" on.click={player.switch_sound()}>
+    if player.is_muted {
+      <Icon name={icons.volume_x}/>
+      "Unmute"
+    } else {
+      <Icon name={icons.volume_2}/>
+      "Mute"
+    }
+  </button>
 }
 
 view DriverSwitch() {

@@ -1,4 +1,5 @@
 // The page's state: the control, and the shelf that it plays.
+import ./speaker { Speaker }
 import ./setting { Setting }
 import ./shelf { Landing, Shelf }
 import ./plank { ticks_per_blow }
@@ -11,12 +12,21 @@ const longest_frame = 100.0
 
 pub var control = Setting { speed: 170, force: 30 }
 pub var is_running = false
+pub var is_muted = false
 pub var tea_shelf = Shelf()
 pub var recent_landings: List<Landing> = []
 
 pub live next_blow = if @is_running { @control } else { Setting { ..@control, force: 0 } }
 
-pub fn switch_driver() { @is_running = not @is_running }
+pub fn switch_driver() {
+  Speaker.wake()
+  @is_running = not @is_running
+}
+
+pub fn switch_sound() {
+  Speaker.wake()
+  @is_muted = not @is_muted
+}
 
 // The cups go on moving after the driver stops, until they've all come down.
 task animate {
@@ -33,7 +43,9 @@ task animate {
 }
 
 fn play_until(time: Int) {
+  Speaker.keep_time(@tea_shelf.time)
   events = @tea_shelf.run_until(time, @next_blow)
+  if not @is_muted { speaker.play(events) }
   if events.landings.is_empty() { return }
   oldest = @tea_shelf.tick - blows_remembered * ticks_per_blow
   @recent_landings = @recent_landings.filter(landing => landing.tick >= oldest) + events.landings
