@@ -2,6 +2,7 @@
 import icons { Icon }
 import ./player
 import ./scene { Scene }
+import ./score { Score }
 import ./speaker { Speaker }
 import ./web_audio { WebAudio }
 
@@ -20,7 +21,10 @@ view Page() {
       <SoundSwitch/>
       <DriverSwitch/>
     </header>
-    <div class="instrument"><Scene/></div>
+    <div class="instrument">
+      <Scene/>
+      <Score/>
+    </div>
   </main>
 }
 

@@ -11,9 +11,14 @@ pub view China(cup: Cup) {
   }
 }
 
-table trim(cup: Cup) -> Literal {
+// A small picture of a cup, to go beside words.
+pub view Portrait(cup: Cup) {
+  <svg class="portrait" viewBox="-38 -62 82 66" aria-hidden="true"><China cup={cup}/></svg>
+}
+
+pub table trim(cup: Cup) -> Literal {
   :mug     => "#a8683a"
-  :willow  => "#2c56a8"
+  :willow  => "#4472cc"
   :celadon => "#7fb59a"
   :rose    => "#e2849b"
   :gilt    => "#d9a938"

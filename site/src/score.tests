@@ -1,0 +1,38 @@
+import test_tabs { css, open_tab, wait }
+
+with test_tabs
+
+// The first blow is struck after half a second, and then there's one every 353 ms.
+test "a cup's label counts three rounds, and names the rhythm after the fourth" {
+  tab = open_tab("/")
+  tab.click("Start the driver")
+  wait(700ms)
+  for rounds in 0..4 {
+    expect tab.texts(css(".mug .verdict")) == ["Listening… {rounds} of 4 rounds"]
+    wait(353ms)
+  }
+
+  expect tab.texts(css(".mug .verdict")) == ["Once a blow repeats 1 landing in 1 blow"]
+}
+
+test "a lane has a dot for each of its own cup's landings, a blow apart" {
+  tab = open_tab("/")
+  tab.click("Start the driver")
+  wait(1600ms)
+  expect tab.count(css(".mug .lane circle")) == 3
+  dots = tab.bounding_boxes(css(".mug .lane circle"))
+  expect (dots[2].x - dots[1].x - 30.0).abs() < 0.1
+}
+
+test "the labels don't outlast the driver" {
+  tab = open_tab("/")
+  tab.set_frame_rate(10)
+  tab.click("Start the driver")
+  wait(3s)
+  tab.click("Stop the driver")
+  wait(3s)
+  expect tab.texts(css(".verdict b")) == List.filled(5, "Sitting still")
+}
+
+expect evidence(:repeating([rhythm.Bar {}, rhythm.Bar { landings: [3, 9, 11] }]))
+  == "repeats 3 landings in 2 blows"
