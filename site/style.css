@@ -22,7 +22,11 @@ main { max-width: 84rem; margin: 0 auto; padding: 1rem clamp(0.75rem, 2.5vw, 2re
 
 .instrument { display: grid; grid-template-columns: minmax(0, 3fr) minmax(0, 2fr); gap: 0.75rem 1.5rem; }
 .scene { display: block; width: 100%; border-radius: 12px; }
-.score { grid-column: 1; }
+.map { grid-row: span 2; }
+
+@media (max-width: 60rem) {
+  .instrument { grid-template-columns: minmax(0, 1fr); max-width: 44rem; margin-inline: auto; }
+}
 
 .portrait { width: 100%; filter: drop-shadow(0 0 0.6px rgb(0 0 0 / 0.7)); }
 .swatch { width: 1rem; flex: none; }

@@ -1,5 +1,6 @@
 // The Rattling Tea Shelf: a pile driver that's played as an instrument.
 import icons { Icon }
+import ./map { RhythmMap }
 import ./player
 import ./scene { Scene }
 import ./score { Score }
@@ -23,6 +24,7 @@ view Page() {
     </header>
     <div class="instrument">
       <Scene/>
+      <RhythmMap/>
       <Score/>
     </div>
   </main>

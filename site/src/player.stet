@@ -18,13 +18,21 @@ pub var recent_landings: List<Landing> = []
 
 pub live next_blow = if @is_running { @control } else { Setting { ..@control, force: 0 } }
 
+pub fn allow_sound() { Speaker.wake() }
+
+pub fn move_control(to: Setting) { @control = to }
+
+pub fn start() {
+  allow_sound()
+  @is_running = true
+}
+
 pub fn switch_driver() {
-  Speaker.wake()
-  @is_running = not @is_running
+  if @is_running { @is_running = false } else { start() }
 }
 
 pub fn switch_sound() {
-  Speaker.wake()
+  allow_sound()
   @is_muted = not @is_muted
 }
 

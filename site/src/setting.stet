@@ -12,3 +12,8 @@ pub type Speed = Int where slowest <= it <= fastest
 pub type Force = Int where 0 <= it <= hardest
 
 pub data Setting is Json { speed: Speed, force: Force }
+
+// The control stops at its edges, however far it's pushed.
+pub fn Setting.nearest(speed: Int, force: Int) -> Setting {
+  Setting { speed: speed.clamp(slowest, fastest), force: force.clamp(0, hardest) }
+}

@@ -1,0 +1,16 @@
+// Steps that several page tests take.
+import test_tabs { BrowserTab, css }
+
+// The pad has four units for each step of speed or force.
+pub fn point_at(tab: BrowserTab, speed: Int, force: Int) {
+  tab.point_at(css(".pad"), F64(speed - 120) * 4.0, F64(100 - force) * 4.0)
+}
+
+pub fn click_at(tab: BrowserTab, speed: Int, force: Int) {
+  point_at(tab, speed, force)
+  tab.pointer_down()
+  tab.pointer_up()
+}
+
+// The speed and the force that the page shows, as in "170 30%".
+pub fn reading(tab: BrowserTab) -> Text { tab.texts(css(".readings dd"))[..2].join(" ") }

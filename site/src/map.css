@@ -1,0 +1,6 @@
+.map { display: flex; flex-direction: column; gap: 0.75rem; }
+
+.readings { display: grid; grid-template-columns: repeat(3, 1fr); gap: 0; margin: 0; padding: 0.5rem 0; text-align: center; background: var(--panel); border: 1px solid var(--rule); border-radius: 12px; }
+.readings div + div { border-left: 1px solid var(--rule); }
+dt { color: var(--muted-foreground); font-size: 0.75rem; font-weight: 400; }
+dd { margin: 0; font: 700 1.6rem/1.1 var(--font-heading); font-variant-numeric: lining-nums tabular-nums; }

@@ -1,0 +1,137 @@
+// The player's one control, which is a knob on a pad.
+import widgets/shortcuts { Command }
+import ./geometry { Point, height, point_of, setting_at, width }
+import ./player
+import ./setting { Setting }
+
+// The frame leaves room for the knob at the pad's edges.
+const frame = 22.0
+const knob_radius = 13.0
+
+// A press that wanders less than this is a click.
+const click_slack = 6.0
+
+// Each id is what the key adds to the speed and to the force.
+const nudges: List<Command<(Int, Int)>> = [
+  Command { id: (-1, 0), label: "Slower", keys: "left" },
+  Command { id: (1, 0), label: "Faster", keys: "right" },
+  Command { id: (0, -1), label: "Softer", keys: "down" },
+  Command { id: (0, 1), label: "Harder", keys: "up" },
+  Command { id: (-10, 0), label: "Much slower", keys: "shift+left" },
+  Command { id: (10, 0), label: "Much faster", keys: "shift+right" },
+  Command { id: (0, -10), label: "Much softer", keys: "shift+down" },
+  Command { id: (0, 10), label: "Much harder", keys: "shift+up" },
+]
+
+// A pointer that's down. A drag moves the knob from `anchor`, as far as the pointer is from
+// `start`.
+data Grip { pointer: Int, start: Point, anchor: Point, is_on_knob: Bool, is_dragging: Bool = false }
+
+fn point_under(event: PointerEvent) -> Point {
+  scale = (width + 2.0 * frame) / event.width
+  Point { x: event.x * scale - frame, y: event.y * scale - frame }
+}
+
+// `children` are drawn under the knob, and `on.choose` hears where the pad is clicked.
+pub view Pad(children: view(), on.choose: Point) {
+  var grip: Grip? = none
+  var keys = shortcuts.Listener()
+
+  fn press(event: PointerEvent) {
+    if event.button != 0 or (@grip is some(held) and held.pointer != event.id) { return }
+    (start, knob) = (point_under(event), point_of(player.control))
+
+    // Taking hold of the knob mustn't move it, or the rhythm would be lost.
+    is_on_knob = start.distance(knob) <= knob_radius + click_slack
+    @grip = Grip {
+      pointer: event.id,
+      start,
+      anchor: if is_on_knob { knob } else { start },
+      is_on_knob,
+    }
+
+    if not is_on_knob { on.choose(start) }
+    player.start()
+  }
+
+  fn drag(event: PointerEvent) {
+    held = @grip else return
+    if held.pointer != event.id { return }
+    point = point_under(event)
+    if not held.is_dragging and point.distance(held.start) < click_slack { return }
+    @grip = Grip { ..held, is_dragging: true }
+    knob = Point {
+      x: held.anchor.x + point.x - held.start.x,
+      y: held.anchor.y + point.y - held.start.y,
+    }
+
+    player.move_control(setting_at(knob))
+  }
+
+  fn release(event: PointerEvent) {
+    held = @grip else return
+    if held.pointer != event.id { return }
+    @grip = none
+    if held.is_on_knob and not held.is_dragging { on.choose(held.anchor) }
+
+    // A phone allows sound only once the finger has lifted.
+    player.allow_sound()
+  }
+
+  fn nudge(event: KeyEvent) {
+    (faster, harder) = @keys.press(event, nudges) else return
+    player.move_control(
+      Setting.nearest(player.control.speed + faster, player.control.force + harder)
+    )
+    player.start()
+  }
+
+  <svg
+    class="pad"
+    class.held={@grip is not none}
+    viewBox="{-frame} {-frame} {width + 2.0 * frame} {height + 2.0 * frame}"
+    role="application"
+    aria-label="Pile driver control. Left and right set the speed, and up and down the force."
+    tabindex="0"
+    on.pointerdown={press(event)}
+    on.pointermove={drag(event)}
+    on.pointerup={release(event)}
+    on.pointercancel={if @grip?.pointer == event.id { @grip = none }}
+    on.keydown={nudge(event)}
+  >
+    <Axes/>
+    children()
+    <Knob at={point_of(player.control)}/>
+  </svg>
+}
+
+view Axes() {
+  <pattern id="pad-dots" width="20" height="20" patternUnits="userSpaceOnUse">
+    <circle cx="10" cy="10" r="1" fill="#544a42"/>
+  </pattern>
+  <rect width={width} height={height} rx="3" fill="#29231f"/>
+  <rect width={width} height={height} fill="url(#pad-dots)"/>
+  <g class="axes">
+    <text y={height + 15.5}>"slow"</text>
+    <text x={width / 2.0} y={height + 15.5} text-anchor="middle">"speed →"</text>
+    <text x={width} y={height + 15.5} text-anchor="end">"fast"</text>
+    <g transform="translate(-7 {height}) rotate(-90)">
+      <text>"soft"</text>
+      <text x={height / 2.0} text-anchor="middle">"force →"</text>
+      <text x={height} text-anchor="end">"hard"</text>
+    </g>
+  </g>
+}
+
+view Knob(at: Point) {
+  <radialGradient id="brass" cx="0.35" cy="0.3" r="0.8">
+    <stop offset="0" stop-color="#fff2c2"/>
+    <stop offset="0.45" stop-color="#e2b34c"/>
+    <stop offset="1" stop-color="#8a5f16"/>
+  </radialGradient>
+  <path class="crosshair" d="M0 {at.y} H{width} M{at.x} 0 V{height}"/>
+  <g class="knob" transform="translate({at.x} {at.y})">
+    <circle r={knob_radius + 8.0} fill="#1b1613" opacity="0.85"/>
+    <circle r={knob_radius} fill="url(#brass)"/>
+  </g>
+}

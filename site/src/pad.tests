@@ -1,0 +1,75 @@
+import test_tabs { css, open_tab, wait }
+import ./helpers { click_at, point_at, reading }
+
+with test_tabs
+
+test "a press starts the driver, and a drag sets its speed and force" {
+  tab = open_tab("/")
+  point_at(tab, 130, 10)
+  tab.pointer_down()
+  expect reading(tab) == "130 10%" and tab.is_visible("Stop the driver")
+  point_at(tab, 200, 10)
+  expect reading(tab) == "200 10%"
+  point_at(tab, 200, 75)
+  tab.pointer_up()
+  point_at(tab, 150, 50)
+  expect reading(tab) == "200 75%"
+  expect tab.attribute(css(".knob"), "transform") == "translate(320 100)"
+}
+
+test "the knob doesn't jump when it's taken by its rim, and stops at the edges" {
+  tab = open_tab("/")
+  point_at(tab, 172, 32)
+  tab.pointer_down()
+  expect reading(tab) == "170 30%"
+  point_at(tab, 175, 32)
+  expect reading(tab) == "173 30%"
+  point_at(tab, 60, 120)
+  expect reading(tab) == "120 100%"
+}
+
+test "a second finger is ignored, and an interrupted touch lets go" {
+  tab = open_tab("/")
+  tab.finger_down(css(".pad"), 40.0, 40.0)
+  tab.finger_down(css(".pad"), 400.0, 300.0, finger: 2)
+  tab.finger_move(css(".pad"), 400.0, 200.0, finger: 2)
+  tab.finger_up(finger: 2)
+  expect reading(tab) == "130 90%"
+  tab.finger_move(css(".pad"), 120.0, 40.0)
+  tab.cancel_touch()
+  expect reading(tab) == "150 90%"
+  click_at(tab, 220, 15)
+  expect reading(tab) == "220 15%"
+}
+
+test "a right click does nothing" {
+  tab = open_tab("/")
+  tab.right_click(css(".pad"))
+  expect reading(tab) == "170 30%" and tab.is_visible("Start the driver")
+}
+
+test "the arrow keys nudge the control, and repeat while they're held" {
+  tab = open_tab("/")
+  tab.focus(css(".pad"))
+  for (key, expected) in [
+    ("right", "171 30%"), ("shift+up", "171 40%"), ("down", "171 39%"), ("shift+left", "161 39%"),
+    ("left", "160 39%"), ("shift+down", "160 29%"), ("shift+right", "170 29%"),
+  ] {
+    tab.press(key)
+    expect reading(tab) == expected
+  }
+
+  tab.key_down("up")
+  tab.key_repeat("up")
+  expect reading(tab) == "170 31%"
+}
+
+test "moving the control takes a label away until it's earned again" {
+  tab = open_tab("/")
+  click_at(tab, 140, 20)
+  wait(3s)
+  expect tab.texts(css(".verdict b")) == List.filled(5, "Once a blow")
+  tab.press("right")
+  wait(500ms)
+  expect tab.texts(css(".verdict b")) == List.filled(5, "Listening…")
+}
