@@ -1,4 +1,5 @@
 // Decides whether a cup's landings repeat, and names the rhythm that they make.
+import json { Json }
 
 pub const rounds_needed = 4
 
@@ -21,6 +22,8 @@ pub table Rhythm | title: Str {
   every_third    | "Every third blow"
   clatter        | "Wild clatter"
 }
+
+Rhythm is Json
 
 pub fn Rhythm.is_repeating(self) -> Bool { self is not (:still | :clatter) }
 
