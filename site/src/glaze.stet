@@ -1,8 +1,11 @@
 // The colors that stand for rhythms. They run from cool to hot as the rhythms get wilder.
+import ./atlas { Pattern }
 import ./rhythm { Rhythm }
 
 // A color as CSS's `hsl` takes it.
 pub data Glaze { hue: Int, saturation: Int, lightness: Int }
+
+pub const unlit = Glaze { hue: 25, saturation: 10, lightness: 30 }
 
 pub table of_rhythm(rhythm: Rhythm) -> Glaze {
   :still       => Glaze { hue: 250, saturation: 16, lightness: 72 }
@@ -14,4 +17,18 @@ pub table of_rhythm(rhythm: Rhythm) -> Glaze {
   :every_third => Glaze { hue: 27, saturation: 90, lightness: 56 }
   :phrase      => Glaze { hue: -32, saturation: 58, lightness: 70 }
   :clatter     => Glaze { hue: -2, saturation: 70, lightness: 50 }
+}
+
+// A pattern's hue is the average of its rhythms'. Its shade depends on which cup has which, so that
+// two patterns side by side seldom look alike.
+pub fn of_pattern(pattern: Pattern) -> Glaze {
+  if pattern.all(rhythm => rhythm == pattern[0]) { return of_rhythm(pattern[0]) }
+  var code = 0
+  for rhythm in pattern { code = code * 31 + Int(rhythm) * 7 }
+
+  Glaze {
+    hue: pattern.sum(rhythm => of_rhythm(rhythm).hue) / pattern.size,
+    saturation: 38 + code % 19,
+    lightness: 50 + code % 23,
+  }
 }

@@ -1,5 +1,5 @@
 // Steps that several page tests take.
-import test_tabs { BrowserTab, css }
+import test_tabs { BrowserTab, css, open_blank_tab }
 
 // The pad has four units for each step of speed or force.
 pub fn point_at(tab: BrowserTab, speed: Int, force: Int) {
@@ -14,3 +14,17 @@ pub fn click_at(tab: BrowserTab, speed: Int, force: Int) {
 
 // The speed and the force that the page shows, as in "170 30%".
 pub fn reading(tab: BrowserTab) -> Text { tab.texts(css(".readings dd"))[..2].join(" ") }
+
+// Opens the page with three finds saved. Two of them have the same pattern.
+pub fn open_with_finds() -> BrowserTab {
+  tab = open_blank_tab()
+  finds = [
+    `{"setting":{"speed":140,"force":20},"pattern":["once","once","once","once","once"]}`,
+    `{"setting":{"speed":150,"force":18},"pattern":["once","once","once","once","once"]}`,
+    `{"setting":{"speed":220,"force":56},"pattern":["once","every_other","phrase","clatter","every_other"]}`,
+  ]
+  tab.store(:local, "atlas", `{"finds":[` + finds.join(",") + "]}")
+  tab.visit("/")
+  tab.set_frame_rate(10)
+  tab
+}

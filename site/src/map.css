@@ -4,3 +4,5 @@
 .readings div + div { border-left: 1px solid var(--rule); }
 dt { color: var(--muted-foreground); font-size: 0.75rem; font-weight: 400; }
 dd { margin: 0; font: 700 1.6rem/1.1 var(--font-heading); font-variant-numeric: lining-nums tabular-nums; }
+
+.advice { margin: 0; text-align: center; font: italic 1.05rem/1.3 var(--font-heading); }

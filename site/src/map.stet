@@ -1,14 +1,30 @@
-// The control, with its readings.
-import ./geometry
+// The control, on the map of what it has discovered.
+import ./discoveries
+import ./geometry { Point }
+import ./mosaic { Mosaic }
 import ./pad { Pad }
 import ./player
+
+// A click on a region goes to the very setting where its pattern was heard.
+fn choose(point: Point) {
+  place = geometry.setting_at(point)
+  player.move_control(discoveries.found.region_at(place)?.setting else place)
+}
+
+table advice(is_running: Bool, is_mapped: Bool) -> Str {
+  false | _     => "Drag the brass knob: right for faster, up for harder."
+  true  | false => "Hold it there while the cups find their rhythms…"
+  true  | true  => "It’s on the map. Move on, or click a region to go back."
+}
 
 pub view RhythmMap() {
   <section class="map" aria-label="The control and its map">
     <dl class="readings" aria-live="polite">
       <div><dt>"Blows a minute"</dt><dd>"{player.control.speed}"</dd></div>
       <div><dt>"Force"</dt><dd>"{player.control.force}%"</dd></div>
+      <div><dt>"Patterns found"</dt><dd>"{discoveries.found.pattern_count()}"</dd></div>
     </dl>
-    <Pad on.choose={player.move_control(geometry.setting_at(value))}></Pad>
+    <Pad on.choose={choose(value)}><Mosaic finds={discoveries.found.finds}/></Pad>
+    <p class="advice" role="status">{advice(player.is_running, discoveries.playing is not none)}</p>
   </section>
 }

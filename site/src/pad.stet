@@ -1,7 +1,9 @@
 // The player's one control, which is a knob on a pad.
 import widgets/shortcuts { Command }
 import ./geometry { Point, height, point_of, setting_at, width }
+import ./glaze
 import ./player
+import ./rhythm { Rhythm }
 import ./setting { Setting }
 
 // The frame leaves room for the knob at the pad's edges.
@@ -25,7 +27,7 @@ const nudges: List<Command<(Int, Int)>> = [
 
 // A pointer that's down. A drag moves the knob from `anchor`, as far as the pointer is from
 // `start`.
-data Grip { pointer: Int, start: Point, anchor: Point, is_on_knob: Bool, is_dragging: Bool = false }
+data Grip { pointer: Int, start: Point, anchor: Point, is_dragging: Bool = false }
 
 fn point_under(event: PointerEvent) -> Point {
   scale = (width + 2.0 * frame) / event.width
@@ -43,12 +45,7 @@ pub view Pad(children: view(), on.choose: Point) {
 
     // Taking hold of the knob mustn't move it, or the rhythm would be lost.
     is_on_knob = start.distance(knob) <= knob_radius + click_slack
-    @grip = Grip {
-      pointer: event.id,
-      start,
-      anchor: if is_on_knob { knob } else { start },
-      is_on_knob,
-    }
+    @grip = Grip { pointer: event.id, start, anchor: if is_on_knob { knob } else { start } }
 
     if not is_on_knob { on.choose(start) }
     player.start()
@@ -72,7 +69,6 @@ pub view Pad(children: view(), on.choose: Point) {
     held = @grip else return
     if held.pointer != event.id { return }
     @grip = none
-    if held.is_on_knob and not held.is_dragging { on.choose(held.anchor) }
 
     // A phone allows sound only once the finger has lifted.
     player.allow_sound()
@@ -133,5 +129,22 @@ view Knob(at: Point) {
   <g class="knob" transform="translate({at.x} {at.y})">
     <circle r={knob_radius + 8.0} fill="#1b1613" opacity="0.85"/>
     <circle r={knob_radius} fill="url(#brass)"/>
+    for i, place in player.tea_shelf.places key i {
+      <Lamp turn={72 * i} rhythm={place.listener.verdict.rhythm()}/>
+    }
+    if not player.is_running { <circle class="beacon flourish" r={knob_radius + 8.0}/> }
   </g>
+}
+
+// The knob has a lamp for each cup, which lights when that cup's rhythm is named.
+view Lamp(turn: Int, rhythm: Rhythm?) {
+  live color = rhythm.map(named => glaze.of_rhythm(named)) else glaze.unlit
+
+  <path
+    d="M1.8 -16.9 A17 17 0 0 1 15.5 -6.9"
+    transform="rotate({turn})"
+    fill="none"
+    stroke-width="4"
+    stroke="hsl({@color.hue} {@color.saturation}% {@color.lightness}%)"
+  />
 }

@@ -1,0 +1,70 @@
+import test_tabs { BrowserTab, css, open_tab, wait }
+import ./helpers { click_at, open_with_finds, point_at, reading }
+
+with test_tabs
+
+fn patterns_found(tab: BrowserTab) -> Text { tab.texts(css(".readings dd"))[2] }
+
+test "a pattern goes on the map once every cup is named, and is there after a reload" {
+  tab = open_tab("/")
+  click_at(tab, 130, 12)
+  wait(2200ms)
+  expect tab.count(css(".shard")) == 0 and patterns_found(tab) == "0"
+  expect tab.has_text(css(".advice"), "Hold it there")
+  wait(300ms)
+  expect tab.has_text(css(".advice"), "on the map")
+  tab.reload()
+  expect patterns_found(tab) == "1"
+  expect tab.name_of(css(".shard"))
+    == "130 blows a minute at 12% force Stoneware: Once a blow "
+      + "Willow: Sitting still Celadon: Once a blow Rose: Sitting still Gilt: Sitting still"
+}
+
+test "a click on a region returns to its setting, and to its pattern" {
+  tab = open_with_finds()
+  click_at(tab, 227, 62)
+  expect reading(tab) == "220 56%"
+  wait(9s)
+  expect tab.texts(css(".verdict b"))
+    == ["Once a blow", "Every other blow", "Long phrase", "Wild clatter", "Every other blow"]
+  click_at(tab, 143, 25)
+  expect reading(tab) == "140 20%"
+  click_at(tab, 147, 14)
+  expect reading(tab) == "150 18%"
+}
+
+test "a drag reaches the settings inside a region, and a click on the knob stays there" {
+  tab = open_with_finds()
+  point_at(tab, 170, 30)
+  tab.pointer_down()
+  point_at(tab, 217, 54)
+  tab.pointer_up()
+  click_at(tab, 217, 54)
+  expect reading(tab) == "217 54%"
+}
+
+test "regions with the same pattern share a color, and count once" {
+  tab = open_with_finds()
+  expect tab.count(css(".shard")) == 3 and patterns_found(tab) == "2"
+  expect tab.count(css(`.shard path[fill="hsl(222 66% 57%)"]`)) == 2
+}
+
+test "stopping the driver isn't a discovery" {
+  tab = open_tab("/")
+  tab.set_frame_rate(10)
+  click_at(tab, 140, 20)
+  wait(1s)
+  tab.click("Stop the driver")
+  wait(5s)
+  tab.click("Start the driver")
+  wait(200ms)
+  expect patterns_found(tab) == "0"
+}
+
+test "two tabs that play at once fill in the same map" {
+  (first, second) = (open_tab("/"), open_tab("/"))
+  click_at(first, 140, 20)
+  click_at(second, 130, 12)
+  wait(3s)
+  expect patterns_found(first) == "2" and patterns_found(second) == "2"
+}

@@ -1,0 +1,51 @@
+// Draws the regions of the map.
+import ./atlas { Find, Pattern }
+import ./cups { Cup }
+import ./geometry
+import ./glaze
+import ./shards { Shard }
+
+fn describe(find: Find) -> Text {
+  lines = Cup.all.map(cup => "{cup.title}: {find.rhythm_of(cup).title}")
+  "{find.setting.speed} blows a minute at {find.setting.force}% force\n{lines.join("\n")}"
+}
+
+pub view Mosaic(finds: List<Find>) {
+  live pieces = shards.cut(finds)
+
+  <clipPath id="mosaic-edge">
+    <rect width={geometry.width} height={geometry.height} rx="3"/>
+  </clipPath>
+  <g clip-path="url(#mosaic-edge)">
+    for shard in @pieces key shard.find.setting { <Piece shard={shard}/> }
+  </g>
+}
+
+view Piece(shard: Shard) {
+  live color = glaze.of_pattern(shard.find.pattern)
+
+  <g class="shard">
+    <title>{describe(shard.find)}</title>
+    <path d={shard.path()} fill="hsl({@color.hue} {@color.saturation}% {@color.lightness}%)"/>
+    if shard.room >= 8.0 {
+      <g transform="translate({shard.center.x} {shard.center.y}) scale({min(shard.room / 20.0, 1.0)})">
+        <Flower pattern={shard.find.pattern}/>
+      </g>
+    }
+  </g>
+}
+
+// There's a petal for each cup, clockwise from the top.
+view Flower(pattern: Pattern) {
+  for i, rhythm in pattern key i {
+    color = glaze.of_rhythm(rhythm)
+    <ellipse
+      cy="-7"
+      rx="4.2"
+      ry="5.6"
+      transform="rotate({36 + 72 * i})"
+      fill="hsl({color.hue} {color.saturation}% {color.lightness}%)"
+    />
+  }
+  <circle r="3" fill="#fffaf0"/>
+}

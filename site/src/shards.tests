@@ -1,0 +1,39 @@
+import ./rhythm
+import ./setting { Setting }
+
+// Whether the point is inside an outline that runs clockwise, and not on its edge.
+fn is_inside(point: Point, outline: [Point]) -> Bool {
+  for i, from in outline {
+    to = outline[(i + 1) % outline.size]
+    turn = (to.x - from.x) * (point.y - from.y) - (to.y - from.y) * (point.x - from.x)
+    if from.distance(to) > 1e-6 and turn < 1e-6 { return false }
+  }
+
+  true
+}
+
+// The settings are crowded into one corner, so that their shards meet.
+type Offset = Int where 0 <= it <= 30
+
+fn setting_of(offsets: (Offset, Offset)) -> Setting {
+  Setting { speed: 120 + offsets.0, force: offsets.1 }
+}
+
+test "a click inside a shard leads to that shard's find" (
+  heard: List<((Offset, Offset), rhythm.Rhythm)>,
+  click: (Offset, Offset),
+) {
+  var found = atlas.Atlas()
+  for (offsets, played) in heard {
+    found.record(Find { setting: setting_of(offsets), pattern: List.filled(5, played) })
+  }
+
+  pieces = cut(found.finds)
+  expect pieces.size == Set.of(found.finds.map(find => find.setting)).size
+  for shard in pieces {
+    expect is_inside(point_of(shard.find.setting), shard.outline)
+    if is_inside(point_of(setting_of(click)), shard.outline) {
+      expect found.region_at(setting_of(click)) == shard.find
+    }
+  }
+}
