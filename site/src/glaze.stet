@@ -16,6 +16,7 @@ pub table of_rhythm(rhythm: Rhythm) -> Glaze {
   :every_other => Glaze { hue: 46, saturation: 86, lightness: 58 }
   :every_third => Glaze { hue: 27, saturation: 90, lightness: 56 }
   :phrase      => Glaze { hue: -32, saturation: 58, lightness: 70 }
+  :drift       => Glaze { hue: 12, saturation: 50, lightness: 80 }
   :clatter     => Glaze { hue: -2, saturation: 70, lightness: 50 }
 }
 
@@ -28,7 +29,7 @@ pub fn of_pattern(pattern: Pattern) -> Glaze {
 
   Glaze {
     hue: pattern.sum(rhythm => of_rhythm(rhythm).hue) / pattern.size,
-    saturation: 38 + code % 19,
+    saturation: 30 + code % 19,
     lightness: 50 + code % 23,
   }
 }

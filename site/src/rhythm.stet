@@ -6,8 +6,11 @@ pub const rounds_needed = 4
 // The longest round that's listened for, in blows.
 pub const longest_round = 6
 
-// How many blows have to pass with no round taking hold before it's called clatter.
+// How many blows have to pass with no round taking hold before a cup is said to have none.
 pub const patience = 12
+
+// A landing that moves by no more than this from one round to the next is only drifting.
+const slack = 5
 
 const memory = rounds_needed * longest_round
 
@@ -20,17 +23,23 @@ pub table Rhythm | title: Str {
   phrase         | "Long phrase"
   every_other    | "Every other blow"
   every_third    | "Every third blow"
+  drift          | "Drifting"
   clatter        | "Wild clatter"
 }
 
 Rhythm is Json
 
-pub fn Rhythm.is_repeating(self) -> Bool { self is not (:still | :clatter) }
+pub fn Rhythm.is_repeating(self) -> Bool { self is not (:still | :drift | :clatter) }
 
 // What one cup did from one blow to the next. `landings` says when in the blow each one came.
 pub data Bar { landings: List<Int> = [], was_airborne: Bool = false }
 
-pub type Verdict = listening(rounds: Size) | still | repeating(round: List<Bar>) | clatter
+pub type Verdict =
+  | listening(rounds: Size)
+  | still
+  | repeating(round: List<Bar>)
+  | drifting
+  | clatter
 
 // Whether `bars` ends with the landings of `round`, played `times` times in a row.
 pub spec fn ends_with_rounds(bars: [Bar], round: [Bar], times: Int) -> Bool {
@@ -61,7 +70,30 @@ fn count_echoes(bars: [Bar], length: Size) -> Size {
 
 fn has_landing(bars: [Bar]) -> Bool { bars.any(bar => not bar.landings.is_empty()) }
 
-pub fn judge(bars: [Bar], was_clatter: Bool) -> Verdict {
+fn are_alike(a: Bar, b: Bar) -> Bool {
+  if a.landings.size != b.landings.size { return false }
+  for i, landing in a.landings {
+    if (landing - b.landings[i]).abs() > slack { return false }
+  }
+
+  true
+}
+
+fn has_loose_round(bars: [Bar], length: Size) -> Bool {
+  for i in length..bars.size {
+    if not are_alike(bars[i], bars[i - length]) { return false }
+  }
+
+  true
+}
+
+// A short round whose landings wander a little doesn't repeat, but nobody would call it wild.
+fn is_nearly_steady(bars: [Bar]) -> Bool {
+  latest = bars[max(bars.size - 2 * rounds_needed, 0)..]
+  has_loose_round(latest, 1) or has_loose_round(latest, 2) or has_loose_round(latest, 3)
+}
+
+pub fn judge(bars: [Bar], was_unsteady: Bool) -> Verdict {
   // A rhythm is repeating only after the same list of landings has come around four times.
   claim if result is :repeating(round) { ends_with_rounds(bars, round, 4) }
 
@@ -87,8 +119,11 @@ pub fn judge(bars: [Bar], was_clatter: Bool) -> Verdict {
     most_rounds = max(most_rounds, 1 + echoes / length)
   }
 
-  // Clatter sometimes echoes itself by chance, so it keeps its label until a round is confirmed.
-  if was_clatter or (bars.size >= patience and most_rounds < 2) { return :clatter }
+  // Clatter sometimes echoes itself by chance, so it doesn't go back to counting rounds.
+  if was_unsteady or (bars.size >= patience and most_rounds < 2) {
+    return if is_nearly_steady(bars) { :drifting } else { :clatter }
+  }
+
   :listening(most_rounds)
 }
 
@@ -111,6 +146,7 @@ pub fn Verdict.rhythm(self) -> Rhythm? {
     :listening(_) => none
     :still => Rhythm.still
     :repeating(round) => name(round)
+    :drifting => Rhythm.drift
     :clatter => Rhythm.clatter
   }
 }
@@ -127,5 +163,5 @@ pub fn Listener.hear(edit self, take bar: Bar) {
 
   if @bars.size >= memory { _ = @bars.remove(0) }
   @bars.push(bar)
-  @verdict = judge(@bars, @verdict is :clatter)
+  @verdict = judge(@bars, @verdict is :drifting | :clatter)
 }

@@ -55,7 +55,7 @@ test "a silent cup is still only if it's seated" {
 }
 
 test "twelve blows with no round are clatter, until a round is confirmed" {
-  var listener = listener_after(List.filled_by(11, i => List.filled(1, i)))
+  var listener = listener_after(List.filled_by(11, i => List.filled(1, i * 17 % 48)))
   expect listener.verdict == :listening(1)
   for _ in 0..3 {
     listener.hear(bar([30]))
@@ -64,6 +64,11 @@ test "twelve blows with no round are clatter, until a round is confirmed" {
 
   listener.hear(bar([30]))
   expect listener.verdict.rhythm() == :once
+}
+
+test "a landing that comes a little later each time is drifting, and isn't repeating" {
+  listener = listener_after(List.filled_by(12, i => List.filled(1, i)))
+  expect listener.verdict.rhythm() == :drift and not Rhythm.drift.is_repeating()
 }
 
 test "the shortest round that has come four times is always found" (

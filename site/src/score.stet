@@ -19,6 +19,7 @@ fn evidence(verdict: Verdict) -> Text {
       landings = round.sum(bar => bar.landings.size).with_noun("landing", "landings")
       "repeats {landings} in {round.size.with_noun("blow", "blows")}"
     }
+    :drifting => "doesn’t quite repeat"
     :clatter => "no repeat heard"
   }
 }
