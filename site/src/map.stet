@@ -1,9 +1,16 @@
 // The control, on the map of what it has discovered.
+import icons { Icon }
+import widgets/tabs
+import ./china { Portrait }
+import ./cups { Cup }
 import ./discoveries
 import ./geometry { Point }
 import ./mosaic { Mosaic }
 import ./pad { Pad }
 import ./player
+
+// The map shows the whole shelf, or one cup.
+const layers: List<Cup?> = [none, :mug, :willow, :celadon, :rose, :gilt]
 
 // A click on a region goes to the very setting where its pattern was heard.
 fn choose(point: Point) {
@@ -18,13 +25,36 @@ table advice(is_running: Bool, is_mapped: Bool) -> Str {
 }
 
 pub view RhythmMap() {
+  var layer: Cup? = none
+
   <section class="map" aria-label="The control and its map">
     <dl class="readings" aria-live="polite">
       <div><dt>"Blows a minute"</dt><dd>"{player.control.speed}"</dd></div>
       <div><dt>"Force"</dt><dd>"{player.control.force}%"</dd></div>
       <div><dt>"Patterns found"</dt><dd>"{discoveries.found.pattern_count()}"</dd></div>
     </dl>
-    <Pad on.choose={choose(value)}><Mosaic finds={discoveries.found.finds}/></Pad>
+    <tabs.Panel id="layers">
+      <Pad on.choose={choose(value)}><Mosaic finds={discoveries.found.finds} cup={@layer}/></Pad>
+    </tabs.Panel>
     <p class="advice" role="status">{advice(player.is_running, discoveries.playing is not none)}</p>
+    <tabs.Tabs
+      id="layers"
+      aria-label="Color the map by"
+      items={layers}
+      selected={@layer}
+      on.select={@layer = value}
+    >
+      view label(choice) { <LayerName layer={choice}/> }
+    </tabs.Tabs>
   </section>
+}
+
+view LayerName(layer: Cup?) {
+  if layer is some(cup) {
+    <Portrait cup={cup}/>
+    {cup.title}
+  } else {
+    <Icon name={icons.map}/>
+    "All cups"
+  }
 }

@@ -68,3 +68,14 @@ test "two tabs that play at once fill in the same map" {
   wait(3s)
   expect patterns_found(first) == "2" and patterns_found(second) == "2"
 }
+
+test "a cup's tab colors the map by that cup's rhythm" {
+  tab = open_with_finds()
+  tab.click("Stoneware")
+  expect tab.count(css(`.shard path[fill="hsl(222 66% 57%)"]`)) == 3
+  tab.click("Rose")
+  expect tab.count(css(`.shard path[fill="hsl(222 66% 57%)"]`)) == 2
+  expect tab.count(css(`.shard path[fill="hsl(-2 70% 50%)"]`)) == 1
+  tab.click("All cups")
+  expect tab.count(css(`.shard ellipse[fill="hsl(46 86% 58%)"]`)) == 2
+}

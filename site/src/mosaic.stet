@@ -10,24 +10,28 @@ fn describe(find: Find) -> Text {
   "{find.setting.speed} blows a minute at {find.setting.force}% force\n{lines.join("\n")}"
 }
 
-pub view Mosaic(finds: List<Find>) {
+// With a `cup`, each region has the color of that cup's rhythm alone.
+pub view Mosaic(finds: List<Find>, cup: Cup?) {
   live pieces = shards.cut(finds)
 
   <clipPath id="mosaic-edge">
     <rect width={geometry.width} height={geometry.height} rx="3"/>
   </clipPath>
   <g clip-path="url(#mosaic-edge)">
-    for shard in @pieces key shard.find.setting { <Piece shard={shard}/> }
+    for shard in @pieces key shard.find.setting { <Piece shard={shard} cup={cup}/> }
   </g>
 }
 
-view Piece(shard: Shard) {
-  live color = glaze.of_pattern(shard.find.pattern)
+view Piece(shard: Shard, cup: Cup?) {
+  live color = match cup {
+    some(only) => glaze.of_rhythm(shard.find.rhythm_of(only))
+    none => glaze.of_pattern(shard.find.pattern)
+  }
 
   <g class="shard">
     <title>{describe(shard.find)}</title>
     <path d={shard.path()} fill="hsl({@color.hue} {@color.saturation}% {@color.lightness}%)"/>
-    if shard.room >= 8.0 {
+    if cup is none and shard.room >= 8.0 {
       <g transform="translate({shard.center.x} {shard.center.y}) scale({min(shard.room / 20.0, 1.0)})">
         <Flower pattern={shard.find.pattern}/>
       </g>

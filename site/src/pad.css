@@ -1,4 +1,5 @@
 .pad { display: block; width: 100%; border-radius: 12px; background: #4a3426; cursor: crosshair; touch-action: none; user-select: none; -webkit-user-select: none; }
+.pad:focus:not(:focus-visible) { outline: none; }
 .knob { cursor: grab; }
 .held, .held :global(*) { cursor: grabbing; }
 .crosshair { stroke: #fff2c2; stroke-dasharray: 2 4; opacity: 0.4; pointer-events: none; }
