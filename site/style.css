@@ -26,6 +26,9 @@ main { max-width: 84rem; margin: 0 auto; padding: 1rem clamp(0.75rem, 2.5vw, 2re
 
 @media (max-width: 60rem) {
   .instrument { grid-template-columns: minmax(0, 1fr); max-width: 44rem; margin-inline: auto; }
+
+  /* At the bottom, a toast would cover the control. */
+  .toasts { --toasts-inset: 0.5rem 0.75rem auto auto; }
 }
 
 .portrait { width: 100%; filter: drop-shadow(0 0 0.6px rgb(0 0 0 / 0.7)); }

@@ -1,5 +1,7 @@
 // The Rattling Tea Shelf: a pile driver that's played as an instrument.
 import icons { Icon }
+import widgets/toasts
+import ./book { Book }
 import ./map { RhythmMap }
 import ./player
 import ./scene { Scene }
@@ -27,6 +29,8 @@ view Page() {
       <RhythmMap/>
       <Score/>
     </div>
+    <Book/>
+    <toasts.ToastList/>
   </main>
 }
 

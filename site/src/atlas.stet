@@ -64,3 +64,11 @@ pub fn Atlas.record(edit self, heard: Find) {
 }
 
 pub fn Atlas.pattern_count(self) -> Int { Set.of(@finds.map(find => find.pattern)).size }
+
+pub fn Atlas.latest_with(self, cup: Cup, rhythm: Rhythm) -> Find? {
+  @finds.last_where(find => find.rhythm_of(cup) == rhythm)
+}
+
+pub fn Atlas.has_rhythm(self, rhythm: Rhythm) -> Bool {
+  @finds.any(find => find.pattern.has(rhythm))
+}

@@ -1,7 +1,9 @@
 // What the player has found, which the browser keeps from one visit to the next.
 import storage
+import widgets/toasts
 import ./atlas { Atlas, Find }
 import ./player
+import ./rhythm { Rhythm }
 
 live saved = storage.slot("atlas", Atlas())
 pub live found = @saved.value
@@ -17,5 +19,12 @@ task record_patterns {
   restart on @playing
 
   heard = @playing else return
+  announce_new_rhythms(heard)
   @saved.change(it => it.record(heard))
+}
+
+fn announce_new_rhythms(heard: Find) {
+  fresh = Rhythm.all.filter(rhythm => heard.pattern.has(rhythm) and not @found.has_rhythm(rhythm))
+  if fresh.is_empty() { return }
+  toasts.show("New in the book: {fresh.map(rhythm => rhythm.title).join(", ")}", duration: 3s)
 }
