@@ -31,6 +31,11 @@ main { max-width: 84rem; margin: 0 auto; padding: 1rem clamp(0.75rem, 2.5vw, 2re
   .toasts { --toasts-inset: 0.5rem 0.75rem auto auto; }
 }
 
+.colophon { display: grid; grid-template-columns: repeat(auto-fit, minmax(15rem, 1fr)); align-items: start; gap: 1rem 2rem; margin-top: 2rem; padding-top: 1.25rem; border-top: 1px solid var(--rule); }
+.colophon p { margin: 0; color: var(--muted-foreground); }
+.colophon b { color: var(--foreground); }
+.colophon button { justify-self: end; }
+
 .portrait { width: 100%; filter: drop-shadow(0 0 0.6px rgb(0 0 0 / 0.7)); }
 .swatch { width: 1rem; flex: none; }
 

@@ -1,7 +1,9 @@
 // The Rattling Tea Shelf: a pile driver that's played as an instrument.
 import icons { Icon }
+import widgets/dialog
 import widgets/toasts
 import ./book { Book }
+import ./discoveries
 import ./map { RhythmMap }
 import ./player
 import ./scene { Scene }
@@ -30,6 +32,8 @@ view Page() {
       <Score/>
     </div>
     <Book/>
+    <Footer/>
+    <dialog.ConfirmDialog/>
     <toasts.ToastList/>
   </main>
 }
@@ -56,4 +60,25 @@ view DriverSwitch() {
       "Start the driver"
     }
   </button>
+}
+
+view Footer() {
+  <footer class="colophon">
+    <p>
+      <b>"Nothing here is composed. "</b>
+      "A cup stays seated until the shelf drops away faster than it can fall, and each chime is one landing."
+    </p>
+    <p>
+      <b>"A rhythm earns its name. "</b>
+      "It counts as repeating only after the same list of landings has come around four times."
+    </p>
+    <p>
+      <b>"The cups remember. "</b>
+      "One setting can have two patterns, depending on how you came to it. "
+      "For small steps, click the knob and use the arrow keys."
+    </p>
+    <button disabled={discoveries.found.finds.is_empty()} on.click={discoveries.ask_to_clear()}>
+      "Clear the map"
+    </button>
+  </footer>
 }

@@ -1,5 +1,6 @@
 // What the player has found, which the browser keeps from one visit to the next.
 import storage
+import widgets/dialog
 import widgets/toasts
 import ./atlas { Atlas, Find }
 import ./player
@@ -15,8 +16,9 @@ fn find_playing() -> Find? {
   Find { setting: player.control, pattern: try player.tea_shelf.pattern() }
 }
 
+// If another tab clears the map, what's playing here goes back on it.
 task record_patterns {
-  restart on @playing
+  restart on @playing, @found.finds.is_empty()
 
   heard = @playing else return
   announce_new_rhythms(heard)
@@ -27,4 +29,14 @@ fn announce_new_rhythms(heard: Find) {
   fresh = Rhythm.all.filter(rhythm => heard.pattern.has(rhythm) and not @found.has_rhythm(rhythm))
   if fresh.is_empty() { return }
   toasts.show("New in the book: {fresh.map(rhythm => rhythm.title).join(", ")}", duration: 3s)
+}
+
+pub action ask_to_clear() {
+  skip if running
+
+  detail = "Every pattern and rhythm that you’ve found will be forgotten."
+  if await dialog.confirm("Clear the map?", detail: detail, accept: "Clear", is_destructive: true) {
+    player.stop()
+    @saved.set(Atlas())
+  }
 }

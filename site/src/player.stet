@@ -27,8 +27,10 @@ pub fn start() {
   @is_running = true
 }
 
+pub fn stop() { @is_running = false }
+
 pub fn switch_driver() {
-  if @is_running { @is_running = false } else { start() }
+  if @is_running { stop() } else { start() }
 }
 
 pub fn switch_sound() {

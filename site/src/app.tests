@@ -1,0 +1,41 @@
+import test_tabs { css, open_blank_tab, wait }
+import ./helpers { click_at, open_with_finds }
+
+with test_tabs
+
+test "the map is cleared only after a yes, and then stays empty" {
+  tab = open_with_finds()
+  click_at(tab, 140, 20)
+  wait(3s)
+  tab.click("Clear the map")
+  tab.press("escape")
+  expect tab.count(css(".shard")) == 3
+  tab.click("Clear the map")
+  tab.click("Clear")
+  wait(3s)
+  tab.reload()
+  expect tab.count(css(".shard")) == 0 and tab.is_disabled("Clear the map")
+}
+
+test "it plays on if the saved map is damaged, or there's no room to save" {
+  tab = open_blank_tab()
+  tab.store(:local, "atlas", `{"finds":[{"setting"`)
+  tab.visit("/")
+  tab.set_storage_full(each(false, true))
+  click_at(tab, 140, 20)
+  wait(3s)
+  expect tab.count(css(".shard")) == 1
+}
+
+test "it fits a phone, with the shelf and the control both in view" {
+  tab = open_with_finds()
+  tab.resize(360, 740)
+  expect not tab.overflows_horizontally(css("html"))
+  pad = tab.bounding_box(css(".pad"))
+  expect pad.y + pad.height < 740.0
+}
+
+test "random use doesn't break it" {
+  set_time_limit(120s)
+  open_with_finds().run_random_steps(40)
+}
