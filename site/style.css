@@ -22,6 +22,8 @@ main { max-width: 84rem; margin: 0 auto; padding: 1rem clamp(0.75rem, 2.5vw, 2re
 
 .instrument { display: grid; grid-template-columns: minmax(0, 3fr) minmax(0, 2fr); gap: 0.75rem 1.5rem; }
 .scene { display: block; width: 100%; border-radius: 12px; }
+.sampler { font: italic 700 16px var(--font-heading); text-anchor: middle; transition: rotate 0.5s; }
+.sampler text { fill: #7d3436; }
 .map { grid-row: span 2; }
 
 @media (max-width: 60rem) {

@@ -37,6 +37,7 @@ pub view RhythmMap() {
       <Pad on.choose={choose(value)}><Mosaic finds={discoveries.found.finds} cup={@layer}/></Pad>
     </tabs.Panel>
     <p class="advice" role="status">{advice(player.is_running, discoveries.playing is not none)}</p>
+    <small class="caption" aria-hidden="true">"Color the map by"</small>
     <tabs.Tabs
       id="layers"
       aria-label="Color the map by"

@@ -17,6 +17,10 @@ pub view Mosaic(finds: List<Find>, cup: Cup?) {
   <clipPath id="mosaic-edge">
     <rect width={geometry.width} height={geometry.height} rx="3"/>
   </clipPath>
+  if finds.is_empty() {
+    <text x={geometry.width / 2.0} y="130">"Every pattern that you discover"</text>
+    <text x={geometry.width / 2.0} y="156">"is set here, as a piece of china."</text>
+  }
   <g clip-path="url(#mosaic-edge)">
     for shard in @pieces key shard.find.setting { <Piece shard={shard} cup={cup}/> }
   </g>

@@ -30,6 +30,10 @@ pub view Scene() {
       next_force={player.next_blow.force}
     />
     <Room/>
+    <Sampler
+      force={player.tea_shelf.setting.force}
+      jolt={saucer_level - level(player.tea_shelf.places[0].saucer.height)}
+    />
     <Plank levels={player.tea_shelf.places.map(place => level(place.saucer.height) + 13.0)}/>
     for landing in player.recent_landings key (landing.tick, landing.cup) {
       age = player.tea_shelf.time - landing.time
@@ -65,6 +69,38 @@ view Room() {
   <rect x="210" width="550" height="400" fill="url(#lamplight)"/>
   <path d="M210 0 H760 V12 H222 q0 10 -12 12Z" fill="#e4d8c0"/>
   <rect x="186" width="24" height="400" fill="url(#bricks)"/>
+}
+
+// It twitches at each blow, and the harder they are, the more crooked it hangs.
+view Sampler(force: Int, jolt: F64) {
+  <g transform="translate(484 38) rotate({(jolt / 25.0).to_fixed(1)})">
+    <g class="sampler" style.rotate="{force / 8}deg">
+      <path d="M-38 24 L0 0 L38 24" fill="none" stroke="#b7a67f"/>
+      <circle r="2.5" fill="#d9a938"/>
+      <rect x="-62" y="26" width="130" height="74" fill="#000" opacity="0.2"/>
+      <rect
+        x="-62"
+        y="24"
+        width="124"
+        height="68"
+        fill="#b9b398"
+        stroke="#5d3c24"
+        stroke-width="6"
+      />
+      <rect
+        x="-53"
+        y="33"
+        width="106"
+        height="50"
+        fill="none"
+        stroke="#55755c"
+        stroke-width="2"
+        stroke-dasharray="2 3"
+      />
+      <text y="55">"Peace"</text>
+      <text y="72">"and Quiet"</text>
+    </g>
+  </g>
 }
 
 // A line that's flat under each saucer, and bends between them.
