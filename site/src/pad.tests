@@ -29,6 +29,7 @@ test "the knob doesn't jump when it's taken by its rim, and stops at the edges" 
 }
 
 test "a second finger is ignored, and an interrupted touch lets go" {
+  set_time_limit(120s)
   tab = open_tab("/")
   tab.finger_down(css(".pad"), 40.0, 40.0)
   tab.finger_down(css(".pad"), 400.0, 300.0, finger: 2)

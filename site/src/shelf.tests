@@ -68,21 +68,23 @@ test "the cups settle once the driver stops" {
   expect shelf.places.all(place => place.motion == Motion {})
 }
 
+// In swings a second a second. At one blow a minute there would be 32 ticks a second.
+const model_gravity = 130.0 * 32.0 * 32.0
+
 // A plain model in seconds and floats, with no ticks. It gives how long after a single blow the cup
 // first lands.
 fn model_flight(cup: Cup, chosen: Setting) -> F64 {
   sway = F64(plank.sway(cup, chosen))
-  gravity = 130.0 * 32.0 * 32.0
   moment = 0.00005
   var thrown = moment
   while sway * (2.0 * jolt(thrown) - jolt(thrown - moment) - jolt(thrown + moment))
-      <= gravity * moment * moment {
+      <= model_gravity * moment * moment {
     thrown += moment
   }
 
   speed = sway * (jolt(thrown + moment) - jolt(thrown - moment)) / (2.0 * moment)
   var flight = 0.002
-  while sway * jolt(thrown) + speed * flight - gravity * flight * flight / 2.0
+  while sway * jolt(thrown) + speed * flight - model_gravity * flight * flight / 2.0
       > sway * jolt(thrown + flight) {
     flight += moment
   }
@@ -113,4 +115,51 @@ test "a throw lasts as the model says, even if the speed changes in mid-air" (
   landings = shelf.run_until(2 * second, Setting { speed: later, force: 0 }).landings
   landing = landings.first_where(it => it.cup == cup) else panic("the cup wasn't thrown")
   expect (F64(landing.time - first_blow) / 1e9 - model_flight(cup, chosen)).abs() < 0.001
+}
+
+// When a cup landed during some blows, in 48ths of a blow from the first of them.
+fn slots(landings: [Landing], cup: Cup, first: Int, count: Int) -> List<Int> {
+  own = landings.filter(landing => landing.cup == cup)
+  own.map(landing => (landing.tick - 1) / 40 - first * 48).filter(slot => 0 <= slot < count * 48)
+}
+
+test "a repeating label is backed by four rounds of the landings that were reported" (
+  first: Setting,
+  next: Setting,
+) {
+  var shelf = Shelf(), landings = List<Landing>()
+  for quarter in 1..=32 {
+    wanted = if quarter < 12 { first } else { next }
+    landings.append(shelf.run_until(quarter * second / 4, wanted).landings)
+    blows = shelf.tick / ticks_per_blow
+    for place in shelf.places {
+      :repeating(round) = place.listener.verdict else continue
+      latest = slots(landings, place.cup, blows - round.size, round.size)
+      expect not latest.is_empty()
+      for back in 2..=4 {
+        expect slots(landings, place.cup, blows - back * round.size, round.size) == latest
+      }
+    }
+  }
+}
+
+// Some cups are thrown at these forces, and some aren't.
+type GentleForce = Int where 5 <= it <= 20
+
+test "a cup rings just when its saucer's sharpest drop beats gravity" (
+  cup: Cup,
+  speed: Speed,
+  force: GentleForce,
+) {
+  chosen = Setting { speed, force }
+  var sharpest = 0.0
+  for millisecond in 1..250 {
+    at = F64(millisecond) / 1000.0
+    sharpest = max(sharpest, (2.0 * jolt(at) - jolt(at - 0.001) - jolt(at + 0.001)) * 1e6)
+  }
+
+  in_gravities = sharpest * F64(plank.sway(cup, chosen)) / model_gravity
+  var shelf = Shelf()
+  rings = shelf.run_until(second, chosen).landings.any(landing => landing.cup == cup)
+  expect if rings { in_gravities > 0.995 } else { in_gravities < 1.005 }
 }
