@@ -29,6 +29,14 @@ test "only a rhythm that's new is announced" with test_tabs {
   expect tab.is_visible("New in the book: Sitting still") and tab.is_visible("5 of 10 found.")
 }
 
+test "the book marks what each cup is playing now" with test_tabs {
+  tab = open_tab("/")
+  click_at(tab, 130, 12)
+  wait(3s)
+  expect tab.count(css(".playing")) == 5
+  expect tab.count(css(".once .playing")) == 2 and tab.count(css(".still .playing")) == 3
+}
+
 table following_hint(rhythm: Rhythm) -> (Int, Int) {
   :still       => (180, 3)
   :once        => (180, 15)

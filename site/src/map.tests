@@ -49,6 +49,13 @@ test "regions with the same pattern share a color, and count once" {
   expect tab.count(css(`.shard path[fill="hsl(222 66% 57%)"]`)) == 2
 }
 
+test "a region is drawn round its setting" {
+  tab = open_with_finds()
+
+  // 220 blows a minute at 56% is at (400, 176), and an outline starts 48 to the right.
+  expect tab.count(css(`.shard path[d^="M448.0 176.0 "]`)) == 1
+}
+
 test "stopping the driver isn't a discovery" {
   tab = open_tab("/")
   tab.set_frame_rate(10)

@@ -22,6 +22,10 @@ test "a lane has a dot for each of its own cup's landings, a blow apart" {
   expect tab.count(css(".mug .lane circle")) == 3
   dots = tab.bounding_boxes(css(".mug .lane circle"))
   expect (dots[2].x - dots[1].x - 30.0).abs() < 0.1
+
+  // The latest is less than a blow from the present, which is 8 pixels from the lane's end.
+  lane = tab.bounding_box(css(".mug .lane"))
+  expect 8.0 < lane.x + lane.width - (dots[2].x + dots[2].width / 2.0) < 38.0
 }
 
 test "the labels don't outlast the driver" {
