@@ -30,7 +30,7 @@ A region always gives back its setting, and usually its pattern. The cups are ne
 - Proved: whenever a cup's rhythm is a repeating one, its record of landings ends with the same round four times in a row. That round is never silent, and a tick adds to the record just when the cup lands.
 - Only tested: that the record is divided into blows and timed rightly, that a round which has come four times is always noticed, which name it gets, and the label on the page.
 
-Two landings are the same if they come in the same 48th of a blow, which is 5 to 10 ms, however loud they are. A round can be up to six blows long, and the count starts again when the setting changes. If no round is taking hold after twelve blows, the cup is "Drifting" or in "Wild clatter". Those two and "Sitting still" are the labels that aren't repeating.
+Two landings are the same if they come in the same 48th of a blow, which is 5 to 10 ms, however loud they are. A round can be up to six blows long, and the count starts again when the setting changes. If no round is taking hold after twelve blows, or none has come four times after thirty, the cup is "Drifting" or in "Wild clatter". Those two and "Sitting still" are the labels that aren't repeating.
 
 **Clicking a region returns the driver to that setting.**
 - Proved: a place on the map belongs to its nearest discovery, unless all of them are out of reach. Recording a pattern puts it at or near its setting, loses no earlier one and invents no other.

@@ -12,7 +12,9 @@ pub const patience = 12
 // A landing that moves by no more than this from one round to the next is only drifting.
 const slack = 5
 
-const memory = rounds_needed * longest_round
+// How many blows are remembered. By then a cup has a name, even if a round still seems to be taking
+// hold. It leaves the longest round one turn in which to settle.
+const memory = (rounds_needed + 1) * longest_round
 
 pub table Rhythm | title: Str {
   still          | "Sitting still"
@@ -120,7 +122,7 @@ pub fn judge(bars: [Bar], was_unsteady: Bool) -> Verdict {
   }
 
   // Clatter sometimes echoes itself by chance, so it doesn't go back to counting rounds.
-  if was_unsteady or (bars.size >= patience and most_rounds < 2) {
+  if was_unsteady or bars.size >= memory or (bars.size >= patience and most_rounds < 2) {
     return if is_nearly_steady(bars) { :drifting } else { :clatter }
   }
 

@@ -87,3 +87,13 @@ test "the shortest round that has come four times is always found" (
   found: Int? = if judge(bars, false) is :repeating(repeated) { repeated.size } else { none }
   expect found == shortest
 }
+
+// Some shorter round has always just come twice in this one, but none ever comes four times.
+test "a cup that keeps starting rounds and never finishes one is named after thirty blows" {
+  round = [8, 7, 8, 7, 7, 8, 7, 7]
+  var listener = Listener()
+  for blow in 1..=60 {
+    listener.hear(bar([round[blow % 8]]))
+    expect listener.verdict.rhythm() == if blow < 30 { none } else { Rhythm.drift }
+  }
+}
