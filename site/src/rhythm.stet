@@ -52,12 +52,34 @@ pub spec fn ends_with_rounds(bars: [Bar], round: [Bar], times: Int) -> Bool {
   }
 }
 
+pub spec fn rings(bar: Bar) -> Bool { bar.landings.size > 0 }
+
+// Whether the latest `length` bars have a landing, and have just come for the fourth time.
+spec fn has_come_around(bars: [Bar], length: Int) -> Bool {
+  1 <= length <= bars.size
+    and ends_with_rounds(bars, bars[bars.size - length..], 4)
+    and any bar in bars[bars.size - length..] { rings(bar) }
+}
+
+// Silence isn't a round, and a hop on every blow isn't a round of two.
+spec fn is_shortest_round(round: [Bar], bars: [Bar]) -> Bool {
+  round.size <= 6
+    and (any bar in round { rings(bar) })
+    and every length in 1..round.size { not has_come_around(bars, length) }
+}
+
+spec fn has_sat_still(bars: [Bar]) -> Bool {
+  bars.size >= 4 and every bar in bars[bars.size - 4..] { not bar.was_airborne }
+}
+
 // Counts back from the latest bar, for as long as each has the landings of the bar that came
 // `length` before it.
 fn count_echoes(bars: [Bar], length: Size) -> Size {
   require length <= bars.size
   claim result + length <= bars.size
   claim every i in bars.size - result..bars.size { bars[i].landings == bars[i - length].landings }
+  claim result + length == bars.size
+    or bars[bars.size - result - 1].landings != bars[bars.size - result - 1 - length].landings
 
   var start = bars.size
   while start > length and bars[start - 1].landings == bars[start - 1 - length].landings {
@@ -98,14 +120,18 @@ fn is_nearly_steady(bars: [Bar]) -> Bool {
 pub fn judge(bars: [Bar], was_unsteady: Bool) -> Verdict {
   // A rhythm is repeating only after the same list of landings has come around four times.
   claim if result is :repeating(round) { ends_with_rounds(bars, round, 4) }
+  claim if result is :repeating(round) { is_shortest_round(round, bars) }
 
-  // Silence is never called a rhythm, and a cup that has just been in the air is never called
-  // still.
-  claim if result is :repeating(round) {
-    any bar in round { bar.landings.size > 0 }
+  // No round is missed.
+  claim if result is :listening(_) | :drifting | :clatter {
+    every length in 1..=6 { not has_come_around(bars, length) }
   }
 
-  claim if result is :still { bars.size >= 4 and not bars[bars.size - 1].was_airborne }
+  claim (result is :still) == has_sat_still(bars)
+
+  // Giving up on a round takes at least twelve blows, and at most thirty.
+  claim if result is :drifting | :clatter { was_unsteady or bars.size >= 12 }
+  claim if result is :listening(rounds) { rounds < 4 and bars.size < 30 }
 
   if bars.size >= rounds_needed
       and not bars[bars.size - rounds_needed..].any(bar => bar.was_airborne) {
@@ -129,8 +155,25 @@ pub fn judge(bars: [Bar], was_unsteady: Bool) -> Verdict {
   :listening(most_rounds)
 }
 
+// What each name means, as the book describes it. No round has two names.
+spec fn describes(rhythm: Rhythm, round: [Bar]) -> Bool {
+  match rhythm {
+    :once => round is [only] and only.landings.size == 1
+    :rattle => round is [only] and only.landings.size > 1
+    :limp => round is [a, b] and rings(a) and rings(b)
+    :every_other => round is [a, b] and rings(a) != rings(b)
+    :waltz => round is [a, b, c]
+      and if rings(a) { rings(b) or rings(c) } else { rings(b) and rings(c) }
+    :every_third => round is [a, b, c]
+      and if rings(a) { not rings(b) and not rings(c) } else { rings(b) != rings(c) }
+    :phrase => round.size >= 4
+    :still | :drift | :clatter => false
+  }
+}
+
 fn name(round: [Bar]) -> Rhythm {
   claim result.is_repeating()
+  claim if has_landing(round) { describes(result, round) }
 
   ringing_bars = round.count(bar => not bar.landings.is_empty())
   match round.size {
@@ -143,6 +186,13 @@ fn name(round: [Bar]) -> Rhythm {
 
 pub fn Verdict.rhythm(self) -> Rhythm? {
   claim (result is some(rhythm) and rhythm.is_repeating()) == (self is :repeating(_))
+  claim if self is :repeating(round) and any bar in round { rings(bar) } {
+    every rhythm: Rhythm { (result == rhythm) == describes(rhythm, round) }
+  }
+
+  claim (result is none) == (self is :listening(_))
+  claim (result == Rhythm.still) == (self is :still)
+  claim (result == Rhythm.drift) == (self is :drifting)
 
   match self {
     :listening(_) => none
@@ -157,6 +207,15 @@ pub fn Verdict.rhythm(self) -> Rhythm? {
 pub type Listener { pub readonly bars: List<Bar>, pub readonly verdict: Verdict }
   // So a label goes as soon as a bar breaks the round.
   claim if @verdict is :repeating(round) { ends_with_rounds(@bars, round, 4) }
+  claim if @verdict is :repeating(round) { is_shortest_round(round, @bars) }
+  // Nor does a label ever come late.
+  claim if @verdict is :listening(_) | :drifting | :clatter {
+    every length in 1..=6 { not has_come_around(@bars, length) }
+  }
+  claim (@verdict is :still) == has_sat_still(@bars)
+  claim if @verdict is :drifting | :clatter { @bars.size >= 12 }
+  claim if @verdict is :listening(_) { @bars.size < 30 }
+  claim @bars.size <= 30
 
 pub fn Listener.new() -> Listener { Listener { bars: [], verdict: :listening(0) } }
 
