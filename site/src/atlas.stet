@@ -2,7 +2,7 @@
 import json { Json }
 import ./cups { Cup }
 import ./rhythm { Rhythm }
-import ./setting { Setting }
+import ./setting { Setting, Spot }
 
 // How many steps of speed or force a region spreads from the setting where it was found.
 pub const reach = 12
@@ -17,9 +17,14 @@ pub data Find is Json { setting: Setting, pattern: Pattern }
 
 pub fn Find.rhythm_of(self, cup: Cup) -> Rhythm { @pattern[Int(cup)] }
 
-pub fn squared_distance(a: Setting, b: Setting) -> Int {
-  (across, up) = (Int(a.speed) - b.speed, Int(a.force) - b.force)
+fn Find.squared_distance(self, place: Spot) -> Int {
+  center = @setting.spot()
+  (across, up) = (Int(center.across) - place.across, Int(center.up) - place.up)
   across * across + up * up
+}
+
+fn Find.is_within(self, steps: Int, place: Spot) -> Bool {
+  @squared_distance(place) <= (steps * 100) * (steps * 100)
 }
 
 // The latest find comes last. What the cups do can depend on how the control got there, so one
@@ -30,18 +35,22 @@ pub Atlas is Json
 pub fn Atlas.new() -> Atlas { Atlas {} }
 
 // A place belongs to the nearest find that reaches it, and in a tie to the latest.
-pub fn Atlas.region_at(self, place: Setting) -> Find? {
-  claim (result is none)
-    == every find in @finds { squared_distance(find.setting, place) > reach * reach }
+pub fn Atlas.region_at(self, place: Spot) -> Find? {
+  claim (result is none) == every find in @finds { not find.is_within(reach, place) }
   claim if result is some(region) {
     @finds.has(region) and every find in @finds {
-      squared_distance(region.setting, place) <= squared_distance(find.setting, place)
+      region.squared_distance(place) <= find.squared_distance(place)
     }
   }
 
   latest_first = @finds.reversed()
-  nearest = try latest_first.min_by(find => squared_distance(find.setting, place))
-  if squared_distance(nearest.setting, place) <= reach * reach { nearest } else { none }
+  nearest = try latest_first.min_by(find => find.squared_distance(place))
+  if nearest.is_within(reach, place) { nearest } else { none }
+}
+
+// A click on a region goes to the very setting where its pattern was heard.
+pub fn Atlas.setting_for(self, click: Spot) -> Setting {
+  @region_at(click)?.setting else click.nearest_setting()
 }
 
 pub fn Atlas.record(edit self, heard: Find) {
@@ -51,12 +60,12 @@ pub fn Atlas.record(edit self, heard: Find) {
 
   // The pattern ends up on the map, at its setting or close by.
   claim any find in @finds {
-    find.pattern == heard.pattern
-      and squared_distance(find.setting, heard.setting) <= crowding * crowding
+    find.pattern == heard.pattern and find.is_within(crowding, heard.setting.spot())
   }
 
-  if @region_at(heard.setting) is some(region) and region.pattern == heard.pattern {
-    if squared_distance(region.setting, heard.setting) <= crowding * crowding { return }
+  place = heard.setting.spot()
+  if @region_at(place) is some(region) and region.pattern == heard.pattern {
+    if region.is_within(crowding, place) { return }
   }
 
   @finds.retain(find => find != heard)

@@ -13,10 +13,10 @@ fn atlas_of(finds: [Find]) -> Atlas {
 test "a place belongs to the nearest find, up to twelve steps away" {
   (left, right) = (find_at(150, 40, :limp), find_at(161, 40, :waltz))
   atlas = atlas_of([left, right])
-  expect atlas.region_at(Setting { speed: 155, force: 45 }) == left
-  expect atlas.region_at(Setting { speed: 156, force: 45 }) == right
-  expect atlas.region_at(Setting { speed: 150, force: 52 }) == left
-  expect atlas.region_at(Setting { speed: 150, force: 53 }) is none
+  expect atlas.region_at(Setting { speed: 155, force: 45 }.spot()) == left
+  expect atlas.region_at(Setting { speed: 156, force: 45 }.spot()) == right
+  expect atlas.region_at(Setting { speed: 150, force: 52 }.spot()) == left
+  expect atlas.region_at(Setting { speed: 150, force: 53 }.spot()) is none
 }
 
 test "a pattern is marked again only at a distance, and counts once" {
@@ -27,7 +27,7 @@ test "a pattern is marked again only at a distance, and counts once" {
 
 test "a setting with two patterns keeps both, and shows the latest" {
   (first, second) = (find_at(150, 40, :limp), find_at(150, 40, :waltz))
-  expect atlas_of([first, second]).region_at(first.setting) == second
+  expect atlas_of([first, second]).region_at(first.setting.spot()) == second
   expect atlas_of([first, second, first]).finds == [second, first]
 }
 

@@ -1,5 +1,5 @@
 // Where settings lie on the control's pad. Speed goes to the right, and force goes up.
-import ./setting { Setting, fastest, hardest, slowest }
+import ./setting { Setting, Spot, fastest, hardest, slowest }
 
 // The length on the pad of one step of speed or of force.
 pub const step = 4.0
@@ -14,12 +14,15 @@ pub fn point_of(chosen: Setting) -> Point {
   Point { x: F64(chosen.speed - slowest) * step, y: height - F64(chosen.force) * step }
 }
 
-pub fn setting_at(point: Point) -> Setting {
-  Setting {
-    speed: (F64(slowest) + point.x / step).round().to_int_clamped(slowest, fastest),
-    force: ((height - point.y) / step).round().to_int_clamped(0, hardest),
+pub fn spot_at(point: Point) -> Spot {
+  (speed, force) = (F64(slowest) + point.x / step, (height - point.y) / step)
+  Spot {
+    across: (speed * 100.0).round().to_int_clamped(slowest * 100, fastest * 100),
+    up: (force * 100.0).round().to_int_clamped(0, hardest * 100),
   }
 }
+
+pub fn setting_at(point: Point) -> Setting { spot_at(point).nearest_setting() }
 
 expect setting_at(Point { x: 0.0, y: 400.0 }) == Setting { speed: 120, force: 0 }
 expect setting_at(Point { x: 900.0, y: -50.0 }) == Setting { speed: 240, force: 100 }

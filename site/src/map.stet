@@ -12,10 +12,8 @@ import ./player
 // The map shows the whole shelf, or one cup.
 const layers: List<Cup?> = [none, :mug, :willow, :celadon, :rose, :gilt]
 
-// A click on a region goes to the very setting where its pattern was heard.
 fn choose(point: Point) {
-  place = geometry.setting_at(point)
-  player.move_control(discoveries.found.region_at(place)?.setting else place)
+  player.move_control(discoveries.found.setting_for(geometry.spot_at(point)))
 }
 
 table advice(is_running: Bool, is_mapped: Bool) -> Str {

@@ -33,6 +33,20 @@ test "a click on a region returns to its setting, and to its pattern" {
   expect reading(tab) == "150 18%"
 }
 
+// The setting that's nearest to each of these points isn't in the region that's drawn there.
+test "a click just inside a region's edge returns to that region" {
+  tab = open_with_finds()
+  for (x, y, expected) in [
+    (434.5, 206.6, "220 56%"), (101.5, 321.0, "150 18%"), (434.5, 145.4, "220 56%"),
+    (98.6, 324.0, "140 20%"),
+  ] {
+    tab.point_at(css(".pad"), x, y)
+    tab.pointer_down()
+    tab.pointer_up()
+    expect reading(tab) == expected
+  }
+}
+
 test "a drag reaches the settings inside a region, and a click on the knob stays there" {
   tab = open_with_finds()
   point_at(tab, 170, 30)

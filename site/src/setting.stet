@@ -17,3 +17,15 @@ pub data Setting is Json { speed: Speed, force: Force }
 pub fn Setting.nearest(speed: Int, force: Int) -> Setting {
   Setting { speed: speed.clamp(slowest, fastest), force: force.clamp(0, hardest) }
 }
+
+// A place on the map, which may lie between settings. It's measured in hundredths of a step.
+pub data Spot { across: Across, up: Up }
+
+type Across = Int where slowest * 100 <= it <= fastest * 100
+type Up = Int where 0 <= it <= hardest * 100
+
+pub fn Setting.spot(self) -> Spot { Spot { across: @speed * 100, up: @force * 100 } }
+
+pub fn Spot.nearest_setting(self) -> Setting {
+  Setting { speed: (@across + 50) / 100, force: (@up + 50) / 100 }
+}

@@ -15,25 +15,30 @@ fn is_inside(point: Point, outline: [Point]) -> Bool {
 // The settings are crowded into one corner, so that their shards meet.
 type Offset = Int where 0 <= it <= 30
 
+type Hundredths = Int where 0 <= it < 100
+
 fn setting_of(offsets: (Offset, Offset)) -> Setting {
   Setting { speed: 120 + offsets.0, force: offsets.1 }
 }
 
 test "a click inside a shard leads to that shard's find" (
   heard: List<((Offset, Offset), rhythm.Rhythm)>,
-  click: (Offset, Offset),
+  near: (Offset, Offset),
+  past: (Hundredths, Hundredths),
 ) {
   var found = atlas.Atlas()
   for (offsets, played) in heard {
     found.record(Find { setting: setting_of(offsets), pattern: List.filled(5, played) })
   }
 
+  corner = point_of(setting_of(near))
+  click = Point { x: corner.x + 0.04 * F64(past.0), y: corner.y - 0.04 * F64(past.1) }
   pieces = cut(found.finds)
   expect pieces.size == Set.of(found.finds.map(find => find.setting)).size
   for shard in pieces {
     expect is_inside(point_of(shard.find.setting), shard.outline)
-    if is_inside(point_of(setting_of(click)), shard.outline) {
-      expect found.region_at(setting_of(click)) == shard.find
+    if is_inside(click, shard.outline) {
+      expect found.region_at(geometry.spot_at(click)) == shard.find
     }
   }
 }
