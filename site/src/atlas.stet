@@ -34,22 +34,56 @@ pub Atlas is Json
 
 pub fn Atlas.new() -> Atlas { Atlas {} }
 
+// The claims have their own measure of squared distance, so that a slip in the code's can't hide.
+spec fn gap(find: Find, place: Spot) -> Int {
+  (find.setting.speed * 100 - place.across) * (find.setting.speed * 100 - place.across)
+    + (find.setting.force * 100 - place.up) * (find.setting.force * 100 - place.up)
+}
+
+spec fn reaches(find: Find, place: Spot) -> Bool { gap(find, place) <= 1200 * 1200 }
+
 // A place belongs to the nearest find that reaches it, and in a tie to the latest.
-pub fn Atlas.region_at(self, place: Spot) -> Find? {
-  claim (result is none) == every find in @finds { not find.is_within(reach, place) }
-  claim if result is some(region) {
-    @finds.has(region) and every find in @finds {
-      region.squared_distance(place) <= find.squared_distance(place)
-    }
+spec fn owns(finds: [Find], owner: Int, place: Spot) -> Bool {
+  0 <= owner < finds.size and reaches(finds[owner], place) and every other in 0..finds.size {
+    (own, theirs) = (gap(finds[owner], place), gap(finds[other], place))
+    own < theirs or (own == theirs and other <= owner)
   }
+}
+
+pub fn Atlas.region_at(self, place: Spot) -> Find? {
+  claim (result is none) == every find in @finds { not reaches(find, place) }
+  claim result is none or any i in 0..@finds.size { owns(@finds, i, place) and result == @finds[i] }
 
   latest_first = @finds.reversed()
   nearest = try latest_first.min_by(find => find.squared_distance(place))
   if nearest.is_within(reach, place) { nearest } else { none }
 }
 
+spec fn is_center(find: Find, place: Spot) -> Bool {
+  place.across == find.setting.speed * 100 and place.up == find.setting.force * 100
+}
+
+proof fn only_the_center_has_no_gap(find: Find, place: Spot) {
+  claim (gap(find, place) <= 0) == is_center(find, place)
+}
+
 // A click on a region goes to the very setting where its pattern was heard.
 pub fn Atlas.setting_for(self, click: Spot) -> Setting {
+  claim if any find in @finds { reaches(find, click) } {
+    any i in 0..@finds.size { owns(@finds, i, click) and result == @finds[i].setting }
+  } else {
+    result == click.nearest_setting()
+  }
+
+  // However crowded the map gets, every discovery's setting can still be clicked.
+  claim every find in @finds {
+    if is_center(find, click) { result == find.setting }
+  }
+
+  prove every find in @finds { (gap(find, click) <= 0) == is_center(find, click) } by {
+    only_the_center_has_no_gap(find, click)
+  }
+
   @region_at(click)?.setting else click.nearest_setting()
 }
 
@@ -58,10 +92,13 @@ pub fn Atlas.record(edit self, heard: Find) {
   claim every find in old @finds { @finds.has(find) }
   claim every find in @finds { find == heard or (old @finds).has(find) }
 
-  // The pattern ends up on the map, at its setting or close by.
-  claim any find in @finds {
-    find.pattern == heard.pattern and find.is_within(crowding, heard.setting.spot())
-  }
+  // The map shows the pattern at its setting, in a region that was found there or close by.
+  claim @region_at(heard.setting.spot()) is some(region)
+    and region.pattern == heard.pattern
+    and gap(region, heard.setting.spot()) <= 500 * 500
+
+  // The other finds keep their order, and so their ties.
+  claim @finds == old @finds or @finds == (old @finds).filter(find => find != heard) + [heard]
 
   place = heard.setting.spot()
   if @region_at(place) is some(region) and region.pattern == heard.pattern {
@@ -75,6 +112,10 @@ pub fn Atlas.record(edit self, heard: Find) {
 pub fn Atlas.pattern_count(self) -> Int { Set.of(@finds.map(find => find.pattern)).size }
 
 pub fn Atlas.latest_with(self, cup: Cup, rhythm: Rhythm) -> Find? {
+  // The book leads back only to where this cup did play this rhythm.
+  claim if result is some(find) { @finds.has(find) and find.pattern[Int(cup)] == rhythm }
+  claim (result is none) == every find in @finds { find.pattern[Int(cup)] != rhythm }
+
   @finds.last_where(find => find.rhythm_of(cup) == rhythm)
 }
 

@@ -19,6 +19,13 @@ test "a place belongs to the nearest find, up to twelve steps away" {
   expect atlas.region_at(Setting { speed: 150, force: 53 }.spot()) is none
 }
 
+test "a place midway between two finds belongs to the later one" {
+  (left, right) = (find_at(150, 40, :limp), find_at(160, 40, :waltz))
+  midway = Setting { speed: 155, force: 43 }.spot()
+  expect atlas_of([left, right]).setting_for(midway) == right.setting
+  expect atlas_of([right, left]).setting_for(midway) == left.setting
+}
+
 test "a pattern is marked again only at a distance, and counts once" {
   atlas = atlas_of([find_at(150, 40, :limp), find_at(153, 44, :limp), find_at(156, 40, :limp)])
   expect atlas.finds == [find_at(150, 40, :limp), find_at(156, 40, :limp)]

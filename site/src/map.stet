@@ -13,6 +13,8 @@ import ./player
 const layers: List<Cup?> = [none, :mug, :willow, :celadon, :rose, :gilt]
 
 fn choose(point: Point) {
+  claim player.control == (old discoveries.found).setting_for(geometry.spot_at(point))
+
   player.move_control(discoveries.found.setting_for(geometry.spot_at(point)))
 }
 

@@ -27,5 +27,7 @@ type Up = Int where 0 <= it <= hardest * 100
 pub fn Setting.spot(self) -> Spot { Spot { across: @speed * 100, up: @force * 100 } }
 
 pub fn Spot.nearest_setting(self) -> Setting {
+  claim -50 <= result.speed * 100 - @across <= 50 and -50 <= result.force * 100 - @up <= 50
+
   Setting { speed: (@across + 50) / 100, force: (@up + 50) / 100 }
 }
