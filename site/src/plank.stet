@@ -28,6 +28,10 @@ pub fn physics(cup: Cup, speed: Speed) -> Physics {
 // The shape of a jolt, which rises sharply and sinks back gently. It always takes a quarter of a
 // second, so it just fits between the fastest blows.
 pub fn swing(tick: Int, speed: Speed) -> Int {
+  require 0 <= tick <= ticks_per_blow
+  claim never panics
+  claim if tick == ticks_per_blow { result == 0 }
+
   done = F64(tick * fastest) / F64(ticks_per_blow * speed)
   if done >= 1.0 { return 0 }
 
@@ -40,6 +44,8 @@ pub fn swing(tick: Int, speed: Speed) -> Int {
 
 // What the swing is multiplied by to give the height of this cup's saucer.
 pub fn sway(cup: Cup, setting: Setting) -> Int {
+  claim never panics
+
   gain = flex(cup.position) * resonance(cup.grams, setting.speed)
   (F64(setting.force) * gain * 21.0).to_int() else panic("a sway is a small number")
 }

@@ -21,7 +21,7 @@ pub fn Landing.strength(self) -> F64 { min(F64(@impact) / 7e10, 1.0).sqrt() }
 pub data Place {
   cup: Cup,
   physics: Physics,
-  sway: Int = 0,
+  sway: Int,
   saucer: Saucer = Saucer { height: 0, speed: 0 },
   motion: Motion = Motion {},
   bar: Bar = Bar {},
@@ -33,12 +33,48 @@ spec fn lands(place: Place, swing: Int) -> Bool {
   not place.motion.is_seated and not clears(place.motion, swing * place.sway, place.physics.gravity)
 }
 
+// What a tick may do to a cup, as the plank moves to `swing`.
+spec fn moves_freely(was: Place, now: Place, swing: Int) -> Bool {
+  now.cup == was.cup
+    and now.saucer.height == swing * was.sway
+    and if clears(was.motion, now.saucer.height, was.physics.gravity) {
+      not now.motion.is_seated
+        and now.motion.height == was.motion.height + was.motion.speed - was.physics.gravity
+    } else {
+      now.motion.height == now.saucer.height and (now.motion.is_seated or not was.motion.is_seated)
+    }
+}
+
+spec fn stays_put(was: Place, now: Place) -> Bool {
+  now.cup == was.cup
+    and now.saucer.height == was.saucer.height
+    and now.motion.height == was.motion.height
+    and now.motion.is_seated == was.motion.is_seated
+}
+
+// A cup is never below its saucer, and a seated one moves with it.
+spec fn is_supported(place: Place) -> Bool {
+  if place.motion.is_seated {
+    place.motion.height == place.saucer.height and place.motion.speed == place.saucer.speed
+  } else {
+    place.motion.height >= place.saucer.height
+  }
+}
+
+spec fn is_tuned(place: Place, chosen: Setting) -> Bool {
+  place.physics == plank.physics(place.cup, chosen.speed)
+    and place.sway == plank.sway(place.cup, chosen)
+}
+
 fn Place.step(edit self, swing: Int, slot: Int) -> Size? {
   claim (result is not none) == lands(old self, swing)
-  claim @cup == old @cup
+  claim moves_freely(old self, self, swing) and is_supported(self)
+  claim identical(self, Place { ..old self, saucer: @saucer, motion: @motion, bar: @bar })
 
   // The listener is told of each landing, and of nothing else.
   claim @bar.landings == if result is none { old @bar.landings } else { old @bar.landings + [slot] }
+  claim @bar.was_airborne
+    == (old @bar.was_airborne or not old @motion.is_seated or not @motion.is_seated)
 
   height = swing * @sway
   @saucer = Saucer { height, speed: height - @saucer.height }
@@ -48,14 +84,33 @@ fn Place.step(edit self, swing: Int, slot: Int) -> Size? {
   impact
 }
 
+// A blow ends the cup's bar, and changes the driver's setting if `to` is a new one.
+fn Place.strike(edit self, from: Setting, to: Setting) {
+  // Neither a blow nor a new setting moves, unseats or lands a cup. Only the plank's swing does.
+  claim stays_put(old self, self)
+  claim if is_supported(old self) { is_supported(self) }
+  claim if is_tuned(old self, from) { is_tuned(self, to) }
+
+  // The cup keeps its real speed, apart from rounding.
+  claim (@motion.speed * to.speed - old @motion.speed * from.speed).abs() < to.speed
+
+  // No landing is carried over to the next bar, and no bar to the next setting.
+  claim @bar == Bar {}
+  claim if from == to { @listener.bars.last() == old @bar } else { @listener.bars.is_empty() }
+
+  @listener.hear(replace(edit @bar, Bar {}))
+  if from != to { @retune(from, to) }
+}
+
 // Listening starts afresh, so that a rhythm is always credited to the setting that made it.
 fn Place.retune(edit self, from: Setting, to: Setting) {
   @physics = plank.physics(@cup, to.speed)
   @sway = plank.sway(@cup, to)
   @listener = Listener()
 
-  // The ticks change length, and the cup has to keep its real speed.
+  // The ticks change length, and the cup and its saucer have to keep their real speeds.
   @motion.speed = @motion.speed * from.speed / to.speed
+  @saucer.speed = @saucer.speed * from.speed / to.speed
 }
 
 pub type Shelf {
@@ -64,11 +119,18 @@ pub type Shelf {
   pub readonly time: Int = 0,
   pub readonly tick: Size = 0,
 }
+  claim @places.size == Cup.all.size and every i in 0..@places.size { Int(@places[i].cup) == i }
+  claim every place in @places { is_supported(place) and is_tuned(place, @setting) }
 
 // It begins with a blow of no force, during which the hammer is raised.
 pub fn Shelf.new() -> Shelf {
   idle = Setting { speed: setting.slowest, force: 0 }
-  places = Cup.all.map(cup => Place { cup, physics: plank.physics(cup, idle.speed) })
+  places = Cup.all.map(cup => Place {
+    cup,
+    physics: plank.physics(cup, idle.speed),
+    sway: plank.sway(cup, idle),
+  })
+
   Shelf { setting: idle, places }
 }
 
@@ -76,22 +138,41 @@ pub fn Shelf.new() -> Shelf {
 pub fn Shelf.run_until(edit self, time: Int, wanted: Setting) -> Events {
   var events = Events {}
   while @time < time {
-    phase = @tick % ticks_per_blow
-    events.landings.append(@step(plank.swing(phase + 1, @setting.speed), phase / ticks_per_slot))
-    if @tick % ticks_per_blow == 0 {
-      @strike(wanted)
-      if wanted.force > 0 { events.blows.push(Blow { time: @time, force: wanted.force }) }
+    events.landings.append(@step(wanted))
+    if @tick % ticks_per_blow == 0 and wanted.force > 0 {
+      events.blows.push(Blow { time: @time, force: wanted.force })
     }
   }
 
   events
 }
 
-fn Shelf.step(edit self, swing: Int, slot: Int) -> List<Landing> {
-  // Each cup that lands is reported once, and no other cup is.
-  claim result.map(landing => landing.cup)
-    == (old @places).filter(place => lands(place, swing)).map(place => place.cup)
+// Where the plank will be after the next tick.
+spec fn next_swing(shelf: Shelf) -> Int {
+  plank.swing(shelf.tick % ticks_per_blow + 1, shelf.setting.speed)
+}
 
+// Moves on by one tick, and then strikes a blow if one is due.
+fn Shelf.step(edit self, wanted: Setting) -> List<Landing> {
+  // Each cup that lands is reported once, at this tick, and no other cup is.
+  claim result.map(landing => landing.cup)
+    == (old @places).filter(place => lands(place, next_swing(old self))).map(place => place.cup)
+  claim every landing in result { landing.tick == @tick and landing.time == @time }
+
+  claim every i in 0..@places.size {
+    moves_freely((old @places)[i], @places[i], next_swing(old self))
+  }
+
+  claim @tick == old @tick + 1 and @time == old @time + plank.tick_nanoseconds(old @setting.speed)
+  claim @setting == if @tick % ticks_per_blow == 0 { wanted } else { old @setting }
+
+  // The plank is level at a blow, so a new setting never makes a saucer jump.
+  claim if @tick % ticks_per_blow == 0 {
+    every place in @places { place.saucer.height == 0 }
+  }
+
+  phase = @tick % ticks_per_blow
+  swing = plank.swing(phase + 1, @setting.speed)
   tick_length = plank.tick_nanoseconds(@setting.speed)
   @tick += 1
   @time += tick_length
@@ -100,23 +181,34 @@ fn Shelf.step(edit self, swing: Int, slot: Int) -> List<Landing> {
   for at, edit place in @places {
     invariant landings.map(landing => landing.cup)
       == (old @places)[..at].filter(it => lands(it, swing)).map(it => it.cup)
+    invariant every i in 0..at {
+      is_supported(@places[i])
+        and is_tuned(@places[i], @setting)
+        and moves_freely((old @places)[i], @places[i], swing)
+    }
 
-    if place.step(swing, slot) is some(speed) {
+    if place.step(swing, phase / ticks_per_slot) is some(speed) {
       impact = speed * 1_000_000 / tick_length
       landings.push(Landing { cup: place.cup, time: @time, tick: @tick, impact })
     }
   }
 
-  landings
-}
+  if @tick % ticks_per_blow == 0 {
+    spec moved = @places
+    for at, edit place in @places {
+      invariant every i in 0..at {
+        is_supported(@places[i])
+          and is_tuned(@places[i], wanted)
+          and stays_put(moved[i], @places[i])
+      }
 
-fn Shelf.strike(edit self, wanted: Setting) {
-  for edit place in @places {
-    place.listener.hear(replace(edit place.bar, Bar {}))
-    if wanted != @setting { place.retune(@setting, wanted) }
+      place.strike(@setting, wanted)
+    }
+
+    @setting = wanted
   }
 
-  @setting = wanted
+  landings
 }
 
 // Each cup's rhythm, from left to right, once all of them are known.
