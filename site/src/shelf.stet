@@ -134,10 +134,61 @@ pub fn Shelf.new() -> Shelf {
   Shelf { setting: idle, places }
 }
 
+// Where the plank will be after the next tick.
+spec fn next_swing(shelf: Shelf) -> Int {
+  plank.swing(shelf.tick % ticks_per_blow + 1, shelf.setting.speed)
+}
+
+// The cups that will land in the next tick, each with that tick.
+spec fn next_landings(shelf: Shelf) -> [(Cup, Int)] {
+  shelf.places
+    .filter(place => lands(place, next_swing(shelf)))
+    .map(place => (place.cup, shelf.tick + 1))
+}
+
+fn stepped(shelf: Shelf, wanted: Setting) -> Shelf {
+  var next = copy shelf
+  _ = next.step(wanted)
+  next
+}
+
+pub spec fn after_ticks(shelf: Shelf, wanted: Setting, ticks: Int) -> Shelf {
+  if ticks <= 0 { shelf } else { stepped(after_ticks(shelf, wanted, ticks - 1), wanted) }
+}
+
+// Every landing of the next `ticks` ticks, in order.
+pub spec fn landings_within(shelf: Shelf, wanted: Setting, ticks: Int) -> [(Cup, Int)] {
+  if ticks <= 0 { return [] }
+  landings_within(shelf, wanted, ticks - 1) + next_landings(after_ticks(shelf, wanted, ticks - 1))
+}
+
+pub spec fn who_and_when(landings: [Landing]) -> [(Cup, Int)] {
+  landings.map(landing => (landing.cup, Int(landing.tick)))
+}
+
 // Runs until `time`. A blow can't be changed once it's struck, so `wanted` applies from the next.
 pub fn Shelf.run_until(edit self, time: Int, wanted: Setting) -> Events {
+  // Nothing happens but one step after another, and all of their landings are reported.
+  claim identical(self, after_ticks(old self, wanted, @tick - old @tick))
+  claim who_and_when(result.landings) == landings_within(old self, wanted, @tick - old @tick)
+
+  // So no landing can be reported by two runs.
+  claim every landing in result.landings {
+    old @tick < landing.tick <= @tick and old @time < landing.time <= @time
+  }
+
+  // It stops within a tick of `time`, and has the wanted setting if it came to a blow.
+  claim @tick >= old @tick
+    and if time <= old @time { @tick == old @tick } else { time <= @time < time + 260_417 }
+  claim @setting
+    == if @tick / ticks_per_blow > old @tick / ticks_per_blow { wanted } else { old @setting }
+
   var events = Events {}
   while @time < time {
+    invariant @tick >= old @tick and @time >= old @time
+    invariant identical(self, after_ticks(old self, wanted, @tick - old @tick))
+    invariant who_and_when(events.landings) == landings_within(old self, wanted, @tick - old @tick)
+
     events.landings.append(@step(wanted))
     if @tick % ticks_per_blow == 0 and wanted.force > 0 {
       events.blows.push(Blow { time: @time, force: wanted.force })
@@ -147,16 +198,10 @@ pub fn Shelf.run_until(edit self, time: Int, wanted: Setting) -> Events {
   events
 }
 
-// Where the plank will be after the next tick.
-spec fn next_swing(shelf: Shelf) -> Int {
-  plank.swing(shelf.tick % ticks_per_blow + 1, shelf.setting.speed)
-}
-
 // Moves on by one tick, and then strikes a blow if one is due.
 fn Shelf.step(edit self, wanted: Setting) -> List<Landing> {
   // Each cup that lands is reported once, at this tick, and no other cup is.
-  claim result.map(landing => landing.cup)
-    == (old @places).filter(place => lands(place, next_swing(old self))).map(place => place.cup)
+  claim who_and_when(result) == next_landings(old self)
   claim every landing in result { landing.tick == @tick and landing.time == @time }
 
   claim every i in 0..@places.size {
@@ -179,8 +224,8 @@ fn Shelf.step(edit self, wanted: Setting) -> List<Landing> {
 
   var landings = List<Landing>()
   for at, edit place in @places {
-    invariant landings.map(landing => landing.cup)
-      == (old @places)[..at].filter(it => lands(it, swing)).map(it => it.cup)
+    invariant who_and_when(landings)
+      == (old @places)[..at].filter(it => lands(it, swing)).map(it => (it.cup, old @tick + 1))
     invariant every i in 0..at {
       is_supported(@places[i])
         and is_tuned(@places[i], @setting)
