@@ -5,6 +5,8 @@ import ./plank { ticks_per_blow }
 import ./rhythm { Bar, Listener, Rhythm }
 import ./setting { Setting }
 
+part shelf_lemmas
+
 // Two landings are the same if they come in the same 48th of their blows, which is 5 to 10 ms.
 const ticks_per_slot = ticks_per_blow / 48
 
@@ -113,14 +115,45 @@ fn Place.retune(edit self, from: Setting, to: Setting) {
   @saucer.speed = @saucer.speed * from.speed / to.speed
 }
 
+// Which 48th of its blow a landing came in. Its tick is counted as that tick ends.
+spec fn slot_of(landing: Landing) -> Int {
+  (landing.tick - 1) % ticks_per_blow * 48 / ticks_per_blow
+}
+
+// When a cup landed during one blow.
+spec fn slots_of(landings: [Landing], cup: Cup, blow: Int) -> [Int] {
+  landings
+    .filter(landing => landing.cup == cup and (landing.tick - 1) / ticks_per_blow == blow)
+    .map(landing => slot_of(landing))
+}
+
+// Whether the cup's bar has its landings in `blow`, and its listener has those of the blows before,
+// back to `since`.
+spec fn has_heard(place: Place, landings: [Landing], since: Int, blow: Int) -> Bool {
+  bars = place.listener.bars
+  place.bar.landings == slots_of(landings, place.cup, blow)
+    and bars.size == min(blow - since, 30)
+    and every i in 0..bars.size {
+      bars[i].landings == slots_of(landings, place.cup, blow - bars.size + i)
+    }
+}
+
 pub type Shelf {
   pub readonly setting: Setting,
   pub readonly places: List<Place>,
   pub readonly time: Int = 0,
   pub readonly tick: Size = 0,
+
+  // Every landing that a run has returned, and the blow at which the setting last changed.
+  reported: ProofOnly<List<Landing>> = proof_only([]),
+  tuned_at: ProofOnly<Int> = proof_only(0),
 }
   claim @places.size == Cup.all.size and every i in 0..@places.size { Int(@places[i].cup) == i }
   claim every place in @places { is_supported(place) and is_tuned(place, @setting) }
+  claim every landing in @reported { 0 < landing.tick <= @tick }
+  claim every place in @places {
+    has_heard(place, @reported, @tuned_at, @tick / ticks_per_blow)
+  }
 
 // It begins with a blow of no force, during which the hammer is raised.
 pub fn Shelf.new() -> Shelf {
@@ -170,6 +203,7 @@ pub spec fn who_and_when(landings: [Landing]) -> [(Cup, Int)] {
 pub fn Shelf.run_until(edit self, time: Int, wanted: Setting) -> Events {
   // Nothing happens but one step after another, and all of their landings are reported.
   claim identical(self, after_ticks(old self, wanted, @tick - old @tick))
+  claim @reported == old @reported + result.landings
   claim who_and_when(result.landings) == landings_within(old self, wanted, @tick - old @tick)
 
   // So no landing can be reported by two runs.
@@ -203,6 +237,7 @@ fn Shelf.step(edit self, wanted: Setting) -> List<Landing> {
   // Each cup that lands is reported once, at this tick, and no other cup is.
   claim who_and_when(result) == next_landings(old self)
   claim every landing in result { landing.tick == @tick and landing.time == @time }
+  claim @reported == old @reported + result
 
   claim every i in 0..@places.size {
     moves_freely((old @places)[i], @places[i], next_swing(old self))
@@ -210,6 +245,7 @@ fn Shelf.step(edit self, wanted: Setting) -> List<Landing> {
 
   claim @tick == old @tick + 1 and @time == old @time + plank.tick_nanoseconds(old @setting.speed)
   claim @setting == if @tick % ticks_per_blow == 0 { wanted } else { old @setting }
+  claim @tuned_at == if @setting == old @setting { old @tuned_at } else { @tick / ticks_per_blow }
 
   // The plank is level at a blow, so a new setting never makes a saucer jump.
   claim if @tick % ticks_per_blow == 0 {
@@ -232,22 +268,37 @@ fn Shelf.step(edit self, wanted: Setting) -> List<Landing> {
         and moves_freely((old @places)[i], @places[i], swing)
     }
 
+    invariant every landing in landings { landing.tick == @tick and Int(landing.cup) < at }
+    invariant every i in 0..@places.size {
+      has_heard(@places[i], @reported + landings, @tuned_at, old @tick / ticks_per_blow)
+    }
+
     if place.step(swing, phase / ticks_per_slot) is some(speed) {
       impact = speed * 1_000_000 / tick_length
-      landings.push(Landing { cup: place.cup, time: @time, tick: @tick, impact })
+      landing = Landing { cup: place.cup, time: @time, tick: @tick, impact }
+      proof a_landing_adds_one_slot(@reported + landings, landing)
+      landings.push(landing)
     }
   }
 
+  @reported = proof_only(@reported + landings)
   if @tick % ticks_per_blow == 0 {
+    if wanted != @setting { @tuned_at = proof_only(@tick / ticks_per_blow) }
     spec moved = @places
+    prove every place in moved {
+      has_heard(place, @reported, old @tuned_at, @tick / ticks_per_blow - 1)
+    }
+
     for at, edit place in @places {
       invariant every i in 0..at {
         is_supported(@places[i])
           and is_tuned(@places[i], wanted)
           and stays_put(moved[i], @places[i])
+          and has_heard(@places[i], @reported, @tuned_at, @tick / ticks_per_blow)
       }
 
       place.strike(@setting, wanted)
+      proof a_blow_starts_a_bar(moved[at], place, @reported, old @tuned_at, @tick / ticks_per_blow)
     }
 
     @setting = wanted
@@ -256,8 +307,31 @@ fn Shelf.step(edit self, wanted: Setting) -> List<Landing> {
   landings
 }
 
+// A cup's rhythm is a repeating one only if its last four rounds of reported landings were the
+// same, and were all played at the driver's present setting.
+pub proof fn a_label_is_earned(shelf: Shelf, place: Place, round: List<Bar>) {
+  require shelf.places.has(place), place.listener.verdict == :repeating(round)
+
+  spec blows = shelf.tick / ticks_per_blow
+  claim shelf.tuned_at <= blows - 4 * round.size
+  claim every back in 1..=4 {
+    every i in 0..round.size {
+      slots_of(shelf.reported, place.cup, blows - back * round.size + i) == round[i].landings
+    }
+  }
+}
+
 // Each cup's rhythm, from left to right, once all of them are known.
 pub fn Shelf.pattern(self) -> List<Rhythm>? {
+  claim (result is none) == any place in @places { place.listener.verdict is :listening(_) }
+  claim if result is some(named) {
+    named.size == @places.size
+      and every i in 0..named.size { @places[i].listener.verdict.rhythm() == named[i] }
+  }
+
+  // A player who holds the control still is never kept waiting for more than thirty blows.
+  claim if @tick / ticks_per_blow >= @tuned_at + 30 { result is not none }
+
   rhythms = @places.filter_map(place => place.listener.verdict.rhythm())
   if rhythms.size == @places.size { rhythms } else { none }
 }
