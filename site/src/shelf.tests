@@ -143,6 +143,66 @@ test "a repeating label is backed by four rounds of the landings that were repor
   }
 }
 
+// A plain model of a label. It gives the fewest blows whose landings have just come four times,
+// from the blow `since` up to the blow `now`.
+fn model_round(landings: [Landing], cup: Cup, since: Int, now: Int) -> Int? {
+  [1, 2, 3, 4, 5, 6].first_where(length => {
+    latest = slots(landings, cup, now - length, length)
+    since <= now - 4 * length
+      and not latest.is_empty()
+      and [2, 3, 4].all(back => slots(landings, cup, now - back * length, length) == latest)
+  })
+}
+
+// Holds each setting for some blows, and compares the labels with the model halfway through each
+// one. It returns the lengths of the rounds that it met.
+fn compare_labels(holds: [(Setting, Int)]) -> Set<Int> {
+  var shelf = Shelf(), lengths = Set<Int>(), since = 0, blow = 0
+  var landings = Cup.all.map(_ => List<Landing>())
+  for (wanted, blows) in holds {
+    if wanted != shelf.setting { since = blow + 1 }
+    for _ in 0..blows {
+      blow += 1
+      while shelf.tick < blow * ticks_per_blow + ticks_per_blow / 2 {
+        for landing in shelf.run_until(shelf.time + second / 20, wanted).landings {
+          landings[Int(landing.cup)].push(landing)
+        }
+      }
+
+      for place in shelf.places {
+        labeled: Int? = if place.listener.verdict is :repeating(round) { round.size } else { none }
+        expect labeled == model_round(landings[Int(place.cup)], place.cup, since, blow)
+        if labeled is some(length) { _ = lengths.add(length) }
+      }
+    }
+  }
+
+  lengths
+}
+
+test "rounds of every length are labeled just when their landings have come four times" {
+  holds = [
+    (Setting { speed: 120, force: 93 }, 32),
+    (Setting { speed: 122, force: 90 }, 3),
+    (Setting { speed: 123, force: 82 }, 32),
+    (Setting { speed: 123, force: 0 }, 6),
+  ]
+  expect compare_labels(holds).size == 6
+}
+
+// At each of these, one cup keeps finding a round and losing it again.
+test "a label that comes and goes follows the landings" {
+  (speed, force) = each((179, 59), (196, 72), (184, 57))
+  expect compare_labels([(Setting.nearest(speed, force), 60)]).size >= 3
+}
+
+test "the labels follow the landings for long enough to hear the longest round" (
+  first: Setting,
+  next: Setting,
+) {
+  _ = compare_labels([(first, 5), (next, 32)])
+}
+
 // Some cups are thrown at these forces, and some aren't.
 type GentleForce = Int where 5 <= it <= 20
 
