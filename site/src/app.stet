@@ -8,13 +8,18 @@ import ./map { RhythmMap }
 import ./player
 import ./scene { Scene }
 import ./score { Score }
+import ./shelf { Shelf }
 import ./speaker { Speaker }
 import ./web_audio { WebAudio }
 
 with Speaker = WebAudio {}
 
-// No handler can ring a cup by itself.
+// No handler can ring a cup by itself. The only way to a chime is to move the page's own shelf on.
 claim never uses Speaker.chime except [speaker.play]
+claim never uses speaker.play except [player.play_until]
+
+// Nor can one move the shelf on and leave its landings unheard.
+claim never uses Shelf.run_until except [speaker.play]
 
 view Page() {
   <main>

@@ -53,10 +53,21 @@ task animate {
 }
 
 fn play_until(time: Int) {
-  Speaker.keep_time(@tea_shelf.time)
-  events = @tea_shelf.run_until(time, @next_blow)
-  if not @is_muted { speaker.play(events) }
-  if events.landings.is_empty() { return }
+  // The shelf that's heard is the one that's drawn.
+  claim if old @is_muted {
+    speaker.chimes().is_empty()
+  } else {
+    @tea_shelf.reported == (old @tea_shelf).reported + speaker.chimes()
+  }
+
+  // A running driver takes the control's setting at its next blow.
+  claim if old @is_running
+      and @tea_shelf.tick / ticks_per_blow > (old @tea_shelf).tick / ticks_per_blow {
+    @tea_shelf.setting == old @control
+  }
+
+  landings = speaker.play(edit @tea_shelf, time, @next_blow, @is_muted)
+  if landings.is_empty() { return }
   oldest = @tea_shelf.tick - blows_remembered * ticks_per_blow
-  @recent_landings = @recent_landings.filter(landing => landing.tick >= oldest) + events.landings
+  @recent_landings = @recent_landings.filter(landing => landing.tick >= oldest) + landings
 }

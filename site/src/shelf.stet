@@ -145,7 +145,7 @@ pub type Shelf {
   pub readonly tick: Size = 0,
 
   // Every landing that a run has returned, and the blow at which the setting last changed.
-  reported: ProofOnly<List<Landing>> = proof_only([]),
+  pub readonly reported: ProofOnly<List<Landing>> = proof_only([]),
   tuned_at: ProofOnly<Int> = proof_only(0),
 }
   claim @places.size == Cup.all.size and every i in 0..@places.size { Int(@places[i].cup) == i }
@@ -185,17 +185,17 @@ fn stepped(shelf: Shelf, wanted: Setting) -> Shelf {
   next
 }
 
-pub spec fn after_ticks(shelf: Shelf, wanted: Setting, ticks: Int) -> Shelf {
+spec fn after_ticks(shelf: Shelf, wanted: Setting, ticks: Int) -> Shelf {
   if ticks <= 0 { shelf } else { stepped(after_ticks(shelf, wanted, ticks - 1), wanted) }
 }
 
 // Every landing of the next `ticks` ticks, in order.
-pub spec fn landings_within(shelf: Shelf, wanted: Setting, ticks: Int) -> [(Cup, Int)] {
+spec fn landings_within(shelf: Shelf, wanted: Setting, ticks: Int) -> [(Cup, Int)] {
   if ticks <= 0 { return [] }
   landings_within(shelf, wanted, ticks - 1) + next_landings(after_ticks(shelf, wanted, ticks - 1))
 }
 
-pub spec fn who_and_when(landings: [Landing]) -> [(Cup, Int)] {
+spec fn who_and_when(landings: [Landing]) -> [(Cup, Int)] {
   landings.map(landing => (landing.cup, Int(landing.tick)))
 }
 

@@ -1,5 +1,6 @@
 // Turns what happened on the shelf into sounds.
-import ./shelf { Blow, Events, Landing }
+import ./setting { Setting }
+import ./shelf { Blow, Landing, Shelf }
 
 pub port Speaker {
   // A browser allows sound only after a click or a key press, so each of those calls this.
@@ -11,13 +12,30 @@ pub port Speaker {
   chime(landing: Landing)
 }
 
-pub fn play(events: Events) {
-  // Each chime comes from exactly one landing, and each landing has its chime.
-  claim Speaker.chime.calls.map(call => call.args.landing) == events.landings
+// Runs the shelf until `time`, sounds what happens, and returns the landings. It takes the shelf
+// and not a list of landings, so that a caller can't make one up or play one twice.
+pub fn play(edit tea_shelf: Shelf, time: Int, wanted: Setting, is_muted: Bool) -> List<Landing> {
+  // Each chime comes from exactly one new landing, and each of those has its chime.
+  claim tea_shelf.reported == old tea_shelf.reported + result
+  claim chimes() == if is_muted { [] } else { result }
 
-  for blow in events.blows { Speaker.thud(blow) }
-  for landing in events.landings { Speaker.chime(landing) }
+  // The speaker is told the time first, and is never asked for a chime that's already past.
+  claim before Speaker.chime(landing) {
+    last Speaker.keep_time(now) returned _ and now < landing.time
+  }
+
+  Speaker.keep_time(tea_shelf.time)
+  events = tea_shelf.run_until(time, wanted)
+  if not is_muted {
+    for blow in events.blows { Speaker.thud(blow) }
+    for landing in events.landings { Speaker.chime(landing) }
+  }
+
+  events.landings
 }
+
+// The landings that the speaker has been asked to ring.
+pub spec fn chimes() -> [Landing] { Speaker.chime.calls.map(call => call.args.landing) }
 
 // Frames come unevenly, so a sound is booked this many seconds ahead, to play exactly in time.
 const lead = 0.03
