@@ -43,6 +43,12 @@ const lead = 0.03
 // Gives what to add to the shelf's time to get the audio clock's. It keeps the last offset for as
 // long as it can, since every change is a stumble in the rhythm.
 pub fn clock_offset(last_offset: F64, shelf_seconds: F64, audio_seconds: F64) -> F64 {
+  // For the first thirty years, the shelf's present is never in the audio clock's past, where a
+  // sound would play late, nor an eighth of a second ahead of it.
+  claim if 0.0 <= shelf_seconds <= 1e9 and 0.0 <= audio_seconds <= 1e9 {
+    0.0 < shelf_seconds + result - audio_seconds < 0.125
+  }
+
   ahead = shelf_seconds + last_offset - audio_seconds
   if 0.0 < ahead < 4.0 * lead { last_offset } else { audio_seconds + lead - shelf_seconds }
 }
