@@ -12,6 +12,11 @@ pub live playing = find_playing()
 
 // The pattern that's playing, once the driver is at the control's setting and every cup is named.
 fn find_playing() -> Find? {
+  // A pattern is credited to the setting that played it, and not to one that's yet to be struck.
+  claim if result is some(find) {
+    find.setting == player.tea_shelf.setting and player.tea_shelf.pattern() == find.pattern
+  }
+
   if not player.is_running or player.tea_shelf.setting != player.control { return none }
   Find { setting: player.control, pattern: try player.tea_shelf.pattern() }
 }

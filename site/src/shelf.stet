@@ -2,7 +2,7 @@
 import ./cups { Cup }
 import ./motion { Motion, Physics, Saucer, clears }
 import ./plank { ticks_per_blow }
-import ./rhythm { Bar, Listener, Rhythm }
+import ./rhythm { Bar, Listener, Rhythm, rings }
 import ./setting { Setting }
 
 part shelf_lemmas
@@ -132,9 +132,11 @@ spec fn slots_of(landings: [Landing], cup: Cup, blow: Int) -> [Int] {
 spec fn has_heard(place: Place, landings: [Landing], since: Int, blow: Int) -> Bool {
   bars = place.listener.bars
   place.bar.landings == slots_of(landings, place.cup, blow)
+    and (place.bar.was_airborne or not rings(place.bar))
     and bars.size == min(blow - since, 30)
     and every i in 0..bars.size {
       bars[i].landings == slots_of(landings, place.cup, blow - bars.size + i)
+        and (bars[i].was_airborne or not rings(bars[i]))
     }
 }
 
@@ -318,6 +320,15 @@ pub proof fn a_label_is_earned(shelf: Shelf, place: Place, round: List<Bar>) {
     every i in 0..round.size {
       slots_of(shelf.reported, place.cup, blows - back * round.size + i) == round[i].landings
     }
+  }
+}
+
+// A cup that has rung in the last four whole blows is never said to be sitting still.
+pub proof fn a_still_cup_is_silent(shelf: Shelf, place: Place) {
+  require shelf.places.has(place), place.listener.verdict is :still
+
+  claim every back in 1..=4 {
+    slots_of(shelf.reported, place.cup, shelf.tick / ticks_per_blow - back).is_empty()
   }
 }
 
