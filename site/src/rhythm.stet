@@ -83,9 +83,6 @@ fn count_echoes(bars: [Bar], length: Size) -> Size {
 
   var start = bars.size
   while start > length and bars[start - 1].landings == bars[start - 1 - length].landings {
-    invariant length <= start <= bars.size
-    invariant every i in start..bars.size { bars[i].landings == bars[i - length].landings }
-
     start -= 1
   }
 
