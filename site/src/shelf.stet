@@ -47,6 +47,19 @@ spec fn moves_freely(was: Place, now: Place, swing: Int) -> Bool {
     }
 }
 
+// Whether two speeds, each in its own setting's ticks, are the same real speed apart from rounding.
+spec fn is_same_speed(first: Int, from: Setting, next: Int, to: Setting) -> Bool {
+  if from == to { next == first } else { (next * to.speed - first * from.speed).abs() < to.speed }
+}
+
+// A saucer's speed is how far it has just moved, and so is a flying cup's.
+spec fn has_true_speeds(was: Place, from: Setting, now: Place, to: Setting) -> Bool {
+  is_same_speed(now.saucer.height - was.saucer.height, from, now.saucer.speed, to)
+    and if clears(was.motion, now.saucer.height, was.physics.gravity) {
+      is_same_speed(now.motion.height - was.motion.height, from, now.motion.speed, to)
+    }
+}
+
 spec fn stays_put(was: Place, now: Place) -> Bool {
   now.cup == was.cup
     and now.saucer.height == was.saucer.height
@@ -93,8 +106,9 @@ fn Place.strike(edit self, from: Setting, to: Setting) {
   claim if is_supported(old self) { is_supported(self) }
   claim if is_tuned(old self, from) { is_tuned(self, to) }
 
-  // The cup keeps its real speed, apart from rounding.
-  claim (@motion.speed * to.speed - old @motion.speed * from.speed).abs() < to.speed
+  // The cup and its saucer keep their real speeds.
+  claim is_same_speed(old @motion.speed, from, @motion.speed, to)
+  claim is_same_speed(old @saucer.speed, from, @saucer.speed, to)
 
   // No landing is carried over to the next bar, and no bar to the next setting.
   claim @bar == Bar {}
@@ -181,6 +195,7 @@ spec fn next_landings(shelf: Shelf) -> [(Cup, Int)] {
     .map(place => (place.cup, shelf.tick + 1))
 }
 
+// This is only for the claims, which can't call a method that edits.
 fn stepped(shelf: Shelf, wanted: Setting) -> Shelf {
   var next = copy shelf
   _ = next.step(wanted)
@@ -203,6 +218,8 @@ spec fn who_and_when(landings: [Landing]) -> [(Cup, Int)] {
 
 // Runs until `time`. A blow can't be changed once it's struck, so `wanted` applies from the next.
 pub fn Shelf.run_until(edit self, time: Int, wanted: Setting) -> Events {
+  spec longest_tick = plank.tick_nanoseconds(setting.slowest)
+
   // Nothing happens but one step after another, and all of their landings are reported.
   claim identical(self, after_ticks(old self, wanted, @tick - old @tick))
   claim @reported == old @reported + result.landings
@@ -215,7 +232,7 @@ pub fn Shelf.run_until(edit self, time: Int, wanted: Setting) -> Events {
 
   // It stops within a tick of `time`, and has the wanted setting if it came to a blow.
   claim @tick >= old @tick
-    and if time <= old @time { @tick == old @tick } else { time <= @time < time + 260_417 }
+    and if time <= old @time { @tick == old @tick } else { time <= @time < time + longest_tick }
   claim @setting
     == if @tick / ticks_per_blow > old @tick / ticks_per_blow { wanted } else { old @setting }
 
@@ -243,6 +260,7 @@ fn Shelf.step(edit self, wanted: Setting) -> List<Landing> {
 
   claim every i in 0..@places.size {
     moves_freely((old @places)[i], @places[i], next_swing(old self))
+      and has_true_speeds((old @places)[i], old @setting, @places[i], @setting)
   }
 
   claim @tick == old @tick + 1 and @time == old @time + plank.tick_nanoseconds(old @setting.speed)
@@ -268,6 +286,7 @@ fn Shelf.step(edit self, wanted: Setting) -> List<Landing> {
       is_supported(@places[i])
         and is_tuned(@places[i], @setting)
         and moves_freely((old @places)[i], @places[i], swing)
+        and has_true_speeds((old @places)[i], @setting, @places[i], @setting)
     }
 
     invariant every landing in landings { landing.tick == @tick and Int(landing.cup) < at }
@@ -296,6 +315,7 @@ fn Shelf.step(edit self, wanted: Setting) -> List<Landing> {
         is_supported(@places[i])
           and is_tuned(@places[i], wanted)
           and stays_put(moved[i], @places[i])
+          and has_true_speeds((old @places)[i], @setting, @places[i], wanted)
           and has_heard(@places[i], @reported, @tuned_at, @tick / ticks_per_blow)
       }
 
