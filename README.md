@@ -17,24 +17,34 @@ A region always gives back its setting, and usually its pattern. The cups are ne
 
 ## Its rules
 
+The proofs about the page's own state rest on Stet's experimental model of vars and handlers. No proof says what a view draws.
+
 **Each chime comes from exactly one landing.**
-- Proved: a landing happens just when a cup in the air meets its saucer, and each tick reports the cups that landed, once each. The one function that can ask for a chime asks for one for each landing that it's given.
-- Only tested: that a frame passes each tick's landings to that function once, unless the page is muted, and what a chime's samples are.
-- Neither: the calls to Web Audio. Page tests run them, but don't listen.
+- Proved: a landing happens just when a cup in the air meets its saucer. Each frame asks the speaker for one chime for each landing in that frame, in order, or for none if the page is muted. The shelf's time is never set behind the audio clock, nor an eighth of a second ahead of it.
+- Checked by the compiler: nothing but a frame can ask for a chime or run the shelf, and only web_audio.stet can use the browser's sound. Nothing stops player.stet from replacing the whole shelf, which it doesn't do today.
+- Only tested: what the speaker hands to Web Audio. test/sound.mjs plays the built page, and checks that each landing that's drawn is booked once, whole, in its cup's voice and within 0.1 ms of its place in the rhythm. After a slow frame or a hidden tab the rhythm may stumble, and there it checks that no chime is lost, repeated or booked in the past. A chime's samples and loudness, and the hammer's thuds, are only tested too.
+- Neither: a real audio device. That script supplies the frames and the audio clock, and renders the sound offline.
+
+While a browser holds sound back, landings are silent, and their chimes aren't saved up.
 
 **A cup stays seated until the shelf drops away faster than it can fall.**
-- Proved: in a tick, a seated cup leaves exactly when its saucer ends up below where free fall would take the cup. A cup never sinks through its saucer, only gravity acts on it in the air, and it never bounces away faster than it arrived.
-- Only tested: the saucer's path and the gravity that are given to that rule, and a change of speed in mid-air. Take-offs and flights are compared with a plain model in seconds.
+- Proved, for every cup in every tick of a run: a seated cup moves with its saucer, and leaves exactly when the saucer ends up below where free fall would take the cup. A cup never sinks through its saucer, and only gravity acts on it in the air. Neither a blow nor a new setting moves, unseats or lands a cup by itself, or changes its real speed by more than rounding. The plank is level when either comes.
+- Proved only of the function that moves one cup: it never bounces away faster than it arrived.
+- Only tested: the shape of the plank's swing, how much of it each saucer gets, and the strength of gravity. The claims take those from plank.stet. Take-offs and flights are compared with a plain model in seconds.
 
 **A rhythm is labeled as repeating only after the same list of landings has come around four times.**
-- Proved: whenever a cup's rhythm is a repeating one, its record of landings ends with the same round four times in a row. That round is never silent, and a tick adds to the record just when the cup lands.
-- Only tested: that the record is divided into blows and timed rightly, that a round which has come four times is always noticed, which name it gets, and the label on the page.
+- Proved: whenever a cup's rhythm is a repeating one, the landings that the shelf reported for it, up to the latest blow, end with the same round four times, all at the driver's present setting. That round is never silent, and is the shortest that has come four times.
+- Proved: such a round is always labeled at the blow that completes it, unless the cup is marked as having sat through the last four blows. Then it's "Sitting still", and hasn't rung in them. A round gets the one name that fits how many blows it takes and which of them ring. After thirty blows at one setting, every cup has a name.
+- Only tested: the choice between "Drifting" and "Wild clatter", when between the twelfth and thirtieth blows that's made, that a cup which stays seated is marked so, the count of rounds while it listens, and the words on the page.
 
 Two landings are the same if they come in the same 48th of a blow, which is 5 to 10 ms, however loud they are. A round can be up to six blows long, and the count starts again when the setting changes. If no round is taking hold after twelve blows, or none has come four times after thirty, the cup is "Drifting" or in "Wild clatter". Those two and "Sitting still" are the labels that aren't repeating.
 
+A label describes the latest blows, so it can come and go. At 184 and 57%, Gilt's long phrase has four like hops in a row, and each time is called "Once a blow" for one blow.
+
 **Clicking a region returns the driver to that setting.**
-- Proved: a place on the map belongs to its nearest discovery, unless all of them are out of reach. Recording a pattern puts it at or near its setting, loses no earlier one and invents no other.
-- Only tested: the measure of distance that those claims use, the regions' outlines, clicks and drags, and saving.
+- Proved: a click on the map sets the control to the exact setting of the nearest discovery within twelve steps, and in a tie to that of the one recorded later. If there's none, it gets the nearest setting. A running driver takes the control's setting at its next blow.
+- Proved: a pattern is credited to the setting that's playing it. Once it's recorded, that setting belongs to a region with that pattern, found at most five steps away. Recording loses no earlier discovery and invents no other. What the book looks up for a cup and a rhythm is a discovery in which that cup played it.
+- Only tested: turning a pointer's position into a place on the map, telling a click from a drag or a press on the knob, that a click starts the driver, that the regions are drawn where clicks find them, the book's buttons, and that what's heard is recorded and saved.
 
 ## The code
 
@@ -45,7 +55,7 @@ Two landings are the same if they come in the same 48th of a blow, which is 5 to
 
 | In site/src | Files |
 |-|-|
-| The physics | setting, cups, plank, motion, shelf |
+| The physics | setting, cups, plank, motion, shelf, shelf_lemmas |
 | Naming rhythms, and mapping them | rhythm, atlas, geometry, shards, glaze |
 | Sound | synth, speaker, web_audio |
 | State | player, discoveries |
