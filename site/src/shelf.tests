@@ -38,6 +38,14 @@ test "one cup lands after every blow, while another skips every other blow" {
   expect Set.of(willow.map(landing => landing.tick / ticks_per_blow)).size == 10
 }
 
+test "a bounce that's too weak to lift the cup doesn't ring again" {
+  var shelf = Shelf()
+  chosen = Setting { speed: 121, force: 33 }
+  expect shelf.run_until(second, chosen).landings.count(landing => landing.cup == :gilt) == 1
+  _ = shelf.run_until(3 * second, chosen)
+  expect shelf.places[Int(Cup.gilt)].listener.verdict.rhythm() == :once
+}
+
 test "a new setting waits for the next blow, and then the listening starts again" {
   var shelf = Shelf()
   _ = shelf.run_until(5 * second + second / 10, Setting { speed: 120, force: 20 })
