@@ -22,12 +22,13 @@ pub spec fn clears(cup: Motion, saucer_height: Int, gravity: Int) -> Bool {
 // Moves the cup on by one tick. If it lands, this returns the speed at which it met the saucer.
 pub fn Motion.step(edit self, saucer: Saucer, physics: Physics) -> Size? {
   spec is_clear = clears(old self, saucer.height, physics.gravity)
+  spec was_in_air = not old @is_seated and old @height > saucer.height - saucer.speed
 
   // A cup stays seated until the shelf drops away faster than it can fall.
   claim if old @is_seated { @is_seated == not is_clear }
 
-  // A landing is a cup in the air meeting its saucer, so a cup that only rides along has none.
-  claim (result is not none) == (not old @is_seated and not is_clear)
+  // A landing is a cup in the air meeting its saucer, so a cup that never left it has none.
+  claim (result is not none) == (was_in_air and not is_clear)
 
   // Only gravity acts on a cup in the air.
   claim if is_clear {

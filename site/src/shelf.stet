@@ -30,9 +30,10 @@ pub data Place {
   listener: Listener = Listener(),
 }
 
-// Whether the cup is in the air, and will meet its saucer when the plank moves to `swing`.
+// Whether the cup is above its saucer, and will meet it when the plank moves to `swing`.
 spec fn lands(place: Place, swing: Int) -> Bool {
-  not place.motion.is_seated and not clears(place.motion, swing * place.sway, place.physics.gravity)
+  place.motion.height > place.saucer.height
+    and not clears(place.motion, swing * place.sway, place.physics.gravity)
 }
 
 // What a tick may do to a cup, as the plank moves to `swing`.
