@@ -42,6 +42,8 @@ pub fn Motion.step(edit self, saucer: Saucer, physics: Physics) -> Size? {
   // A cup never leaves a landing faster than it arrived.
   claim if result is some(impact) { 0 <= @speed - saucer.speed <= impact }
 
+  // A cup that has just bounced is still on its saucer, and may be too slow to leave it.
+  was_touching = @is_seated or @height <= saucer.height - saucer.speed
   @speed -= physics.gravity
   @height += @speed
   if @height > saucer.height {
@@ -49,11 +51,10 @@ pub fn Motion.step(edit self, saucer: Saucer, physics: Physics) -> Size? {
     return none
   }
 
-  was_seated = @is_seated
   impact = max(saucer.speed - @speed, 0)
-  rebound = if was_seated { 0 } else { max(impact * physics.bounce / 100 - physics.grip, 0) }
+  rebound = if was_touching { 0 } else { max(impact * physics.bounce / 100 - physics.grip, 0) }
   @height = saucer.height
   @speed = saucer.speed + rebound
   @is_seated = rebound == 0
-  if was_seated { none } else { impact }
+  if was_touching { none } else { impact }
 }

@@ -30,10 +30,13 @@ pub data Place {
   listener: Listener = Listener(),
 }
 
-// Whether the cup is above its saucer, and will meet it when the plank moves to `swing`.
+spec fn is_in_air(place: Place) -> Bool {
+  not place.motion.is_seated and place.motion.height > place.saucer.height
+}
+
+// Whether the cup is in the air, and will meet its saucer when the plank moves to `swing`.
 spec fn lands(place: Place, swing: Int) -> Bool {
-  place.motion.height > place.saucer.height
-    and not clears(place.motion, swing * place.sway, place.physics.gravity)
+  is_in_air(place) and not clears(place.motion, swing * place.sway, place.physics.gravity)
 }
 
 // What a tick may do to a cup, as the plank moves to `swing`.
@@ -89,8 +92,7 @@ fn Place.step(edit self, swing: Int, slot: Int) -> Size? {
 
   // The listener is told of each landing, and of nothing else.
   claim @bar.landings == if result is none { old @bar.landings } else { old @bar.landings + [slot] }
-  claim @bar.was_airborne
-    == (old @bar.was_airborne or not old @motion.is_seated or not @motion.is_seated)
+  claim @bar.was_airborne == (old @bar.was_airborne or is_in_air(old self) or not @motion.is_seated)
 
   height = swing * @sway
   @saucer = Saucer { height, speed: height - @saucer.height }
