@@ -198,6 +198,14 @@ test "rounds of every length are labeled just when their landings have come four
   expect compare_labels(holds).size == 6
 }
 
+test "a long phrase keeps its name through four like hops" {
+  var shelf = Shelf()
+  for tenth in 100..140 {
+    _ = shelf.run_until(tenth * second / 10, Setting { speed: 184, force: 57 })
+    expect shelf.pattern() == [:once, :phrase, :every_other, :phrase, :phrase]
+  }
+}
+
 // At each of these, one cup keeps finding a round and losing it again.
 test "a label that comes and goes follows the landings" {
   (speed, force) = each((179, 59), (196, 72), (184, 57))
