@@ -68,6 +68,18 @@ spec fn is_shortest_round(round: [Bar], bars: [Bar]) -> Bool {
     and every length in 1..round.size { not has_come_around(bars, length) }
 }
 
+// Whether the latest `span` bars are one round of `length` bars, over and over.
+spec fn repeats_every(bars: [Bar], length: Int, span: Int) -> Bool {
+  every i in bars.size - span + length..bars.size { bars[i].landings == bars[i - length].landings }
+}
+
+// A label accounts for all of any round that has come four times, and not just for a part of it.
+spec fn is_whole_round(round: [Bar], bars: [Bar]) -> Bool {
+  every length in 1..=6 {
+    if has_come_around(bars, length) { repeats_every(bars, round.size, 4 * length) }
+  }
+}
+
 spec fn has_sat_still(bars: [Bar]) -> Bool {
   bars.size >= 4 and every bar in bars[bars.size - 4..] { not bar.was_airborne }
 }
@@ -118,6 +130,7 @@ pub fn judge(bars: [Bar], was_unsteady: Bool) -> Verdict {
   // A rhythm is repeating only after the same list of landings has come around four times.
   claim if result is :repeating(round) { ends_with_rounds(bars, round, 4) }
   claim if result is :repeating(round) { is_shortest_round(round, bars) }
+  claim if result is :repeating(round) { is_whole_round(round, bars) }
 
   // No round is missed.
   claim if result is :listening(_) | :drifting | :clatter {
@@ -205,6 +218,7 @@ pub type Listener { pub readonly bars: List<Bar>, pub readonly verdict: Verdict 
   // So a label goes as soon as a bar breaks the round.
   claim if @verdict is :repeating(round) { ends_with_rounds(@bars, round, 4) }
   claim if @verdict is :repeating(round) { is_shortest_round(round, @bars) }
+  claim if @verdict is :repeating(round) { is_whole_round(round, @bars) }
   // Nor does a label ever come late.
   claim if @verdict is :listening(_) | :drifting | :clatter {
     every length in 1..=6 { not has_come_around(@bars, length) }

@@ -97,3 +97,15 @@ test "a cup that keeps starting rounds and never finishes one is named after thi
     expect listener.verdict.rhythm() == if blow < 30 { none } else { Rhythm.drift }
   }
 }
+
+// These are all the rounds of up to six blows that two kinds of hop can make.
+test "once a round has come four times, its name stays for as long as it's played" {
+  (length, late_hops) = (each(1..7), each(0..64))
+  var listener = Listener(), names = Set<Rhythm?>()
+  for blow in 1..=40 {
+    listener.hear(bar([7 + ((late_hops >> (blow % length)) & 1)]))
+    if blow >= 4 * length { _ = names.add(listener.verdict.rhythm()) }
+  }
+
+  expect names.size == 1 and listener.verdict is :repeating(_)
+}
