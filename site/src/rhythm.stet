@@ -61,16 +61,16 @@ spec fn has_come_around(bars: [Bar], length: Int) -> Bool {
     and any bar in bars[bars.size - length..] { rings(bar) }
 }
 
+// Whether the latest `span` bars are one round of `length` bars, over and over.
+spec fn repeats_every(bars: [Bar], length: Int, span: Int) -> Bool {
+  every i in bars.size - span + length..bars.size { bars[i].landings == bars[i - length].landings }
+}
+
 // Silence isn't a round, and a hop on every blow isn't a round of two.
 spec fn is_shortest_round(round: [Bar], bars: [Bar]) -> Bool {
   round.size <= 6
     and (any bar in round { rings(bar) })
-    and every length in 1..round.size { not has_come_around(bars, length) }
-}
-
-// Whether the latest `span` bars are one round of `length` bars, over and over.
-spec fn repeats_every(bars: [Bar], length: Int, span: Int) -> Bool {
-  every i in bars.size - span + length..bars.size { bars[i].landings == bars[i - length].landings }
+    and every length in 1..round.size { not repeats_every(bars, length, 4 * round.size) }
 }
 
 // A label accounts for all of any round that has come four times, and not just for a part of it.
@@ -126,6 +126,70 @@ fn is_nearly_steady(bars: [Bar]) -> Bool {
   has_loose_round(latest, 1) or has_loose_round(latest, 2) or has_loose_round(latest, 3)
 }
 
+proof fn a_doubled_round_has_come_around(bars: [Bar], shorter: Int, length: Int) {
+  require 1 <= shorter < length <= 6, has_come_around(bars, length)
+  claim if repeats_every(bars, shorter, 4 * length) { has_come_around(bars, shorter) }
+}
+
+// What repeats all through four turns of a round does so for as long as that round has lasted.
+proof fn a_repeat_carries_back(bars: [Bar], inner: Int, length: Int, span: Int) {
+  require 1 <= inner <= 3 * length, 4 * length <= span <= bars.size
+  require repeats_every(bars, inner, 4 * length), repeats_every(bars, length, span)
+  claim repeats_every(bars, inner, span)
+
+  if span > 4 * length { a_repeat_carries_back(bars, inner, length, span - 1) }
+}
+
+// Gives the length of the round that has just come four times. A long phrase may have four like
+// hops in it, so a longer round wins over a shorter one that doesn't go back as far.
+fn find_round(bars: [Bar]) -> Int? {
+  claim every length in 1..=6 {
+    if has_come_around(bars, length) {
+      result is some(best) and repeats_every(bars, best, 4 * length)
+    }
+  }
+
+  claim if result is some(best) {
+    best <= 6
+      and has_come_around(bars, best)
+      and every shorter in 1..best { not repeats_every(bars, shorter, 4 * best) }
+  }
+
+  var best = 0, best_span = 0
+  for length in 1..=min(longest_round, bars.size) {
+    invariant every tried in 1..length {
+      if has_come_around(bars, tried) { 4 * tried <= best_span }
+    }
+
+    invariant if best == 0 {
+      best_span == 0
+    } else {
+      best < length
+        and has_come_around(bars, best)
+        and 4 * best <= best_span <= bars.size
+        and repeats_every(bars, best, best_span)
+        and (best_span == bars.size or not repeats_every(bars, best, best_span + 1))
+        and every shorter in 1..best { not repeats_every(bars, shorter, 4 * best) }
+    }
+
+    if not has_landing(bars[bars.size - length..]) { continue }
+    span = length + count_echoes(bars, length)
+    if best_span < rounds_needed * length <= span {
+      prove every shorter in 1..length { not repeats_every(bars, shorter, 4 * length) } by {
+        if repeats_every(bars, shorter, 4 * length) {
+          a_doubled_round_has_come_around(bars, shorter, length)
+          a_repeat_carries_back(bars, best, shorter, 4 * length)
+        }
+      }
+
+      best = length
+      best_span = span
+    }
+  }
+
+  if best > 0 { best } else { none }
+}
+
 pub fn judge(bars: [Bar], was_unsteady: Bool) -> Verdict {
   // A rhythm is repeating only after the same list of landings has come around four times.
   claim if result is :repeating(round) { ends_with_rounds(bars, round, 4) }
@@ -148,13 +212,12 @@ pub fn judge(bars: [Bar], was_unsteady: Bool) -> Verdict {
     return :still
   }
 
+  if find_round(bars) is some(length) { return :repeating(bars[bars.size - length..]) }
+
   var most_rounds = 0
   for length in 1..=min(longest_round, bars.size) {
-    round = bars[bars.size - length..]
-    if not has_landing(round) { continue }
-    echoes = count_echoes(bars, length)
-    if echoes >= (rounds_needed - 1) * length { return :repeating(round) }
-    most_rounds = max(most_rounds, 1 + echoes / length)
+    if not has_landing(bars[bars.size - length..]) { continue }
+    most_rounds = max(most_rounds, 1 + count_echoes(bars, length) / length)
   }
 
   // Clatter sometimes echoes itself by chance, so it doesn't go back to counting rounds.

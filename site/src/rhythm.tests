@@ -71,21 +71,22 @@ test "a landing that comes a little later each time is drifting, and isn't repea
   expect listener.verdict.rhythm() == :drift and not Rhythm.drift.is_repeating()
 }
 
-test "the shortest round that has come four times is always found" (
+test "a round that has come four times is always found, whole and not doubled" (
   before: List<Bool>,
   tail: List<Bool>,
 ) {
   round = tail[..min(tail.size, 7)]
   heard = before + round + round + round + round
   bars = heard.map(is_late => bar([if is_late { 9 } else { 7 }]))
-  shortest = [1, 2, 3, 4, 5, 6].first_where(length => {
+  whole = [1, 2, 3, 4, 5, 6].last_where(length => {
     if heard.size < 4 * length { return false }
     last = heard[heard.size - length..]
-    heard[heard.size - 4 * length..] == last + last + last + last
+    is_doubled = [1, 2, 3].any(turn => turn < length and last[turn..] + last[..turn] == last)
+    heard[heard.size - 4 * length..] == last + last + last + last and not is_doubled
   })
 
   found: Int? = if judge(bars, false) is :repeating(repeated) { repeated.size } else { none }
-  expect found == shortest
+  expect found == whole
 }
 
 // Some shorter round has always just come twice in this one, but none ever comes four times.

@@ -151,14 +151,17 @@ test "a repeating label is backed by four rounds of the landings that were repor
   }
 }
 
-// A plain model of a label. It gives the fewest blows whose landings have just come four times,
-// from the blow `since` up to the blow `now`.
+// A plain model of a label. It gives the most blows whose landings have just come four times, from
+// the blow `since` up to the blow `now`, and aren't a shorter round played over.
 fn model_round(landings: [Landing], cup: Cup, since: Int, now: Int) -> Int? {
-  [1, 2, 3, 4, 5, 6].first_where(length => {
+  [1, 2, 3, 4, 5, 6].last_where(length => {
     latest = slots(landings, cup, now - length, length)
     since <= now - 4 * length
       and not latest.is_empty()
       and [2, 3, 4].all(back => slots(landings, cup, now - back * length, length) == latest)
+      and [1, 2, 3].all(
+        turn => turn >= length or slots(landings, cup, now - length - turn, length) != latest
+      )
   })
 }
 
