@@ -28,6 +28,12 @@ test "the knob doesn't jump when it's taken by its rim, and stops at the edges" 
   expect reading(tab) == "120 100%"
 }
 
+test "a press on the edge of the knob's lamps doesn't move it" {
+  tab = open_tab("/")
+  click_at(tab, 175, 30)
+  expect reading(tab) == "170 30%"
+}
+
 test "a second finger is ignored, and an interrupted touch lets go" {
   set_time_limit(120s)
   tab = open_tab("/")
