@@ -34,6 +34,27 @@ test "a press on the edge of the knob's lamps doesn't move it" {
   expect reading(tab) == "170 30%"
 }
 
+test "a press takes hold of the knob just where the knob is drawn" {
+  tab = open_tab("/")
+  tab.set_frame_rate(10)
+  tab.click("Start the driver")
+
+  // The pad is 524 units wide with its frame, and the knob starts at (200, 280).
+  radius = 262.0 * tab.bounding_box(css(".knob > circle:first-child")).width
+    / tab.bounding_box(css(".pad")).width
+  for angle in [0.0, 1.3, 2.6, 3.9, 5.2] {
+    inside = radius - 0.9
+    tab.point_at(css(".pad"), 200.0 + inside * angle.cos(), 280.0 + inside * angle.sin())
+    tab.pointer_down()
+    tab.pointer_up()
+    expect reading(tab) == "170 30%"
+  }
+
+  tab.point_at(css(".pad"), 200.0 + radius + 0.9, 280.0)
+  tab.pointer_down()
+  expect reading(tab) != "170 30%"
+}
+
 test "a second finger is ignored, and an interrupted touch lets go" {
   set_time_limit(120s)
   tab = open_tab("/")
