@@ -8,7 +8,7 @@ import ./setting { Setting }
 
 // The frame leaves room for the knob at the pad's edges.
 const frame = 22.0
-const knob_radius = 13.0
+const knob_radius = 21.0
 
 // A press that wanders less than this is a click.
 const click_slack = 6.0
@@ -44,7 +44,7 @@ pub view Pad(children: view(), on.choose: Point) {
     (start, knob) = (point_under(event), point_of(player.control))
 
     // Taking hold of the knob mustn't move it, or the rhythm would be lost.
-    is_on_knob = start.distance(knob) <= knob_radius + click_slack
+    is_on_knob = start.distance(knob) <= knob_radius
     @grip = Grip { pointer: event.id, start, anchor: if is_on_knob { knob } else { start } }
 
     if not is_on_knob { on.choose(start) }
@@ -127,12 +127,12 @@ view Knob(at: Point) {
   </radialGradient>
   <path class="crosshair" d="M0 {at.y} H{width} M{at.x} 0 V{height}"/>
   <g class="knob" transform="translate({at.x} {at.y})">
-    <circle r={knob_radius + 8.0} fill="#1b1613" opacity="0.85"/>
-    <circle r={knob_radius} fill="url(#brass)"/>
+    <circle r={knob_radius} fill="#1b1613" opacity="0.85"/>
+    <circle r="13" fill="url(#brass)"/>
     for i, place in player.tea_shelf.places key i {
       <Lamp turn={72 * i} rhythm={place.listener.verdict.rhythm()}/>
     }
-    if not player.is_running { <circle class="beacon flourish" r={knob_radius + 8.0}/> }
+    if not player.is_running { <circle class="beacon flourish" r={knob_radius}/> }
   </g>
 }
 
