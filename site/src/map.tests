@@ -47,6 +47,15 @@ test "a click just inside a region's edge returns to that region" {
   }
 }
 
+test "on a phone, a tap that slips by four pixels still returns to its region" {
+  tab = open_with_finds()
+  tab.resize(360, 740)
+  tab.finger_down(css(".pad"), 420.0, 160.0)
+  tab.finger_move(css(".pad"), 420.0, 166.5)
+  tab.finger_up()
+  expect reading(tab) == "220 56%"
+}
+
 test "a drag reaches the settings inside a region, and a click on the knob stays there" {
   tab = open_with_finds()
   point_at(tab, 170, 30)
