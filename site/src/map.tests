@@ -56,6 +56,21 @@ test "on a phone, a tap that slips by four pixels still returns to its region" {
   expect reading(tab) == "220 56%"
 }
 
+test "on any screen, a press on a region becomes a drag after ten pixels" {
+  set_time_limit(120s)
+  tab = open_with_finds()
+  tab.resize(each(320, 700, 1280), 1200)
+  pixel = 524.0 / tab.bounding_box(css(".pad")).width
+  for (across, down) in [(8.5, 0.0), (0.0, -8.5), (-6.0, 6.0), (11.5, 0.0), (8.0, 8.0)] {
+    click_at(tab, 140, 20)
+    tab.point_at(css(".pad"), 420.0, 160.0)
+    tab.pointer_down()
+    tab.point_at(css(".pad"), 420.0 + across * pixel, 160.0 + down * pixel)
+    tab.pointer_up()
+    expect (reading(tab) == "220 56%") == (across.hypot(down) < 10.0)
+  }
+}
+
 test "a drag reaches the settings inside a region, and a click on the knob stays there" {
   tab = open_with_finds()
   point_at(tab, 170, 30)
