@@ -10,8 +10,12 @@ import ./setting { Setting }
 const frame = 22.0
 const knob_radius = 21.0
 
-// A press that wanders less than this is a click.
-const click_slack = 6.0
+// The knob stays where it is until it's pulled this far across the pad.
+const knob_slack = 6.0
+
+// A press anywhere else is a click until it has wandered this many pixels. A finger slips just as
+// far on a small pad as on a large one.
+const click_slack_pixels = 10.0
 
 // Each id is what the key adds to the speed and to the force.
 const nudges: List<Command<(Int, Int)>> = [
@@ -26,11 +30,14 @@ const nudges: List<Command<(Int, Int)>> = [
 ]
 
 // A pointer that's down. A drag moves the knob from `anchor`, as far as the pointer is from
-// `start`.
-data Grip { pointer: Int, start: Point, anchor: Point, is_dragging: Bool = false }
+// `start`, once that's as far as `slack`.
+data Grip { pointer: Int, start: Point, anchor: Point, slack: F64, is_dragging: Bool = false }
+
+// The length on the pad of one of the screen's pixels.
+fn pixel_length(event: PointerEvent) -> F64 { (width + 2.0 * frame) / event.width }
 
 fn point_under(event: PointerEvent) -> Point {
-  scale = (width + 2.0 * frame) / event.width
+  scale = pixel_length(event)
   Point { x: event.x * scale - frame, y: event.y * scale - frame }
 }
 
@@ -44,10 +51,14 @@ pub view Pad(children: view(), on.choose: Point) {
     (start, knob) = (point_under(event), point_of(player.control))
 
     // Taking hold of the knob mustn't move it, or the rhythm would be lost.
-    is_on_knob = start.distance(knob) <= knob_radius
-    @grip = Grip { pointer: event.id, start, anchor: if is_on_knob { knob } else { start } }
+    if start.distance(knob) <= knob_radius {
+      @grip = Grip { pointer: event.id, start, anchor: knob, slack: knob_slack }
+    } else {
+      slack = click_slack_pixels * pixel_length(event)
+      @grip = Grip { pointer: event.id, start, anchor: start, slack }
+      on.choose(start)
+    }
 
-    if not is_on_knob { on.choose(start) }
     player.start()
   }
 
@@ -55,7 +66,7 @@ pub view Pad(children: view(), on.choose: Point) {
     held = @grip else return
     if held.pointer != event.id { return }
     point = point_under(event)
-    if not held.is_dragging and point.distance(held.start) < click_slack { return }
+    if not held.is_dragging and point.distance(held.start) < held.slack { return }
     @grip = Grip { ..held, is_dragging: true }
     knob = Point {
       x: held.anchor.x + point.x - held.start.x,
