@@ -35,7 +35,7 @@ export async function startChromium(site, preamble) {
   const url = await serve(site);
   const profile = await mkdtemp(join(tmpdir(), "tea-shelf-"));
   const flags = ["--headless", "--remote-debugging-pipe", "--disable-background-networking"];
-  flags.push(`--user-data-dir=${profile}`);
+  flags.push("--window-size=1280,900", `--user-data-dir=${profile}`);
 
   // This is the setting that stet's own page tests follow.
   if (process.env.STET_NO_BROWSER_SANDBOX) flags.push("--no-sandbox");
@@ -75,15 +75,22 @@ export async function startChromium(site, preamble) {
   await send("Page.enable", {}, sessionId);
   await send("Page.addScriptToEvaluateOnNewDocument", { source: preamble }, sessionId);
 
+  async function run(expression) {
+    const options = { expression, awaitPromise: true, returnByValue: true };
+    const { result, exceptionDetails } = await send("Runtime.evaluate", options, sessionId);
+    if (exceptionDetails) throw new Error(result.description);
+    return result.value;
+  }
+
   return {
+    run,
+    mouse: event => send("Input.dispatchMouseEvent", event, sessionId),
+
     // Loads the page afresh, and gives the value of an expression there.
     async openAndRun(expression) {
       const loaded = receive("Page.loadEventFired");
       await Promise.all([loaded, send("Page.navigate", { url }, sessionId)]);
-      const options = { expression, awaitPromise: true, returnByValue: true };
-      const { result, exceptionDetails } = await send("Runtime.evaluate", options, sessionId);
-      if (exceptionDetails) throw new Error(result.description);
-      return result.value;
+      return run(expression);
     },
 
     async close() {
