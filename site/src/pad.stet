@@ -103,7 +103,7 @@ pub view Pad(children: view(), on.choose: Point) {
     on.pointerdown={press(event)}
     on.pointermove={drag(event)}
     on.pointerup={release(event)}
-    on.pointercancel={if @grip?.pointer == event.id { @grip = none }}
+    on.lostpointercapture={if @grip?.pointer == event.id { @grip = none }}
     on.keydown={nudge(event)}
   >
     <Axes/>
