@@ -71,6 +71,12 @@ test "on any screen, a press on a region becomes a drag after ten pixels" {
   }
 }
 
+test "the keyboard can return to a region too" {
+  tab = open_with_finds()
+  for key in ["shift+left", "shift+left", "shift+left", "enter"] { tab.press_in(css(".pad"), key) }
+  expect reading(tab) == "140 20%"
+}
+
 test "a drag reaches the settings inside a region, and a click on the knob stays there" {
   tab = open_with_finds()
   point_at(tab, 170, 30)
