@@ -5,6 +5,12 @@ with test_tabs
 
 fn patterns_found(tab: BrowserTab) -> Text { tab.texts(css(".readings dd"))[2] }
 
+fn nudge(tab: BrowserTab, steps: Int, less: Str, more: Str) {
+  key = if steps < 0 { less } else { more }
+  for _ in 0..steps.abs() / 10 { tab.press("shift+{key}") }
+  for _ in 0..steps.abs() % 10 { tab.press(key) }
+}
+
 test "a pattern goes on the map once every cup is named, and is there after a reload" {
   tab = open_tab("/")
   click_at(tab, 130, 12)
@@ -75,6 +81,25 @@ test "the keyboard can return to a region too" {
   tab = open_with_finds()
   for key in ["shift+left", "shift+left", "shift+left", "enter"] { tab.press_in(css(".pad"), key) }
   expect reading(tab) == "140 20%"
+}
+
+test "Enter and Space do what a click would do where the knob is" {
+  set_time_limit(120s)
+  tab = open_with_finds()
+  key = each("enter", "space")
+
+  // These are in each region, on both sides of an edge, and on bare ground.
+  for (speed, force) in [(227, 62), (145, 20), (146, 20), (149, 19), (190, 35)] {
+    click_at(tab, 170, 30)
+    click_at(tab, speed, force)
+    clicked = reading(tab)
+    click_at(tab, 170, 30)
+    nudge(tab, speed - 170, "left", "right")
+    nudge(tab, force - 30, "down", "up")
+    tab.click("Stop the driver")
+    tab.press_in(css(".pad"), key)
+    expect reading(tab) == clicked and tab.is_visible("Stop the driver")
+  }
 }
 
 test "a drag reaches the settings inside a region, and a click on the knob stays there" {
