@@ -8,7 +8,7 @@ It's written in Stet, whose pages are experimental. It has been tried only in Ch
 
 - **Drag the brass knob** right for speed and up for force. Once it has the focus, the arrow keys move it one step, or ten with Shift. A change applies from the next blow.
 - **Hold it still** for a few seconds. When all five cups' rhythms have names, the pattern is set in the map as a piece of china, with a petal for each cup.
-- **Click a region** to return to the exact setting where it was heard. The tabs color the map by one cup.
+- **Click a region** to return to the exact setting where it was heard, or bring the knob over it and press Enter or Space. The tabs color the map by one cup.
 - **Fill the rhythm book.** It has ten rhythms, with a hint for each, and its cups lead back to where they played them.
 
 The browser keeps the map between visits. The shelf pauses while its tab is hidden.

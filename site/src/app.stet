@@ -80,7 +80,7 @@ view Footer() {
     <p>
       <b>"The cups remember. "</b>
       "One setting can have two patterns, depending on how you came to it. "
-      "For small steps, click the knob and use the arrow keys."
+      "For small steps, click the knob and use the arrow keys. Enter goes to the region under it."
     </p>
     <button disabled={discoveries.found.finds.is_empty()} on.click={discoveries.ask_to_clear()}>
       "Clear the map"

@@ -17,16 +17,19 @@ const knob_slack = 6.0
 // far on a small pad as on a large one.
 const click_slack_pixels = 10.0
 
-// Each id is what the key adds to the speed and to the force.
-const nudges: List<Command<(Int, Int)>> = [
-  Command { id: (-1, 0), label: "Slower", keys: "left" },
-  Command { id: (1, 0), label: "Faster", keys: "right" },
-  Command { id: (0, -1), label: "Softer", keys: "down" },
-  Command { id: (0, 1), label: "Harder", keys: "up" },
-  Command { id: (-10, 0), label: "Much slower", keys: "shift+left" },
-  Command { id: (10, 0), label: "Much faster", keys: "shift+right" },
-  Command { id: (0, -10), label: "Much softer", keys: "shift+down" },
-  Command { id: (0, 10), label: "Much harder", keys: "shift+up" },
+type Move = nudge(faster: Int, harder: Int) | choose
+
+const commands: List<Command<Move>> = [
+  Command { id: :nudge(-1, 0), label: "Slower", keys: "left" },
+  Command { id: :nudge(1, 0), label: "Faster", keys: "right" },
+  Command { id: :nudge(0, -1), label: "Softer", keys: "down" },
+  Command { id: :nudge(0, 1), label: "Harder", keys: "up" },
+  Command { id: :nudge(-10, 0), label: "Much slower", keys: "shift+left" },
+  Command { id: :nudge(10, 0), label: "Much faster", keys: "shift+right" },
+  Command { id: :nudge(0, -10), label: "Much softer", keys: "shift+down" },
+  Command { id: :nudge(0, 10), label: "Much harder", keys: "shift+up" },
+  Command { id: :choose, label: "Go to this region", keys: "enter" },
+  Command { id: :choose, label: "Go to this region", keys: "space" },
 ]
 
 // A pointer that's down. A drag moves the knob from `anchor`, as far as the pointer is from
@@ -41,7 +44,8 @@ fn point_under(event: PointerEvent) -> Point {
   Point { x: event.x * scale - frame, y: event.y * scale - frame }
 }
 
-// `children` are drawn under the knob, and `on.choose` hears where the pad is clicked.
+// `children` are drawn under the knob, and `on.choose` hears where the pad is clicked. Enter and
+// Space click what's under the knob.
 pub view Pad(children: view(), on.choose: Point) {
   var grip: Grip? = none
   var keys = shortcuts.Listener()
@@ -85,11 +89,15 @@ pub view Pad(children: view(), on.choose: Point) {
     player.allow_sound()
   }
 
-  fn nudge(event: KeyEvent) {
-    (faster, harder) = @keys.press(event, nudges) else return
-    player.move_control(
-      Setting.nearest(player.control.speed + faster, player.control.force + harder)
-    )
+  fn press_key(event: KeyEvent) {
+    move = @keys.press(event, commands) else return
+    from = player.control
+    match move {
+      :nudge(faster, harder) =>
+        player.move_control(Setting.nearest(from.speed + faster, from.force + harder))
+      :choose => on.choose(point_of(from))
+    }
+
     player.start()
   }
 
@@ -98,13 +106,13 @@ pub view Pad(children: view(), on.choose: Point) {
     class.held={@grip is not none}
     viewBox="{-frame} {-frame} {width + 2.0 * frame} {height + 2.0 * frame}"
     role="application"
-    aria-label="Pile driver control. Left and right set the speed, and up and down the force."
+    aria-label="Pile driver control. Left and right set the speed, and up and down the force. Enter goes to the region under the knob."
     tabindex="0"
     on.pointerdown={press(event)}
     on.pointermove={drag(event)}
     on.pointerup={release(event)}
     on.lostpointercapture={if @grip?.pointer == event.id { @grip = none }}
-    on.keydown={nudge(event)}
+    on.keydown={press_key(event)}
   >
     <Axes/>
     children()
