@@ -1,4 +1,4 @@
-import test_tabs { css, open_blank_tab, wait }
+import test_tabs { css, open_blank_tab, open_tab, wait }
 import ./helpers { click_at, open_with_finds }
 
 with test_tabs
@@ -15,6 +15,19 @@ test "the map is cleared only after a yes, and then stays empty" {
   wait(3s)
   tab.reload()
   expect tab.count(css(".shard")) == 0 and tab.is_disabled("Clear the map")
+}
+
+test "a tab that was left running, and is hidden, doesn't refill a cleared map" {
+  set_time_limit(120s)
+  left_running = open_with_finds()
+  click_at(left_running, 180, 3)
+  wait(3s)
+  left_running.hide()
+  tab = open_tab("/")
+  tab.click("Clear the map")
+  tab.click("Clear")
+  wait(1s)
+  expect tab.count(css(".shard")) == 0
 }
 
 test "it plays on if the saved map is damaged, or there's no room to save" {
