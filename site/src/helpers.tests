@@ -1,5 +1,7 @@
 // Steps that several page tests take.
+import json
 import test_tabs { BrowserTab, css, open_blank_tab }
+import ./atlas { Atlas, Find }
 
 // The pad has four units for each step of speed or force.
 pub fn point_at(tab: BrowserTab, speed: Int, force: Int) {
@@ -14,6 +16,15 @@ pub fn click_at(tab: BrowserTab, speed: Int, force: Int) {
 
 // The speed and the force that the page shows, as in "170 30%".
 pub fn reading(tab: BrowserTab) -> Text { tab.texts(css(".readings dd"))[..2].join(" ") }
+
+// Saves a map, as another tab would.
+pub fn save_finds(tab: BrowserTab, finds: List<Find>) {
+  tab.store(:local, "atlas", `{"finds":` + json.encode(finds) + "}")
+}
+
+pub fn saved_finds(tab: BrowserTab) -> List<Find>? {
+  json.try_decode<Atlas>(try tab.stored(:local, "atlas"))?.finds
+}
 
 // Opens the page with three finds saved. Two of them have the same pattern.
 pub fn open_with_finds() -> BrowserTab {

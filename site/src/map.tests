@@ -1,5 +1,7 @@
 import test_tabs { BrowserTab, css, open_tab, wait }
-import ./helpers { click_at, open_with_finds, point_at, reading }
+import ./atlas { Find }
+import ./helpers { click_at, open_with_finds, point_at, reading, save_finds, saved_finds }
+import ./setting { Setting }
 
 with test_tabs
 
@@ -143,6 +145,27 @@ test "two tabs that play at once fill in the same map" {
   click_at(second, 130, 12)
   wait(3s)
   expect patterns_found(first) == "2" and patterns_found(second) == "2"
+}
+
+// Another tab may clear the map, or save over it without having seen this tab's latest find.
+test "whatever another tab saves, a pattern goes back on the map just when it's being played" {
+  set_time_limit(120s)
+  tab = open_with_finds()
+  click_at(tab, 180, 3)
+  wait(3s)
+  playing = Find { setting: Setting { speed: 180, force: 3 }, pattern: List.filled(5, :still) }
+  elsewhere = Find { ..playing, setting: Setting { speed: 130, force: 3 } }
+  rival = Find { ..playing, pattern: List.filled(5, :once) }
+  maps: List<List<Find>> = [[elsewhere], [], [rival], [playing], [playing, rival]]
+  for finds in maps {
+    tab.hide()
+    save_finds(tab, finds)
+    wait(1s)
+    expect saved_finds(tab) == finds
+    tab.show()
+    wait(1s)
+    expect saved_finds(tab) == if finds.has(playing) { finds } else { finds + [playing] }
+  }
 }
 
 test "a cup's tab colors the map by that cup's rhythm" {
