@@ -87,6 +87,13 @@ pub fn Atlas.setting_for(self, click: Spot) -> Setting {
   @region_at(click)?.setting else click.nearest_setting()
 }
 
+// Whether this pattern has been found at this setting, or close to it.
+pub fn Atlas.has_near(self, heard: Find) -> Bool {
+  @finds.any(
+    find => find.pattern == heard.pattern and find.is_within(crowding, heard.setting.spot())
+  )
+}
+
 pub fn Atlas.record(edit self, heard: Find) {
   // Nothing that was discovered is lost, and nothing goes on the map that wasn't heard.
   claim every find in old @finds { @finds.has(find) }
@@ -96,6 +103,9 @@ pub fn Atlas.record(edit self, heard: Find) {
   claim @region_at(heard.setting.spot()) is some(region)
     and region.pattern == heard.pattern
     and gap(region, heard.setting.spot()) <= 500 * 500
+
+  // So a page that records whatever is missing does so only once.
+  claim @has_near(heard)
 
   // The other finds keep their order, and so their ties.
   claim @finds == old @finds or @finds == (old @finds).filter(find => find != heard) + [heard]

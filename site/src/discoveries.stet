@@ -21,11 +21,21 @@ fn find_playing() -> Find? {
   Find { setting: player.control, pattern: try player.tea_shelf.pattern() }
 }
 
-// If another tab clears the map, what's playing here goes back on it.
 task record_patterns {
-  restart on @playing, @found.finds.is_empty()
+  restart on @playing
 
   heard = @playing else return
+  record(heard)
+
+  // If another tab clears the map or saves over it, what's playing here goes back on it. A hidden
+  // tab isn't playing, and gets no frames.
+  loop {
+    _ = await Window.next_frame()
+    if not @found.has_near(heard) { record(heard) }
+  }
+}
+
+fn record(heard: Find) {
   announce_new_rhythms(heard)
   @saved.change(it => it.record(heard))
 }
