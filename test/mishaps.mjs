@@ -2,6 +2,7 @@
 // Puts the built page through accidents that a page test has no step for, in Chromium.
 import assert from "node:assert/strict";
 import { after, test } from "node:test";
+import { setTimeout as sleep } from "node:timers/promises";
 import { startChromium } from "./sound/chromium.mjs";
 
 // This runs inside the page.
@@ -13,7 +14,7 @@ function installHelpers() {
   };
 }
 
-const chromium = await startChromium(process.env.SITE, `(${installHelpers})()`);
+let chromium = await startChromium(process.env.SITE, `(${installHelpers})()`);
 after(() => chromium.close());
 
 // The speed, the force and the number of patterns found.
@@ -36,4 +37,16 @@ test("the knob is let go even if the button's release is lost", async () => {
   assert.deepEqual((await readings()).slice(0, 2), [180, 40]);
   await chromium.mouse({ type: "mouseMoved", ...at(210, 60), buttons: 0 });
   assert.deepEqual((await readings()).slice(0, 2), [180, 40]);
+});
+
+test("a discovery outlasts a crash of the browser", async () => {
+  await chromium.openAndRun(`waitFor(".driver-switch").then(button => button.click())`);
+  await chromium.run(`waitFor(".shard").then(() => {})`);
+  const [, , found] = await readings();
+  await sleep(3000);
+  chromium = await chromium.crash();
+  await chromium.openAndRun(
+    `Promise.race([waitFor(".shard"), new Promise(done => setTimeout(done, 20_000))]).then(() => {})`,
+  );
+  assert.deepEqual(await readings(), [170, 30, found]);
 });

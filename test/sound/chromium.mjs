@@ -32,8 +32,10 @@ async function serve(site) {
 
 // `preamble` is a script to run in each page before its own.
 export async function startChromium(site, preamble) {
-  const url = await serve(site);
-  const profile = await mkdtemp(join(tmpdir(), "tea-shelf-"));
+  return launch(await serve(site), await mkdtemp(join(tmpdir(), "tea-shelf-")), preamble);
+}
+
+async function launch(url, profile, preamble) {
   const flags = ["--headless", "--remote-debugging-pipe", "--disable-background-networking"];
   flags.push("--window-size=1280,900", `--user-data-dir=${profile}`);
 
@@ -91,6 +93,13 @@ export async function startChromium(site, preamble) {
       const loaded = receive("Page.loadEventFired");
       await Promise.all([loaded, send("Page.navigate", { url }, sessionId)]);
       return run(expression);
+    },
+
+    // Kills the browser, and gives a new one that has whatever this one had put on disk.
+    async crash() {
+      browser.kill("SIGKILL");
+      await exit;
+      return launch(url, profile, preamble);
     },
 
     async close() {
