@@ -1,10 +1,10 @@
-import test_tabs { css, open_blank_tab, open_tab, wait }
+import test_tabs { css, open_tab, wait }
 import ./helpers { click_at, open_with_finds }
 
 with test_tabs
 
 test "the map is cleared only after a yes, and then stays empty" {
-  tab = open_with_finds()
+  tab = open_with_finds(area: each(:unsent, :local))
   click_at(tab, 140, 20)
   wait(3s)
   tab.click("Clear the map")
@@ -15,6 +15,18 @@ test "the map is cleared only after a yes, and then stays empty" {
   wait(3s)
   tab.reload()
   expect tab.count(css(".shard")) == 0 and tab.is_disabled("Clear the map")
+}
+
+test "a map that an earlier version saved is kept and added to, until it's cleared" {
+  tab = open_with_finds(area: :local)
+  expect tab.count(css(".shard")) == 3
+  click_at(tab, 180, 3)
+  wait(3s)
+  tab.reload()
+  expect tab.count(css(".shard")) == 4
+  tab.click("Clear the map")
+  tab.click("Clear")
+  expect tab.stored(:local, "atlas") == `{"finds":[]}`
 }
 
 test "a tab that was left running, and is hidden, doesn't refill a cleared map" {
@@ -31,13 +43,26 @@ test "a tab that was left running, and is hidden, doesn't refill a cleared map" 
 }
 
 test "it plays on if the saved map is damaged, or there's no room to save" {
-  tab = open_blank_tab()
+  tab = open_tab("/")
   tab.store(:local, "atlas", `{"finds":[{"setting"`)
-  tab.visit("/")
+  tab.store(:unsent, "atlas", `{"finds":[{"setting"`)
+  tab.reload()
   tab.set_storage_full(each(false, true))
   click_at(tab, 140, 20)
   wait(3s)
   expect tab.count(css(".shard")) == 1
+}
+
+test "what was found while there was no room is saved once there is" {
+  tab = open_with_finds()
+  tab.set_storage_full(true)
+  click_at(tab, 180, 3)
+  wait(3s)
+  tab.set_storage_full(false)
+  click_at(tab, 220, 3)
+  wait(3s)
+  tab.reload()
+  expect tab.count(css(".shard")) == 5
 }
 
 test "it fits a phone, with the shelf and the control both in view" {

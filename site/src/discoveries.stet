@@ -6,7 +6,10 @@ import ./atlas { Atlas, Find }
 import ./player
 import ./rhythm { Rhythm }
 
-live saved = storage.slot("atlas", Atlas())
+// Only :unsent outlasts a crash of the browser. Until something is saved there, the map is whatever
+// an earlier version of the page left in :local.
+live earlier = storage.slot("atlas", Atlas())
+live saved = storage.slot("atlas", @earlier.value, area: :unsent)
 pub live found = @saved.value
 pub live playing = find_playing()
 
@@ -53,5 +56,6 @@ pub action ask_to_clear() {
   if await dialog.confirm("Clear the map?", detail: detail, accept: "Clear", is_destructive: true) {
     player.stop()
     @saved.set(Atlas())
+    @earlier.set(Atlas())
   }
 }

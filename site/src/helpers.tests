@@ -1,6 +1,6 @@
 // Steps that several page tests take.
 import json
-import test_tabs { BrowserTab, css, open_blank_tab }
+import test_tabs { BrowserTab, TabStorageArea, css, open_tab }
 import ./atlas { Atlas, Find }
 
 // The pad has four units for each step of speed or force.
@@ -19,23 +19,23 @@ pub fn reading(tab: BrowserTab) -> Text { tab.texts(css(".readings dd"))[..2].jo
 
 // Saves a map, as another tab would.
 pub fn save_finds(tab: BrowserTab, finds: List<Find>) {
-  tab.store(:local, "atlas", `{"finds":` + json.encode(finds) + "}")
+  tab.store(:unsent, "atlas", `{"finds":` + json.encode(finds) + "}")
 }
 
 pub fn saved_finds(tab: BrowserTab) -> List<Find>? {
-  json.try_decode<Atlas>(try tab.stored(:local, "atlas"))?.finds
+  json.try_decode<Atlas>(try tab.stored(:unsent, "atlas"))?.finds
 }
 
 // Opens the page with three finds saved. Two of them have the same pattern.
-pub fn open_with_finds() -> BrowserTab {
-  tab = open_blank_tab()
+pub fn open_with_finds(area: TabStorageArea = :unsent) -> BrowserTab {
+  tab = open_tab("/")
   finds = [
     `{"setting":{"speed":140,"force":20},"pattern":["once","once","once","once","once"]}`,
     `{"setting":{"speed":150,"force":18},"pattern":["once","once","once","once","once"]}`,
     `{"setting":{"speed":220,"force":56},"pattern":["once","every_other","phrase","clatter","every_other"]}`,
   ]
-  tab.store(:local, "atlas", `{"finds":[` + finds.join(",") + "]}")
-  tab.visit("/")
+  tab.store(area, "atlas", `{"finds":[` + finds.join(",") + "]}")
+  tab.reload()
   tab.set_frame_rate(10)
   tab
 }
