@@ -17,6 +17,9 @@ const grip = 170_000_000_000
 pub fn tick_nanoseconds(speed: Speed) -> Int {
   claim result > 0
 
+  // That many blows take a minute, to within a millisecond.
+  claim 59_999_000_000 < result * ticks_per_blow * speed <= 60_000_000_000
+
   60_000_000_000 / (speed * ticks_per_blow)
 }
 

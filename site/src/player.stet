@@ -53,6 +53,8 @@ task animate {
 }
 
 fn play_until(time: Int) {
+  claim @tea_shelf.time >= time
+
   // The shelf that's heard is the one that's drawn.
   claim if old @is_muted {
     speaker.chimes().is_empty()

@@ -19,6 +19,9 @@ pub fn play(edit tea_shelf: Shelf, time: Int, wanted: Setting, is_muted: Bool) -
   claim tea_shelf.reported == old tea_shelf.reported + result
   claim chimes() == if is_muted { [] } else { result }
 
+  // The shelf does move on, muted or not, and no further than it was asked to.
+  claim if time > old tea_shelf.time { time <= tea_shelf.time < time + 1_000_000 }
+
   // The speaker is told the time first, and is never asked for a chime that's already past.
   claim before Speaker.chime(landing) {
     last Speaker.keep_time(now) returned _ and now < landing.time
