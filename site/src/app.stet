@@ -22,6 +22,9 @@ claim never uses speaker.play except [player.play_until]
 claim never uses Shelf.run_until except [speaker.play]
 
 view Page() {
+  // A new shelf would seat the cups in mid-air, so the page has only the one that it starts with.
+  claim never uses Shelf.new except [player.tea_shelf]
+
   <main>
     <header class="masthead">
       <hgroup>
