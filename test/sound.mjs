@@ -67,6 +67,7 @@ test("each landing is booked once, in its cup's voice and at its own time", asyn
   for (const sound of take.sounds) {
     assert.ok(sound.isPlayedWhole, `the ${sound.voice} is looped, cut or retuned`);
     assert.equal(sound.dryPaths.length, 1, `the ${sound.voice} needs one way to the speakers`);
+    assert.ok(sound.dryPaths[0].isLimited, `the ${sound.voice} doesn't end at the limiter`);
   }
 });
 

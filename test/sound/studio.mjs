@@ -46,11 +46,12 @@ export function installStudio(pitches) {
   });
 
   // Each way from a node to the speakers that doesn't go through the echo.
-  function dryPaths(node, volume = 1, pan = 0) {
-    if (node === context.destination) return [{ volume, pan }];
+  function dryPaths(node, volume = 1, pan = 0, isLimited = false) {
+    if (node === context.destination) return [{ volume, pan, isLimited }];
     if (node instanceof ConvolverNode) return [];
+    const isLimiter = node instanceof DynamicsCompressorNode;
     return [...(outputs.get(node) ?? [])].flatMap(next =>
-      dryPaths(next, volume * (node.gain?.value ?? 1), pan + (node.pan?.value ?? 0)),
+      dryPaths(next, volume * (node.gain?.value ?? 1), pan + (node.pan?.value ?? 0), isLimiter),
     );
   }
 
