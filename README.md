@@ -4,6 +4,14 @@ Control the pile driver next door, and play a shelf of five cups. Each blow thro
 
 It's written in Stet, whose pages are experimental. It has been tried only in Chromium.
 
+## Questions for the owner
+
+The spec leaves these open. The counts come from holding each of the 12,221 settings for 100 blows.
+
+1. **Should a pattern have to last before it's mapped?** Today one blow is enough. At 953 settings, holding still maps more than one pattern, mostly because a cup passes between "Wild clatter" and "Drifting". So the book awards "Drifting" at 734 settings, and its buttons lead back to them, though it prevails at only 108. Try 120 and 84%. Waiting some more blows would give a truer map that fills more slowly.
+2. **Should a round of more than six blows count?** At 3,190 settings, a cup repeats every 7 to 12 blows, and is called "Wild clatter" or "Drifting". Try Rose at 120 and 69%. Calling that a long phrase would take up to 48 blows of listening.
+3. **Should a region give back its pattern as well as its setting?** Arriving from one other setting, and not from rest, gave a different pattern for good at 97 settings. To give it back, a click would have to move the cups without a blow.
+
 ## Playing
 
 - **Drag the brass knob** right for speed and up for force. Once it has the focus, the arrow keys move it one step, or ten with Shift. A change applies from the next blow.
@@ -11,7 +19,9 @@ It's written in Stet, whose pages are experimental. It has been tried only in Ch
 - **Click a region** to return to the exact setting where it was heard, or bring the knob over it and press Enter or Space. The tabs color the map by one cup.
 - **Fill the rhythm book.** It has ten rhythms, with a hint for each, and its cups lead back to where they played them.
 
-The browser keeps the map between visits. The shelf pauses while its tab is hidden.
+A press on the knob takes hold of it, even over a region. A press anywhere else is a click until it has moved ten pixels.
+
+The browser keeps the map between visits and through a crash, and all of its tabs share it. The shelf pauses while its tab is hidden. If another tab clears the map, a pattern goes back on it only while it's being played.
 
 A region always gives back its setting, and usually its pattern. The cups are never reset, so at some settings what they do depends on how they were moving when you arrived. Such a region shows its latest pattern.
 
@@ -20,8 +30,8 @@ A region always gives back its setting, and usually its pattern. The cups are ne
 The proofs about the page's own state rest on Stet's experimental model of vars and handlers. No proof says what a view draws.
 
 **Each chime comes from exactly one landing.**
-- Proved: a landing happens just when a cup in the air meets its saucer. Each frame asks the speaker for one chime for each landing in that frame, in order, or for none if the page is muted. The shelf's time is never set behind the audio clock, nor an eighth of a second ahead of it.
-- Checked by the compiler: nothing but a frame can ask for a chime or run the shelf, and only web_audio.stet can use the browser's sound. Nothing stops player.stet from replacing the whole shelf, which it doesn't do today.
+- Proved: a landing happens just when a cup that's above its saucer meets it, so a bounce that's too weak to lift the cup doesn't ring again. Each frame moves the shelf on to the time that it's given, and asks the speaker for one chime for each landing in that frame, in order, or for none if the page is muted. The function that matches the shelf's time to the audio clock never puts it behind, nor an eighth of a second ahead.
+- Checked by the compiler: nothing but a frame can ask for a chime or run the shelf, and only web_audio.stet can use the browser's sound. No handler or task can make a new shelf. Nothing stops player.stet from putting back an earlier copy, which it doesn't do today.
 - Only tested: what the speaker hands to Web Audio. test/sound.mjs plays the built page, and checks that each landing that's drawn is booked once, whole, in its cup's voice and within 0.1 ms of its place in the rhythm. After a slow frame or a hidden tab the rhythm may stumble, and there it checks that no chime is lost, repeated or booked in the past. A chime's samples and loudness, and the hammer's thuds, are only tested too.
 - Neither: a real audio device. That script supplies the frames and the audio clock, and renders the sound offline.
 
@@ -33,18 +43,18 @@ While a browser holds sound back, landings are silent, and their chimes aren't s
 - Only tested: the shape of the plank's swing, how much of it each saucer gets, and the strength of gravity. The claims take those from plank.stet. Take-offs and flights are compared with a plain model in seconds.
 
 **A rhythm is labeled as repeating only after the same list of landings has come around four times.**
-- Proved: whenever a cup's rhythm is a repeating one, the landings that the shelf reported for it, up to the latest blow, end with the same round four times, all at the driver's present setting. That round is never silent, and is the shortest that has come four times.
+- Proved: whenever a cup's rhythm is a repeating one, the landings that the shelf reported for it, up to the latest blow, end with the same round four times, all at the driver's present setting. That round is never silent, isn't a shorter one played over, and isn't just a part of a longer one that has come four times too.
 - Proved: such a round is always labeled at the blow that completes it, unless the cup is marked as having sat through the last four blows. Then it's "Sitting still", and hasn't rung in them. A round gets the one name that fits how many blows it takes and which of them ring. After thirty blows at one setting, every cup has a name.
 - Only tested: the choice between "Drifting" and "Wild clatter", when between the twelfth and thirtieth blows that's made, that a cup which stays seated is marked so, the count of rounds while it listens, and the words on the page.
 
 Two landings are the same if they come in the same 48th of a blow, which is 5 to 10 ms, however loud they are. A round can be up to six blows long, and the count starts again when the setting changes. If no round is taking hold after twelve blows, or none has come four times after thirty, the cup is "Drifting" or in "Wild clatter". Those two and "Sitting still" are the labels that aren't repeating.
 
-A label describes the latest blows, so it can come and go. At 184 and 57%, Gilt's long phrase has four like hops in a row, and each time is called "Once a blow" for one blow.
+A label describes the latest blows, so it can come and go. Four like hops in a row are named as a round of one blow, unless they're part of a long phrase that has already come four times.
 
 **Clicking a region returns the driver to that setting.**
 - Proved: a click on the map sets the control to the exact setting of the nearest discovery within twelve steps, and in a tie to that of the one recorded later. If there's none, it gets the nearest setting. A running driver takes the control's setting at its next blow.
 - Proved: a pattern is credited to the setting that's playing it. Once it's recorded, that setting belongs to a region with that pattern, found at most five steps away. Recording loses no earlier discovery and invents no other. What the book looks up for a cup and a rhythm is a discovery in which that cup played it.
-- Only tested: turning a pointer's position into a place on the map, telling a click from a drag or a press on the knob, that a click starts the driver, that the regions are drawn where clicks find them, the book's buttons, and that what's heard is recorded and saved.
+- Only tested: turning a pointer's position into a place on the map, telling a click from a drag or a press on the knob, that a click starts the driver, that Enter and Space do what a click does, that the regions are drawn where clicks find them, the book's buttons, and that what's heard is recorded and saved. test/mishaps.mjs loses a mouse button's release, and kills the browser three seconds after a discovery.
 
 ## The code
 
