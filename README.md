@@ -9,8 +9,6 @@ It's written in Stet, whose pages are experimental. It has been tried only in Ch
 The spec leaves these open. The counts come from holding each of the 12,221 settings for 100 blows.
 
 1. **Should a pattern have to last before it's mapped?** Today one blow is enough. At 953 settings, holding still maps more than one pattern, mostly because a cup passes between "Wild clatter" and "Drifting". So the book awards "Drifting" at 734 settings, and its buttons lead back to them, though it prevails at only 108. Try 120 and 84%. Waiting some more blows would give a truer map that fills more slowly.
-2. **Should a round of more than six blows count?** At 3,190 settings, a cup repeats every 7 to 12 blows, and is called "Wild clatter" or "Drifting". Try Rose at 120 and 69%. Calling that a long phrase would take up to 48 blows of listening.
-3. **Should a region give back its pattern as well as its setting?** Arriving from one other setting, and not from rest, gave a different pattern for good at 97 settings. To give it back, a click would have to move the cups without a blow.
 
 ## Playing
 
@@ -22,8 +20,6 @@ The spec leaves these open. The counts come from holding each of the 12,221 sett
 A press on the knob takes hold of it, even over a region. A press anywhere else is a click until it has moved ten pixels.
 
 The browser keeps the map between visits and through a crash, and all of its tabs share it. The shelf pauses while its tab is hidden. If another tab clears the map, a pattern goes back on it only while it's being played.
-
-A region always gives back its setting, and usually its pattern. The cups are never reset, so at some settings what they do depends on how they were moving when you arrived. Such a region shows its latest pattern.
 
 ## Its rules
 
@@ -47,7 +43,9 @@ While a browser holds sound back, landings are silent, and their chimes aren't s
 - Proved: such a round is always labeled at the blow that completes it, unless the cup is marked as having sat through the last four blows. Then it's "Sitting still", and hasn't rung in them. A round gets the one name that fits how many blows it takes and which of them ring. After thirty blows at one setting, every cup has a name.
 - Only tested: the choice between "Drifting" and "Wild clatter", when between the twelfth and thirtieth blows that's made, that a cup which stays seated is marked so, the count of rounds while it listens, and the words on the page.
 
-Two landings are the same if they come in the same 48th of a blow, which is 5 to 10 ms, however loud they are. A round can be up to six blows long, and the count starts again when the setting changes. If no round is taking hold after twelve blows, or none has come four times after thirty, the cup is "Drifting" or in "Wild clatter". Those two and "Sitting still" are the labels that aren't repeating.
+Two landings are the same if they come in the same 48th of a blow, which is 5 to 10 ms, however loud they are. The count of rounds starts again when the setting changes. If no round is taking hold after twelve blows, or none has come four times after thirty, the cup is "Drifting" or in "Wild clatter". Those two and "Sitting still" are the labels that aren't repeating.
+
+A round is six blows at most, since the 48 blows that a round of twelve would take are too long to wait. So a cup with a longer loop, such as Rose at 120 and 69%, is in "Wild clatter" or "Drifting". The small words under both say "no round of 6 blows or fewer".
 
 A label describes the latest blows, so it can come and go. Four like hops in a row are named as a round of one blow, unless they're part of a long phrase that has already come four times.
 
@@ -55,6 +53,8 @@ A label describes the latest blows, so it can come and go. Four like hops in a r
 - Proved: a click on the map sets the control to the exact setting of the nearest discovery within twelve steps, and in a tie to that of the one recorded later. If there's none, it gets the nearest setting. A running driver takes the control's setting at its next blow.
 - Proved: a pattern is credited to the setting that's playing it. Once it's recorded, that setting belongs to a region with that pattern, found at most five steps away. Recording loses no earlier discovery and invents no other. What the book looks up for a cup and a rhythm is a discovery in which that cup played it.
 - Only tested: turning a pointer's position into a place on the map, telling a click from a drag or a press on the knob, that a click starts the driver, that Enter and Space do what a click does, that the regions are drawn where clicks find them, the book's buttons, and that what's heard is recorded and saved. test/mishaps.mjs loses a mouse button's release, and kills the browser three seconds after a discovery.
+
+A region promises its setting, and not its pattern, because nothing but the shelf and gravity may move a cup. At some settings, what the cups do depends on how they were moving when you arrived. Such a region shows its latest pattern.
 
 ## The code
 

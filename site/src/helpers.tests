@@ -1,6 +1,6 @@
 // Steps that several page tests take.
 import json
-import test_tabs { BrowserTab, TabStorageArea, css, open_tab }
+import test_tabs { BrowserTab, TabStorageArea, css, open_tab, wait }
 import ./atlas { Atlas, Find }
 
 // The pad has four units for each step of speed or force.
@@ -13,6 +13,16 @@ pub fn click_at(tab: BrowserTab, speed: Int, force: Int) {
   tab.pointer_down()
   tab.pointer_up()
 }
+
+// Starts the driver from rest, and waits until just after its first blow has been struck.
+pub fn start_at(tab: BrowserTab, speed: Int, force: Int) {
+  tab.set_frame_rate(10)
+  click_at(tab, speed, force)
+  wait(720ms)
+}
+
+// Waits until the landings of this many more blows have been judged.
+pub fn wait_blows(blows: Int, speed: Int) { wait(1m * blows / speed) }
 
 // The speed and the force that the page shows, as in "170 30%".
 pub fn reading(tab: BrowserTab) -> Text { tab.texts(css(".readings dd"))[..2].join(" ") }

@@ -3,7 +3,7 @@ import ./china { Portrait }
 import ./cups { Cup }
 import ./plank { ticks_per_blow }
 import ./player { blows_remembered }
-import ./rhythm { Verdict, rounds_needed }
+import ./rhythm { Verdict, longest_round, rounds_needed }
 import ./swatch { Swatch }
 
 const blow_width = 30
@@ -19,8 +19,7 @@ fn evidence(verdict: Verdict) -> Text {
       landings = round.sum(bar => bar.landings.size).with_noun("landing", "landings")
       "repeats {landings} in {round.size.with_noun("blow", "blows")}"
     }
-    :drifting => "doesn’t quite repeat"
-    :clatter => "no repeat heard"
+    :drifting | :clatter => "no round of {longest_round} blows or fewer"
   }
 }
 

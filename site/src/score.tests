@@ -1,4 +1,5 @@
 import test_tabs { css, open_tab, wait }
+import ./helpers { start_at, wait_blows }
 
 with test_tabs
 
@@ -37,6 +38,18 @@ test "the labels don't outlast the driver" {
   wait(3s)
   expect tab.texts(css(".verdict b")) == List.filled(5, "Sitting still")
 }
+
+// Rose repeats every eight blows here.
+test "a longer loop is clatter, and its small words say what was listened for" {
+  tab = open_tab("/")
+  start_at(tab, 120, 69)
+  for blows in [12, 48] {
+    wait_blows(blows, 120)
+    expect tab.texts(css(".rose .verdict")) == ["Wild clatter no round of 6 blows or fewer"]
+  }
+}
+
+expect evidence(:drifting) == "no round of 6 blows or fewer"
 
 expect evidence(:repeating([rhythm.Bar {}, rhythm.Bar { landings: [3, 9, 11] }]))
   == "repeats 3 landings in 2 blows"
