@@ -39,6 +39,18 @@ test "the labels don't outlast the driver" {
   expect tab.texts(css(".verdict b")) == List.filled(5, "Sitting still")
 }
 
+test "a clattering cup isn't called drifting for a few calm blows" {
+  set_time_limit(120s)
+  tab = open_tab("/")
+  start_at(tab, 120, 84)
+  wait_blows(11, 120)
+  for _ in 12..=100 {
+    wait_blows(1, 120)
+    expect tab.texts(css(".verdict b"))
+      == ["Hop and rattle", "Wild clatter", "Hop and rattle", "Wild clatter", "Hop and rattle"]
+  }
+}
+
 // Rose repeats every eight blows here.
 test "a longer loop is clatter, and its small words say what was listened for" {
   tab = open_tab("/")
