@@ -84,6 +84,21 @@ spec fn has_sat_still(bars: [Bar]) -> Bool {
   bars.size >= 4 and every bar in bars[bars.size - 4..] { not bar.was_airborne }
 }
 
+spec fn is_close(bar: Bar, other: Bar) -> Bool {
+  bar.landings.size == other.landings.size
+    and every i in 0..bar.landings.size { -5 <= bar.landings[i] - other.landings[i] <= 5 }
+}
+
+// Whether a round of up to three blows has nearly repeated all through the latest sixteen bars,
+// apart from any that were among the first four.
+spec fn only_wanders(bars: [Bar]) -> Bool {
+  any length in 1..=3 {
+    every i in 4 + length..bars.size {
+      if i - length >= bars.size - 16 { is_close(bars[i], bars[i - length]) }
+    }
+  }
+}
+
 // Counts back from the latest bar, for as long as each has the landings of the bar that came
 // `length` before it.
 fn count_echoes(bars: [Bar], length: Size) -> Size {
@@ -202,6 +217,7 @@ pub fn judge(bars: [Bar], was_unsteady: Bool) -> Verdict {
   }
 
   claim (result is :still) == has_sat_still(bars)
+  claim if result is :drifting | :clatter { (result is :drifting) == only_wanders(bars) }
 
   // Giving up on a round takes at least twelve blows, and at most thirty.
   claim if result is :drifting | :clatter { was_unsteady or bars.size >= 12 }
@@ -287,6 +303,7 @@ pub type Listener { pub readonly bars: List<Bar>, pub readonly verdict: Verdict 
     every length in 1..=6 { not has_come_around(@bars, length) }
   }
   claim (@verdict is :still) == has_sat_still(@bars)
+  claim if @verdict is :drifting | :clatter { (@verdict is :drifting) == only_wanders(@bars) }
   claim if @verdict is :drifting | :clatter { @bars.size >= 12 }
   claim if @verdict is :listening(_) { @bars.size < 30 }
   claim @bars.size <= 30
