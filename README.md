@@ -41,7 +41,8 @@ While a browser holds sound back, landings are silent, and their chimes aren't s
 **A rhythm is labeled as repeating only after the same list of landings has come around four times.**
 - Proved: whenever a cup's rhythm is a repeating one, the landings that the shelf reported for it, up to the latest blow, end with the same round four times, all at the driver's present setting. That round is never silent, isn't a shorter one played over, and isn't just a part of a longer one that has come four times too.
 - Proved: such a round is always labeled at the blow that completes it, unless the cup is marked as having sat through the last four blows. Then it's "Sitting still", and hasn't rung in them. A round gets the one name that fits how many blows it takes and which of them ring. After thirty blows at one setting, every cup has a name.
-- Only tested: the choice between "Drifting" and "Wild clatter", when between the twelfth and thirtieth blows that's made, that a cup which stays seated is marked so, the count of rounds while it listens, and the words on the page.
+- Proved: a cup that's said to have no round is "Drifting" just if it's nearly steady over its latest sixteen blows, and is otherwise in "Wild clatter". The first four blows at a setting are never among those. Nearly steady means that a round of up to three blows keeps its number of landings, and none moves by more than five 48ths of a blow from one turn to the next.
+- Only tested: when between the twelfth and thirtieth blows a cup is said to have no round, that a cup which stays seated is marked so, the count of rounds while it listens, and the words on the page.
 
 Two landings are the same if they come in the same 48th of a blow, which is 5 to 10 ms, however loud they are. The count of rounds starts again when the setting changes. If no round is taking hold after twelve blows, or none has come four times after thirty, the cup is "Drifting" or in "Wild clatter". Those two and "Sitting still" are the labels that aren't repeating.
 

@@ -12,6 +12,12 @@ pub const patience = 12
 // A landing that moves by no more than this from one round to the next is only drifting.
 const slack = 5
 
+// Drifting is judged over this many blows, since clatter has calm spells that are shorter.
+const drift_blows = 16
+
+// The first blows at a setting are left out of that, while the cup gets into its stride.
+const opening_blows = 4
+
 // How many blows are remembered. By then a cup has a name, even if a round still seems to be taking
 // hold. It leaves the longest round one turn in which to settle.
 const memory = (rounds_needed + 1) * longest_round
@@ -119,6 +125,8 @@ fn count_echoes(bars: [Bar], length: Size) -> Size {
 fn has_landing(bars: [Bar]) -> Bool { bars.any(bar => not bar.landings.is_empty()) }
 
 fn are_alike(a: Bar, b: Bar) -> Bool {
+  claim result == is_close(a, b)
+
   if a.landings.size != b.landings.size { return false }
   for i, landing in a.landings {
     if (landing - b.landings[i]).abs() > slack { return false }
@@ -127,8 +135,8 @@ fn are_alike(a: Bar, b: Bar) -> Bool {
   true
 }
 
-fn has_loose_round(bars: [Bar], length: Size) -> Bool {
-  for i in length..bars.size {
+fn has_loose_round(bars: [Bar], from: Size, length: Size) -> Bool {
+  for i in from + length..bars.size {
     if not are_alike(bars[i], bars[i - length]) { return false }
   }
 
@@ -137,8 +145,8 @@ fn has_loose_round(bars: [Bar], length: Size) -> Bool {
 
 // A short round whose landings wander a little doesn't repeat, but nobody would call it wild.
 fn is_nearly_steady(bars: [Bar]) -> Bool {
-  latest = bars[max(bars.size - 2 * rounds_needed, 0)..]
-  has_loose_round(latest, 1) or has_loose_round(latest, 2) or has_loose_round(latest, 3)
+  from = max(bars.size - drift_blows, opening_blows)
+  has_loose_round(bars, from, 1) or has_loose_round(bars, from, 2) or has_loose_round(bars, from, 3)
 }
 
 proof fn a_doubled_round_has_come_around(bars: [Bar], shorter: Int, length: Int) {

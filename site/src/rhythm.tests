@@ -71,6 +71,17 @@ test "a landing that comes a little later each time is drifting, and isn't repea
   expect listener.verdict.rhythm() == :drift and not Rhythm.drift.is_repeating()
 }
 
+test "one wild blow rules out drifting for sixteen, unless it's among the first four" {
+  wild = each(1..35)
+  var listener = Listener()
+  for blow in 1..=52 {
+    listener.hear(if blow == wild { bar([]) } else { bar([(blow - 26).abs()]) })
+    if blow < 12 { continue }
+    is_in_window = wild > 4 and wild <= blow < wild + 16
+    expect listener.verdict == if is_in_window { :clatter } else { :drifting }
+  }
+}
+
 test "a round that has come four times is always found, whole and not doubled" (
   before: List<Bool>,
   tail: List<Bool>,
