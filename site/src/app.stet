@@ -2,6 +2,7 @@
 import icons { Icon }
 import widgets/dialog
 import widgets/toasts
+import ./atlas { Atlas }
 import ./book { Book }
 import ./discoveries
 import ./map { RhythmMap }
@@ -20,6 +21,10 @@ claim never uses speaker.play except [player.play_until]
 
 // Nor can one move the shelf on and leave its landings unheard.
 claim never uses Shelf.run_until except [speaker.play]
+
+// A pattern has one way onto the map and into the book, and has to be earned there.
+claim never uses Atlas.record except [discoveries.record]
+claim never uses discoveries.announce_new_rhythms except [discoveries.record]
 
 view Page() {
   // A new shelf would seat the cups in mid-air, so the page has only the one that it starts with.

@@ -5,6 +5,7 @@ import widgets/toasts
 import ./atlas { Atlas, Find }
 import ./player
 import ./rhythm { Rhythm }
+import ./shelf
 
 // Only :unsent outlasts a crash of the browser. Until something is saved there, the map is whatever
 // an earlier version of the page left in :local.
@@ -38,7 +39,18 @@ task record_patterns {
   }
 }
 
+// Whether the shelf is playing this, and has had thirty blows if any cup drifts or clatters.
+spec fn is_earned(find: Find, tea_shelf: shelf.Shelf) -> Bool {
+  find.setting == tea_shelf.setting
+    and tea_shelf.pattern() == find.pattern
+    and if find.pattern.has(:drift) or find.pattern.has(:clatter) {
+      shelf.blows_at_setting(tea_shelf) >= 30
+    }
+}
+
 fn record(heard: Find) {
+  proved require is_earned(heard, player.tea_shelf)
+
   announce_new_rhythms(heard)
   @saved.change(it => it.record(heard))
 }

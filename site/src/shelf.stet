@@ -355,6 +355,9 @@ pub proof fn a_still_cup_is_silent(shelf: Shelf, place: Place) {
   }
 }
 
+// How many whole blows have been played since the driver's setting last changed.
+pub spec fn blows_at_setting(shelf: Shelf) -> Int { shelf.tick / ticks_per_blow - shelf.tuned_at }
+
 // Each cup's rhythm, from left to right, once all of them are known.
 pub fn Shelf.pattern(self) -> List<Rhythm>? {
   claim (result is none) == any place in @places { place.listener.verdict is :listening(_) }
@@ -364,7 +367,7 @@ pub fn Shelf.pattern(self) -> List<Rhythm>? {
   }
 
   // A player who holds the control still is never kept waiting for more than thirty blows.
-  claim if @tick / ticks_per_blow >= @tuned_at + 30 { result is not none }
+  claim if blows_at_setting(self) >= 30 { result is not none }
 
   rhythms = @places.filter_map(place => place.listener.verdict.rhythm())
   if rhythms.size == @places.size { rhythms } else { none }
