@@ -4,16 +4,10 @@ Control the pile driver next door, and play a shelf of five cups. Each blow thro
 
 It's written in Stet, whose pages are experimental. It has been tried only in Chromium.
 
-## Questions for the owner
-
-The spec leaves these open. The counts come from holding each of the 12,221 settings for 100 blows.
-
-1. **Should a pattern have to last before it's mapped?** Today one blow is enough. At 953 settings, holding still maps more than one pattern, mostly because a cup passes between "Wild clatter" and "Drifting". So the book awards "Drifting" at 734 settings, and its buttons lead back to them, though it prevails at only 108. Try 120 and 84%. Waiting some more blows would give a truer map that fills more slowly.
-
 ## Playing
 
 - **Drag the brass knob** right for speed and up for force. Once it has the focus, the arrow keys move it one step, or ten with Shift. A change applies from the next blow.
-- **Hold it still** for a few seconds. When all five cups' rhythms have names, the pattern is set in the map as a piece of china, with a petal for each cup.
+- **Hold it still** for a few seconds. When all five cups' rhythms have names, the pattern is set in the map as a piece of china, with a petal for each cup. If any cup is drifting or clattering, that takes thirty blows, and the line under the map counts them down.
 - **Click a region** to return to the exact setting where it was heard, or bring the knob over it and press Enter or Space. The tabs color the map by one cup.
 - **Fill the rhythm book.** It has ten rhythms, with a hint for each, and its cups lead back to where they played them.
 
@@ -49,6 +43,15 @@ Two landings are the same if they come in the same 48th of a blow, which is 5 to
 A round is six blows at most, since the 48 blows that a round of twelve would take are too long to wait. So a cup with a longer loop, such as Rose at 120 and 69%, is in "Wild clatter" or "Drifting". The small words under both say "no round of 6 blows or fewer".
 
 A label describes the latest blows, so it can come and go. Four like hops in a row are named as a round of one blow, unless they're part of a long phrase that has already come four times.
+
+**A pattern with a cup that's "Drifting" or in "Wild clatter" counts only after thirty blows in a row at its setting.**
+- Proved: a pattern is recorded only while the shelf is playing it, and one with such a cup only after those thirty blows. After thirty blows, whatever is playing counts. Any other pattern counts at once.
+- Checked by the compiler: nothing but the function with that proof can record a pattern in a map, or call the one that announces new rhythms.
+- Only tested: that a pattern which counts does get recorded and saved, and the count in the line under the map.
+
+Until then the pattern isn't mapped, counted, announced or put in the book, nor put back after another tab clears the map. The cups' labels don't wait, and the book marks what a cup is playing only where that has been found. The count starts again when the driver takes another setting, or is stopped for long enough to miss a blow. A saved map keeps all that it has, however briefly that was played.
+
+Thirty blows don't settle everything. A cup that settles after the thirtieth may still add a second pattern, and so may one whose label comes and goes.
 
 **Clicking a region returns the driver to that setting.**
 - Proved: a click on the map sets the control to the exact setting of the nearest discovery within twelve steps, and in a tie to that of the one recorded later. If there's none, it gets the nearest setting. A running driver takes the control's setting at its next blow.

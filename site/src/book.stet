@@ -73,7 +73,7 @@ view Encore(cup: Cup, rhythm: Rhythm) {
 
   <button
     class="ghost"
-    class.playing={discoveries.playing?.rhythm_of(cup) == rhythm}
+    class.playing={@find is not none and discoveries.playing?.rhythm_of(cup) == rhythm}
     aria-label="{cup.title}: {rhythm.title}"
     disabled={@find is none}
     on.click={go_back()}

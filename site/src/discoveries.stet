@@ -7,12 +7,19 @@ import ./player
 import ./rhythm { Rhythm }
 import ./shelf
 
+// Drift and clatter may only be a round that's taking hold, so they count after this many blows.
+const trial_blows = 30
+
 // Only :unsent outlasts a crash of the browser. Until something is saved there, the map is whatever
 // an earlier version of the page left in :local.
 live earlier = storage.slot("atlas", Atlas())
 live saved = storage.slot("atlas", @earlier.value, area: :unsent)
 pub live found = @saved.value
 pub live playing = find_playing()
+
+// How much longer the pattern that's playing has to be held before it counts.
+pub live blows_to_go = @playing.map(find => count_blows_to_go(find))
+live earned = find_earned()
 
 // The pattern that's playing, once the driver is at the control's setting and every cup is named.
 fn find_playing() -> Find? {
@@ -25,16 +32,38 @@ fn find_playing() -> Find? {
   Find { setting: player.control, pattern: try player.tea_shelf.pattern() }
 }
 
-task record_patterns {
-  restart on @playing
+fn count_blows_to_go(find: Find) -> Int {
+  if not find.pattern.any(rhythm => rhythm is :drift | :clatter) { return 0 }
+  trial_blows - player.tea_shelf.blows_heard()
+}
 
-  heard = @playing else return
-  record(heard)
+fn find_earned() -> Find? {
+  // Nothing waits for more than thirty blows, and a steady pattern doesn't wait at all.
+  claim if player.is_running
+      and player.tea_shelf.setting == player.control
+      and shelf.blows_at_setting(player.tea_shelf) >= 30 {
+    result is some(find) and is_earned(find, player.tea_shelf)
+  }
+
+  claim if @playing is some(find)
+      and not find.pattern.has(:drift)
+      and not find.pattern.has(:clatter) {
+    result == find
+  }
+
+  if @blows_to_go == 0 { @playing } else { none }
+}
+
+task record_patterns {
+  restart on @earned
+
+  record(@earned else return)
 
   // If another tab clears the map or saves over it, what's playing here goes back on it. A hidden
   // tab isn't playing, and gets no frames.
   loop {
     _ = await Window.next_frame()
+    heard = @earned else return
     if not @found.has_near(heard) { record(heard) }
   }
 }

@@ -1,5 +1,5 @@
 import test_tabs { BrowserTab, css, open_tab, wait }
-import ./helpers { saved_finds, start_at, wait_blows }
+import ./helpers { save_finds, saved_finds, start_at, wait_blows }
 import ./setting { Setting }
 
 with test_tabs
@@ -7,6 +7,122 @@ with test_tabs
 // How many patterns the page counts, and how many rhythms are in its book.
 fn tally(tab: BrowserTab) -> Text {
   "{tab.texts(css(".readings dd"))[2]}, {tab.texts(css(".book header b"))[0]}"
+}
+
+fn asks_for(tab: BrowserTab, blows: Str) -> Bool {
+  tab.texts(css(".advice")) == ["Hold it for {blows}, to see if it lasts…"]
+}
+
+test "clatter isn't mapped, counted, announced or in the book until the thirtieth blow" {
+  set_time_limit(120s)
+  tab = open_tab("/")
+  start_at(tab, 120, 84)
+  wait_blows(11, 120)
+  for blow in 12..=29 {
+    wait_blows(1, 120)
+    expect asks_for(tab, if blow == 29 { "1 more blow" } else { "{30 - blow} more blows" })
+    expect tally(tab) == "0, 0 of 10 found." and saved_finds(tab) is none
+    expect tab.count(css(".shard, .playing")) == 0 and not tab.screen().contains("New in the book")
+  }
+
+  wait_blows(1, 120)
+  expect tally(tab) == "1, 2 of 10 found." and tab.has_text(css(".advice"), "on the map")
+  expect tab.is_visible("New in the book: Hop and rattle, Wild clatter")
+  expect tab.count(css(".shard")) == 1 and tab.count(css(".playing")) == 5
+  wait_blows(70, 120)
+  expect tally(tab) == "1, 2 of 10 found."
+}
+
+test "the book's hint leads to drifting, which is mapped after thirty blows" {
+  set_time_limit(120s)
+  tab = open_tab("/")
+  start_at(tab, 180, 70)
+  wait_blows(20, 180)
+  expect tab.texts(css(".verdict b"))
+    == ["Drifting", "Every other blow", "Limp", "Long phrase", "Long phrase"]
+  wait_blows(9, 180)
+  expect tally(tab) == "0, 0 of 10 found."
+  wait_blows(1, 180)
+  expect tally(tab) == "1, 4 of 10 found." and tab.is_enabled("Stoneware: Drifting")
+}
+
+test "a steady pattern counts at once" {
+  tab = open_tab("/")
+  start_at(tab, 170, 30)
+  wait_blows(3, 170)
+  expect tab.count(css(".shard")) == 0
+  wait_blows(1, 170)
+  expect tally(tab) == "1, 2 of 10 found."
+}
+
+test "clatter that's stopped after twenty-five blows is never mapped" {
+  set_time_limit(120s)
+  tab = open_tab("/")
+  start_at(tab, 120, 69)
+  wait_blows(25, 120)
+  tab.click("Stop the driver")
+  wait(1m)
+  expect tally(tab) == "0, 0 of 10 found." and saved_finds(tab) is none
+}
+
+test "the count starts again after a missed blow or another setting, but not after a short stop" {
+  set_time_limit(120s)
+  tab = open_tab("/")
+  start_at(tab, 120, 84)
+  wait_blows(20, 120)
+  tab.click("Stop the driver")
+  wait(100ms)
+  tab.click("Start the driver")
+  wait(400ms)
+  expect asks_for(tab, "9 more blows")
+
+  tab.click("Stop the driver")
+  wait_blows(1, 120)
+  tab.click("Start the driver")
+  wait_blows(1 + 20, 120)
+  expect asks_for(tab, "10 more blows")
+
+  tab.press_in(css(".pad"), "up")
+  wait_blows(1, 120)
+  tab.press("down")
+  wait_blows(1 + 29, 120)
+  expect asks_for(tab, "1 more blow") and saved_finds(tab) is none
+  wait_blows(1, 120)
+  expect tally(tab) == "1, 2 of 10 found."
+}
+
+test "clatter goes back on a map that another tab has cleared only once it counts" {
+  set_time_limit(120s)
+  tab = open_tab("/")
+  clatter = Find {
+    setting: Setting { speed: 120, force: 84 },
+    pattern: [:rattle, :clatter, :rattle, :clatter, :rattle],
+  }
+
+  save_finds(tab, [clatter])
+  start_at(tab, 120, 84)
+  wait_blows(20, 120)
+  expect tab.count(css(".playing")) == 5
+  save_finds(tab, [])
+  wait_blows(9, 120)
+  expect tally(tab) == "0, 0 of 10 found."
+  for _ in 0..2 {
+    wait_blows(1, 120)
+    expect saved_finds(tab) == [clatter]
+    save_finds(tab, [])
+  }
+}
+
+// This is what the page saved after twenty blows at 120 and 84%, when any blow counted.
+test "a saved map keeps the patterns that wouldn't count now" {
+  tab = open_tab("/")
+  finds = [
+    `{"setting":{"speed":120,"force":84},"pattern":["rattle","drift","rattle","clatter","rattle"]}`,
+    `{"setting":{"speed":120,"force":84},"pattern":["rattle","clatter","rattle","clatter","rattle"]}`,
+  ]
+  tab.store(:unsent, "atlas", `{"finds":[` + finds.join(",") + "]}")
+  tab.reload()
+  expect tally(tab) == "2, 3 of 10 found." and tab.is_enabled("Willow: Drifting")
 }
 
 test "a long phrase isn't mapped as clatter while it's taking hold" {

@@ -18,12 +18,6 @@ fn choose(point: Point) {
   player.move_control(discoveries.found.setting_for(geometry.spot_at(point)))
 }
 
-table advice(is_running: Bool, is_mapped: Bool) -> Str {
-  false | _     => "Drag the brass knob: right for faster, up for harder."
-  true  | false => "Hold it there while the cups find their rhythms…"
-  true  | true  => "It’s on the map. Move on, or click a region to go back."
-}
-
 pub view RhythmMap() {
   var layer: Cup? = none
 
@@ -36,7 +30,7 @@ pub view RhythmMap() {
     <tabs.Panel id="layers">
       <Pad on.choose={choose(value)}><Mosaic finds={discoveries.found.finds} cup={@layer}/></Pad>
     </tabs.Panel>
-    <p class="advice" role="status">{advice(player.is_running, discoveries.playing is not none)}</p>
+    <Advice/>
     <small class="caption" aria-hidden="true">"Color the map by"</small>
     <tabs.Tabs
       id="layers"
@@ -48,6 +42,23 @@ pub view RhythmMap() {
       view label(choice) { <LayerName layer={choice}/> }
     </tabs.Tabs>
   </section>
+}
+
+view Advice() {
+  <p class="advice" role="status">
+    match discoveries.blows_to_go {
+      _ if not player.is_running => "Drag the brass knob: right for faster, up for harder."
+      none => "Hold it there while the cups find their rhythms…"
+      some(0) => "It’s on the map. Move on, or click a region to go back."
+      some(blows) => {
+        "Hold it for "
+
+        // A screen reader couldn't keep up with every blow.
+        <span aria-live="off">{blows.with_noun("more blow", "more blows")}</span>
+        ", to see if it lasts…"
+      }
+    }
+  </p>
 }
 
 view LayerName(layer: Cup?) {

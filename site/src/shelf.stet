@@ -358,6 +358,13 @@ pub proof fn a_still_cup_is_silent(shelf: Shelf, place: Place) {
 // How many whole blows have been played since the driver's setting last changed.
 pub spec fn blows_at_setting(shelf: Shelf) -> Int { shelf.tick / ticks_per_blow - shelf.tuned_at }
 
+// The count stops at thirty, which is as far back as the cups are remembered.
+pub fn Shelf.blows_heard(self) -> Size {
+  claim result == min(blows_at_setting(self), 30)
+
+  @places[0].listener.bars.size
+}
+
 // Each cup's rhythm, from left to right, once all of them are known.
 pub fn Shelf.pattern(self) -> List<Rhythm>? {
   claim (result is none) == any place in @places { place.listener.verdict is :listening(_) }
