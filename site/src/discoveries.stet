@@ -7,18 +7,13 @@ import ./player
 import ./rhythm { Rhythm }
 import ./shelf
 
-// Drift and clatter may only be a round that's taking hold, so they count after this many blows.
-const trial_blows = 30
-
 // Only :unsent outlasts a crash of the browser. Until something is saved there, the map is whatever
 // an earlier version of the page left in :local.
 live earlier = storage.slot("atlas", Atlas())
 live saved = storage.slot("atlas", @earlier.value, area: :unsent)
 pub live found = @saved.value
 pub live playing = find_playing()
-
-// How much longer the pattern that's playing has to be held before it counts.
-pub live blows_to_go = @playing.map(find => count_blows_to_go(find))
+pub live blows_to_go = player.tea_shelf.blows_to_go(player.blows_since_stop)
 live earned = find_earned()
 
 // The pattern that's playing, once the driver is at the control's setting and every cup is named.
@@ -32,17 +27,14 @@ fn find_playing() -> Find? {
   Find { setting: player.control, pattern: try player.tea_shelf.pattern() }
 }
 
-fn count_blows_to_go(find: Find) -> Int {
-  if not find.pattern.any(rhythm => rhythm is :drift | :clatter) { return 0 }
-  trial_blows - player.tea_shelf.blows_heard()
-}
-
+// The pattern that's playing, once it counts.
 fn find_earned() -> Find? {
   // Nothing waits for more than thirty blows, and a steady pattern doesn't wait at all.
   claim if player.is_running
       and player.tea_shelf.setting == player.control
-      and shelf.blows_at_setting(player.tea_shelf) >= 30 {
-    result is some(find) and is_earned(find, player.tea_shelf)
+      and shelf.blows_at_setting(player.tea_shelf) >= 30
+      and player.blows_since_stop >= 30 {
+    result is not none
   }
 
   claim if @playing is some(find)
@@ -69,16 +61,16 @@ task record_patterns {
 }
 
 // Whether the shelf is playing this, and has had thirty blows if any cup drifts or clatters.
-spec fn is_earned(find: Find, tea_shelf: shelf.Shelf) -> Bool {
+spec fn is_earned(find: Find, tea_shelf: shelf.Shelf, blows_since_stop: Int) -> Bool {
   find.setting == tea_shelf.setting
     and tea_shelf.pattern() == find.pattern
     and if find.pattern.has(:drift) or find.pattern.has(:clatter) {
-      shelf.blows_at_setting(tea_shelf) >= 30
+      shelf.blows_at_setting(tea_shelf) >= 30 and blows_since_stop >= 30
     }
 }
 
 fn record(heard: Find) {
-  proved require is_earned(heard, player.tea_shelf)
+  proved require is_earned(heard, player.tea_shelf, player.blows_since_stop)
 
   announce_new_rhythms(heard)
   @saved.change(it => it.record(heard))

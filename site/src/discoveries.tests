@@ -1,5 +1,5 @@
 import test_tabs { BrowserTab, css, open_tab, wait }
-import ./helpers { save_finds, saved_finds, start_at, wait_blows }
+import ./helpers { click_at, save_finds, saved_finds, start_at, wait_blows }
 import ./setting { Setting }
 
 with test_tabs
@@ -89,6 +89,19 @@ test "the count starts again after a missed blow or another setting, but not aft
   expect asks_for(tab, "1 more blow") and saved_finds(tab) is none
   wait_blows(1, 120)
   expect tally(tab) == "1, 2 of 10 found."
+}
+
+// The shelf can't tell a stopped driver from one that has no force.
+test "missed blows don't count at no force either, while the cups clatter to a halt" {
+  set_time_limit(120s)
+  tab = open_tab("/")
+  start_at(tab, 240, 100)
+  wait_blows(4, 240)
+  tab.click("Stop the driver")
+  wait_blows(10, 240)
+  click_at(tab, 240, 0)
+  wait_blows(1 + 3, 240)
+  expect asks_for(tab, "27 more blows")
 }
 
 test "clatter goes back on a map that another tab has cleared only once it counts" {

@@ -46,17 +46,18 @@ pub view RhythmMap() {
 
 view Advice() {
   <p class="advice" role="status">
-    match discoveries.blows_to_go {
-      _ if not player.is_running => "Drag the brass knob: right for faster, up for harder."
-      none => "Hold it there while the cups find their rhythms…"
-      some(0) => "It’s on the map. Move on, or click a region to go back."
-      some(blows) => {
-        "Hold it for "
+    if not player.is_running {
+      "Drag the brass knob: right for faster, up for harder."
+    } else if discoveries.playing is none {
+      "Hold it there while the cups find their rhythms…"
+    } else if discoveries.blows_to_go > 0 {
+      "Hold it for "
 
-        // A screen reader couldn't keep up with every blow.
-        <span aria-live="off">{blows.with_noun("more blow", "more blows")}</span>
-        ", to see if it lasts…"
-      }
+      // A screen reader couldn't keep up with every blow.
+      <span aria-live="off">{discoveries.blows_to_go.with_noun("more blow", "more blows")}</span>
+      ", to see if it lasts…"
+    } else {
+      "It’s on the map. Move on, or click a region to go back."
     }
   </p>
 }

@@ -16,6 +16,10 @@ pub var is_muted = false
 pub var tea_shelf = Shelf()
 pub var recent_landings: List<Landing> = []
 
+// The latest blow that came while the driver was stopped. To the shelf, it just had no force.
+var missed_blow = 0
+pub live blows_since_stop = max(@tea_shelf.tick / ticks_per_blow - @missed_blow - 1, 0)
+
 pub live next_blow = if @is_running { @control } else { Setting { ..@control, force: 0 } }
 
 pub fn allow_sound() { Speaker.wake() }
@@ -68,7 +72,10 @@ fn play_until(time: Int) {
     @tea_shelf.setting == old @control
   }
 
+  last_blow = @tea_shelf.tick / ticks_per_blow
   landings = speaker.play(edit @tea_shelf, time, @next_blow, @is_muted)
+  blow = @tea_shelf.tick / ticks_per_blow
+  if blow > last_blow and not @is_running { @missed_blow = blow }
   if landings.is_empty() { return }
   oldest = @tea_shelf.tick - blows_remembered * ticks_per_blow
   @recent_landings = @recent_landings.filter(landing => landing.tick >= oldest) + landings

@@ -10,6 +10,9 @@ part shelf_lemmas
 // Two landings are the same if they come in the same 48th of their blows, which is 5 to 10 ms.
 const ticks_per_slot = ticks_per_blow / 48
 
+// Drift and clatter may only be a round that's taking hold, so they count after this many blows.
+const trial_blows = 30
+
 // Every `time` is in nanoseconds, and every `tick` in ticks, since the shelf was made. `impact` is
 // in units of height for each millisecond.
 pub data Landing { cup: Cup, time: Int, tick: Size, impact: Int }
@@ -358,13 +361,6 @@ pub proof fn a_still_cup_is_silent(shelf: Shelf, place: Place) {
 // How many whole blows have been played since the driver's setting last changed.
 pub spec fn blows_at_setting(shelf: Shelf) -> Int { shelf.tick / ticks_per_blow - shelf.tuned_at }
 
-// The count stops at thirty, which is as far back as the cups are remembered.
-pub fn Shelf.blows_heard(self) -> Size {
-  claim result == min(blows_at_setting(self), 30)
-
-  @places[0].listener.bars.size
-}
-
 // Each cup's rhythm, from left to right, once all of them are known.
 pub fn Shelf.pattern(self) -> List<Rhythm>? {
   claim (result is none) == any place in @places { place.listener.verdict is :listening(_) }
@@ -378,6 +374,17 @@ pub fn Shelf.pattern(self) -> List<Rhythm>? {
 
   rhythms = @places.filter_map(place => place.listener.verdict.rhythm())
   if rhythms.size == @places.size { rhythms } else { none }
+}
+
+// How much longer the pattern has to be held before it counts.
+pub fn Shelf.blows_to_go(self, blows_since_stop: Int) -> Int {
+  spec in_a_row = min(blows_at_setting(self), blows_since_stop)
+  spec is_unsteady = @pattern() is some(named) and (named.has(:drift) or named.has(:clatter))
+  claim result == if is_unsteady and in_a_row < 30 { 30 - in_a_row } else { 0 }
+
+  rhythms = @pattern() else return 0
+  if not rhythms.has(:drift) and not rhythms.has(:clatter) { return 0 }
+  trial_blows - min(@places[0].listener.bars.size, blows_since_stop)
 }
 
 // Whether the driver is off, and everything has been still for long enough to say so.
