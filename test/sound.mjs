@@ -4,6 +4,7 @@
 import assert from "node:assert/strict";
 import { after, test } from "node:test";
 import { startChromium } from "./sound/chromium.mjs";
+import { saveMap, scatterRegions } from "./sound/maps.mjs";
 import { installStudio } from "./sound/studio.mjs";
 
 // In hertz, and the cups from left to right.
@@ -149,3 +150,27 @@ test("the wildest clatter is loud, and doesn't clip", async () => {
 
   assert.ok(0.3 < output.peak && output.peak < 1, `the peak is ${output.peak}`);
 });
+
+// This goes by real time, which a busy machine can take away. So it has three tries, and a page
+// that's too slow fails them all.
+async function assertSteadyDiscovery(finds, regionsAfter, tries = 3) {
+  await saveMap(chromium, finds);
+  const take = await play(async () => {
+    await studio.click("Start the driver");
+    await studio.discover();
+    await studio.run(1);
+  });
+
+  assert.equal(take.regions, regionsAfter);
+  try {
+    assertInTime(take, 170);
+  } catch (stumble) {
+    if (tries === 1) throw stumble;
+    return assertSteadyDiscovery(finds, regionsAfter, tries - 1);
+  }
+
+  assertPrompt(take, 0.05);
+}
+
+test("the chimes keep their places after a discovery on a map of 1,000 regions", () =>
+  assertSteadyDiscovery(scatterRegions(1000), 1001));

@@ -100,6 +100,20 @@ export function installStudio(pitches) {
   // This comes after whatever the page has queued.
   const settle = () => scheduler.postTask(() => {}, { priority: "background" });
 
+  // Gives the page a frame after this many milliseconds, and returns how many its scripts took.
+  async function runFrame(gap) {
+    now += gap;
+    if (context?.state === "running") context.currentTime += gap / 1000;
+    const callbacks = [...waitingForFrame.values()];
+    waitingForFrame.clear();
+    const start = performance.now();
+    const end = scheduler.postTask(() => performance.now(), { priority: "user-blocking" });
+    for (const callback of callbacks) callback(now);
+    await settle();
+    readLandings();
+    return (await end) - start;
+  }
+
   async function nudge(steps, less, more) {
     for (let i = 0; i < Math.abs(steps); i++) {
       const event = new KeyboardEvent("keydown", { key: steps < 0 ? less : more, bubbles: true });
@@ -112,7 +126,7 @@ export function installStudio(pitches) {
     async record(steps) {
       while (!document.querySelector(".pad")) await settle();
       await steps();
-      return { sounds: starts.map(describe), landings, output };
+      return { sounds: starts.map(describe), landings, output, regions: elements(".shard").length };
     },
 
     // Moves the control with the arrow keys, which also starts the driver.
@@ -130,15 +144,18 @@ export function installStudio(pitches) {
     // Lets time pass, in frames that take each of these milliseconds in turn.
     async run(seconds, frames = [1000 / 60]) {
       for (let i = 0, end = now + seconds * 1000; now < end; i++) {
-        const frame = frames[i % frames.length];
-        now += frame;
-        if (context?.state === "running") context.currentTime += frame / 1000;
-        const callbacks = [...waitingForFrame.values()];
-        waitingForFrame.clear();
-        for (const callback of callbacks) callback(now);
-        await settle();
-        readLandings();
+        await runFrame(frames[i % frames.length]);
       }
+    },
+
+    // Runs until a pattern counts. The frames just after that take as long as their work really did.
+    async discover() {
+      let work = 0;
+      while (!elements(".advice")[0].textContent.includes("on the map")) {
+        work = await runFrame(1000 / 60);
+      }
+
+      for (let i = 0; i < 4; i++) work = await runFrame(Math.max(work, 1000 / 60));
     },
 
     suspend() {
