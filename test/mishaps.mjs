@@ -4,6 +4,7 @@ import assert from "node:assert/strict";
 import { after, test } from "node:test";
 import { setTimeout as sleep } from "node:timers/promises";
 import { startChromium } from "./sound/chromium.mjs";
+import { saveMap, scatterRegions } from "./sound/maps.mjs";
 
 // This runs inside the page.
 function installHelpers() {
@@ -47,6 +48,20 @@ test("a discovery outlasts a crash of the browser", async () => {
   chromium = await chromium.crash();
   await chromium.openAndRun(
     `Promise.race([waitFor(".shard"), new Promise(done => setTimeout(done, 20_000))]).then(() => {})`,
+  );
+  assert.deepEqual(await readings(), [170, 30, found]);
+});
+
+test("a discovery on a map of 1,000 regions outlasts one too", async () => {
+  const last = `waitFor(".shard:nth-of-type(1001)")`;
+  await saveMap(chromium, scatterRegions(1000));
+  await chromium.openAndRun(`waitFor(".driver-switch").then(button => button.click())`);
+  await chromium.run(`${last}.then(() => {})`);
+  const [, , found] = await readings();
+  await sleep(3000);
+  chromium = await chromium.crash();
+  await chromium.openAndRun(
+    `Promise.race([${last}, new Promise(done => setTimeout(done, 20_000))]).then(() => {})`,
   );
   assert.deepEqual(await readings(), [170, 30, found]);
 });

@@ -97,6 +97,21 @@ test("uneven frames don't disturb the rhythm", async () => {
   assertPrompt(take, 0.05);
 });
 
+// At this setting, the cups are all down again by the middle of each half-second blow.
+test("a slow frame doesn't disturb the rhythm either, unless it makes a sound late", async () => {
+  const take = await play(async () => {
+    await studio.drive(120, 20);
+    await studio.run(0.85);
+    for (const slow of [50, 70, 95]) {
+      await studio.run(0.001, [slow]);
+      await studio.run(0.49 - slow / 1000);
+    }
+  });
+
+  assertInTime(take, 120);
+  assertPrompt(take, 0.05);
+});
+
 test("nothing is late, lost or repeated after slow frames, a hidden tab or a rest", async () => {
   const take = await play(async () => {
     await studio.click("Start the driver");
@@ -174,3 +189,11 @@ async function assertSteadyDiscovery(finds, regionsAfter, tries = 3) {
 
 test("the chimes keep their places after a discovery on a map of 1,000 regions", () =>
   assertSteadyDiscovery(scatterRegions(1000), 1001));
+
+test("they do even if all 1,000 are the new region's neighbors", () =>
+  assertSteadyDiscovery(scatterRegions(1000, 16), 1001));
+
+test("they do if the discovery is a second pattern at a region's setting", () => {
+  const rival = { setting: { speed: 170, force: 30 }, pattern: Array(5).fill("limp") };
+  return assertSteadyDiscovery([rival, ...scatterRegions(999)], 1000);
+});
