@@ -65,6 +65,7 @@ A region promises its setting, and not its pattern, because nothing but the shel
     stet run --watch                # serves the page
     stet prove --thorough
     stet test --thorough --scripts  # needs Node 22.15 or later, and Chromium
+    stet build && slow/beat.mjs     # times a discovery on large maps
     stet release                    # writes site/dist
 
 | In site/src | Files |
