@@ -12,7 +12,13 @@ fn describe(find: Find) -> Text {
 
 // With a `cup`, each region has the color of that cup's rhythm alone.
 pub view Mosaic(finds: List<Find>, cup: Cup?) {
-  live pieces = shards.cut(finds)
+  var pieces = shards.cut(finds)
+
+  task follow_finds {
+    restart on finds
+
+    shards.recut(edit @pieces, finds)
+  }
 
   <clipPath id="mosaic-edge">
     <rect width={geometry.width} height={geometry.height} rx="3"/>

@@ -9,25 +9,44 @@ const sides = 32
 // `room` is the distance from the center to the nearest edge.
 pub data Shard { find: Find, center: Point, outline: List<Point>, room: F64 }
 
-// There's one shard for each setting, which shows its latest find.
 pub fn cut(finds: [Find]) -> List<Shard> {
-  latest = Map.of(finds, find => (find.setting, find)).values()
-  centers = latest.map(find => point_of(find.setting))
-  latest.map(find => cut_one(find, centers))
+  var pieces = List<Shard>()
+  recut(edit pieces, finds)
+  pieces
 }
 
-fn cut_one(find: Find, centers: [Point]) -> Shard {
+// Leaves one shard for each setting, which shows its latest find. Cutting a large map afresh would
+// hold up the beat, so a new shard is fitted in among the others.
+pub fn recut(edit pieces: List<Shard>, finds: [Find]) {
+  var latest = Map.of(finds, find => (find.setting, find))
+
+  // A shard can't grow back into the place of one that has gone.
+  if pieces.any(shard => not latest.has(shard.find.setting)) { pieces.clear() }
+
+  for i in 0..pieces.size {
+    find = latest.swap_remove(pieces[i].find.setting) else panic("a setting has two shards")
+    if find != pieces[i].find { pieces[i].find = find }
+  }
+
+  for _, find in latest { fit_in(edit pieces, find) }
+}
+
+fn fit_in(edit pieces: List<Shard>, find: Find) {
   center = point_of(find.setting)
-  var outline = disc(center), room = radius
-  for other in centers {
-    gap = center.distance(other)
-    if 0.0 < gap < 2.0 * radius {
-      outline = keep_nearer(outline, center, other)
-      room = min(room, gap / 2.0)
+  var added = Shard { find, center, outline: disc(center), room: radius }
+  for i in 0..pieces.size {
+    if center.distance(pieces[i].center) < 2.0 * radius {
+      added.make_room_for(pieces[i].center)
+      pieces[i].make_room_for(center)
     }
   }
 
-  Shard { find, center, outline, room }
+  pieces.push(added)
+}
+
+fn Shard.make_room_for(edit self, other: Point) {
+  @outline = keep_nearer(@outline, @center, other)
+  @room = min(@room, @center.distance(other) / 2.0)
 }
 
 fn disc(center: Point) -> List<Point> {

@@ -12,6 +12,16 @@ fn is_inside(point: Point, outline: [Point]) -> Bool {
   true
 }
 
+fn area(outline: [Point]) -> F64 {
+  var doubled = 0.0
+  for i, from in outline {
+    to = outline[(i + 1) % outline.size]
+    doubled += from.x * to.y - to.x * from.y
+  }
+
+  doubled / 2.0
+}
+
 // The settings are crowded into one corner, so that their shards meet.
 type Offset = Int where 0 <= it <= 30
 
@@ -40,5 +50,32 @@ test "a click inside a shard leads to that shard's find" (
     if is_inside(click, shard.outline) {
       expect found.region_at(geometry.spot_at(click)) == shard.find
     }
+  }
+}
+
+test "recutting gives the shards of a fresh cut, whatever was added, replaced or lost" (
+  heard: List<((Offset, Offset), rhythm.Rhythm, Bool)>,
+  is_any_lost: Bool,
+) {
+  var before = List<Find>(), after = List<Find>()
+  for i, (offsets, played, is_new) in heard {
+    find = Find {
+      setting: setting_of((offsets.0, offsets.1 / 10)),
+      pattern: List.filled(5, played),
+    }
+
+    if not is_new { before.push(find) }
+    if i > 0 or not is_any_lost { after.push(find) }
+  }
+
+  var pieces = cut(before)
+  recut(edit pieces, after)
+  fresh = Map.of(cut(after), shard => (shard.find, shard))
+  expect pieces.size == fresh.size
+  for shard in pieces {
+    expect after.last_where(find => find.setting == shard.find.setting) == shard.find
+    expect fresh.get(shard.find) is some(twin)
+      and shard.room == twin.room
+      and (area(shard.outline) - area(twin.outline)).abs() < 1e-6
   }
 }
