@@ -6,6 +6,9 @@ import ./geometry { Point, point_of }
 const radius = F64(atlas.reach) * geometry.step
 const sides = 32
 
+// The gap between two shards. Stroking their edges instead makes a large map slow to paint.
+const grout = 2.5
+
 // `room` is the distance from the center to the nearest edge.
 pub data Shard { find: Find, center: Point, outline: List<Point>, room: F64 }
 
@@ -56,12 +59,14 @@ fn disc(center: Point) -> List<Point> {
   })
 }
 
-// Cuts off the part of an outline that's nearer to `other` than to `center`.
+// Cuts off the part of an outline that's nearer to `other` than to `center`, or is in the grout.
 fn keep_nearer(outline: [Point], center: Point, other: Point) -> List<Point> {
+  margin = grout * center.distance(other)
   var kept = List<Point>()
   for i, from in outline {
     to = outline[(i + 1) % outline.size]
-    (before, after) = (overshoot(from, center, other), overshoot(to, center, other))
+    before = overshoot(from, center, other) + margin
+    after = overshoot(to, center, other) + margin
     if before <= 0.0 { kept.push(from) }
     if before * after < 0.0 {
       share = before / (before - after)
@@ -72,7 +77,7 @@ fn keep_nearer(outline: [Point], center: Point, other: Point) -> List<Point> {
   kept
 }
 
-// This is in proportion to how far a point is past the line midway between `center` and `other`.
+// How far a point is past the line midway between `center` and `other`, times twice their distance.
 fn overshoot(point: Point, center: Point, other: Point) -> F64 {
   (2.0 * point.x - center.x - other.x) * (other.x - center.x)
     + (2.0 * point.y - center.y - other.y) * (other.y - center.y)
