@@ -23,8 +23,13 @@ claim never uses speaker.play except [player.play_until]
 claim never uses Shelf.run_until except [speaker.play]
 
 // A pattern has one way onto the map and into the book, and has to be earned there.
-claim never uses Atlas.record except [discoveries.record]
-claim never uses discoveries.announce_new_rhythms except [discoveries.record]
+claim never uses Atlas.record except [discoveries.save_and_announce]
+claim never uses toasts.show except [discoveries.save_and_announce]
+
+claim never uses discoveries.save_and_announce except [
+  discoveries.record,
+  discoveries.cancel_saving,
+]
 
 view Page() {
   // A new shelf would seat the cups in mid-air, so the page has only the one that it starts with.

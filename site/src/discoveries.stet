@@ -72,15 +72,23 @@ spec fn is_earned(find: Find, tea_shelf: shelf.Shelf, blows_since_stop: Int) -> 
 fn record(heard: Find) {
   proved require is_earned(heard, player.tea_shelf, player.blows_since_stop)
 
-  announce_new_rhythms(heard)
-  @saved.change(it => it.record(heard))
+  save_and_announce(heard)
 }
 
-fn announce_new_rhythms(heard: Find) {
+// New labels, a large map's save and a toast would hold up the beat together, so each has a frame.
+action save_and_announce(heard: Find) {
+  overlap if running
+
+  _ = await Window.next_frame()
   fresh = Rhythm.all.filter(rhythm => heard.pattern.has(rhythm) and not @found.has_rhythm(rhythm))
+  @saved.change(it => it.record(heard))
   if fresh.is_empty() { return }
+
+  _ = await Window.next_frame()
   toasts.show("New in the book: {fresh.map(rhythm => rhythm.title).join(", ")}", duration: 3s)
 }
+
+fn cancel_saving() { save_and_announce.stop() }
 
 pub action ask_to_clear() {
   skip if running
@@ -88,6 +96,7 @@ pub action ask_to_clear() {
   detail = "Every pattern and rhythm that you’ve found will be forgotten."
   if await dialog.confirm("Clear the map?", detail: detail, accept: "Clear", is_destructive: true) {
     player.stop()
+    cancel_saving()
     @saved.set(Atlas())
     @earlier.set(Atlas())
   }

@@ -1,5 +1,5 @@
-import test_tabs { BrowserTab, css, open_tab, wait }
-import ./helpers { click_at, save_finds, saved_finds, start_at, wait_blows }
+import test_tabs { BrowserTab, becomes_true, css, open_tab, wait }
+import ./helpers { click_at, open_with_finds, save_finds, saved_finds, start_at, wait_blows }
 import ./setting { Setting }
 
 with test_tabs
@@ -53,6 +53,25 @@ test "a steady pattern counts at once" {
   expect tab.count(css(".shard")) == 0
   wait_blows(1, 170)
   expect tally(tab) == "1, 2 of 10 found."
+}
+
+test "a pattern is kept even if the knob moves in the very frame that it counts" {
+  tab = open_tab("/")
+  start_at(tab, 170, 30)
+  expect becomes_true(2s, () => tab.has_text(css(".advice"), "on the map"))
+  tab.press("up")
+  wait(300ms)
+  expect tally(tab) == "1, 2 of 10 found."
+}
+
+test "a map that's cleared in that frame stays empty" {
+  tab = open_with_finds()
+  start_at(tab, 170, 30)
+  tab.click("Clear the map")
+  expect becomes_true(2s, () => tab.count(css(".advice"), showing: "on the map") == 1)
+  tab.click("Clear")
+  wait(300ms)
+  expect saved_finds(tab) == []
 }
 
 test "clatter that's stopped after twenty-five blows is never mapped" {

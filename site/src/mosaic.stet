@@ -17,6 +17,8 @@ pub view Mosaic(finds: List<Find>, cup: Cup?) {
   task follow_finds {
     restart on finds
 
+    // This frame has had the save to do.
+    _ = await Window.next_frame()
     shards.recut(edit @pieces, finds)
   }
 
