@@ -20,9 +20,9 @@ The browser keeps the map between visits and through a crash, and all of its tab
 The proofs about the page's own state rest on Stet's experimental model of vars and handlers. No proof says what a view draws.
 
 **Each chime comes from exactly one landing.**
-- Proved: a landing happens just when a cup that's above its saucer meets it, so a bounce that's too weak to lift the cup doesn't ring again. Each frame moves the shelf on to the time that it's given, and asks the speaker for one chime for each landing in that frame, in order, or for none if the page is muted. The function that matches the shelf's time to the audio clock never puts it behind, nor an eighth of a second ahead.
+- Proved: a landing happens just when a cup that's above its saucer meets it, so a bounce that's too weak to lift the cup doesn't ring again. Each frame moves the shelf on to the time that it's given, and asks the speaker for one chime for each landing in that frame, in order, or for none if the page is muted. The function that matches the shelf's time to the audio clock never puts the next chime in the past, nor the shelf an eighth of a second ahead.
 - Checked by the compiler: nothing but a frame can ask for a chime or run the shelf, and only web_audio.stet can use the browser's sound. No handler or task can make a new shelf. Nothing stops player.stet from putting back an earlier copy, which it doesn't do today.
-- Only tested: what the speaker hands to Web Audio. test/sound.mjs plays the built page, and checks that each landing that's drawn is booked once, whole, in its cup's voice and within 0.1 ms of its place in the rhythm. After a slow frame or a hidden tab the rhythm may stumble, and there it checks that no chime is lost, repeated or booked in the past. A chime's samples and loudness, and the hammer's thuds, are only tested too.
+- Only tested: what the speaker hands to Web Audio. test/sound.mjs plays the built page, and checks that each landing that's drawn is booked once, whole, in its cup's voice and within 0.1 ms of its place in the rhythm. After a hidden tab, or a frame so slow that a sound is overdue, the rhythm may stumble, and there it checks that no chime is lost, repeated or booked in the past. A chime's samples and loudness, and the hammer's thuds, are only tested too.
 - Neither: a real audio device. That script supplies the frames and the audio clock, and renders the sound offline.
 
 While a browser holds sound back, landings are silent, and their chimes aren't saved up.

@@ -236,6 +236,8 @@ pub fn Shelf.run_until(edit self, time: Int, wanted: Setting) -> Events {
     old @tick < landing.tick <= @tick and old @time < landing.time <= @time
   }
 
+  claim every blow in result.blows { old @time < blow.time <= @time }
+
   // It stops within a tick of `time`, and has the wanted setting if it came to a blow.
   claim @tick >= old @tick
     and if time <= old @time { @tick == old @tick } else { time <= @time < time + longest_tick }

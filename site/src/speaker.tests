@@ -6,7 +6,7 @@ data FakeSpeaker {}
 
 FakeSpeaker is Speaker {
   fn wake(self) {}
-  fn keep_time(self, _time: Int) {}
+  fn keep_time(self, _time: Int, _quiet_until: Int) {}
   fn thud(self, _blow: Blow) {}
   fn chime(self, _landing: Landing) {}
 }
@@ -54,7 +54,12 @@ test "a tab that was hidden doesn't catch up in a burst" with test_tabs, Speaker
 }
 
 test "the audio clock is followed loosely, and reset if a sound would be late or lag" {
-  expect clock_offset(2.03, 10.0, 12.01) == 2.03
-  expect (clock_offset(2.03, 10.0, 13.0) - 3.03).abs() < 1e-9
-  expect (clock_offset(2.03, 10.0, 11.0) - 1.03).abs() < 1e-9
+  expect clock_offset(2.03, 10.0, 10.0, 12.01) == 2.03
+  expect (clock_offset(2.03, 10.0, 10.0, 13.0) - 3.03).abs() < 1e-9
+  expect (clock_offset(2.03, 10.0, 10.0, 11.0) - 1.03).abs() < 1e-9
+}
+
+test "a shelf that has fallen behind keeps its offset, unless a sound is overdue" {
+  expect clock_offset(2.03, 10.0, 10.05, 12.06) == 2.03
+  expect (clock_offset(2.03, 10.0, 10.02, 12.06) - 2.09).abs() < 1e-9
 }

@@ -10,7 +10,9 @@ data Voice { sound: AudioBuffer, output: AudioNode }
 data Studio { context: AudioContext, hammer: Voice, cups: List<Voice> }
 
 var studio: Studio? = none
-var offset = 0.0
+
+// It starts out so late that the first frame has to set it.
+var offset = -F64.infinity()
 
 pub data WebAudio {}
 
@@ -23,10 +25,14 @@ pub WebAudio is Speaker {
     if web_audio.studio is some(open) { resume(open.context) }
   }
 
-  fn keep_time(self, time: Int) {
+  fn keep_time(self, time: Int, quiet_until: Int) {
     open = web_audio.studio else return
-    web_audio.offset =
-      speaker.clock_offset(web_audio.offset, F64(time) / 1e9, open.context.current_time)
+    web_audio.offset = speaker.clock_offset(
+      web_audio.offset,
+      F64(time) / 1e9,
+      F64(quiet_until) / 1e9,
+      open.context.current_time,
+    )
   }
 
   fn thud(self, blow: Blow) {
