@@ -6,7 +6,9 @@ import { startChromium } from "../test/sound/chromium.mjs";
 import { saveMap, scatterRegions } from "../test/sound/maps.mjs";
 
 const runs = 4;
-const secondsPerBlow = 60 / 170;
+
+// The second is a hard one, since a chime is due just after the frame that saves its pattern.
+const settings = [{ speed: 170, force: 30 }, { speed: 125, force: 84 }];
 
 // This runs inside the page. The first sound that it plays is the hammer's.
 function installMeter() {
@@ -37,8 +39,21 @@ async function press(chromium, selector) {
   for (const type of ["mousePressed", "mouseReleased"]) await chromium.mouse({ type, ...click });
 }
 
-// The opening pattern is discovered as the fifth blow is struck.
-async function measure(regions) {
+// This runs inside the page, and moves the knob with the arrow keys.
+async function moveKnob({ speed, force }) {
+  const keys = [...Array(170 - speed).fill("ArrowLeft"), ...Array(force - 30).fill("ArrowUp")];
+  for (const key of keys) {
+    const event = new KeyboardEvent("keydown", { key, bubbles: true });
+    document.querySelector(".pad").dispatchEvent(event);
+    await scheduler.yield();
+  }
+}
+
+const patternsFound = `Number(document.querySelectorAll(".readings dd")[2].textContent)`;
+
+// Each pattern is discovered between the fourth blow and the fourteenth.
+async function measure(regions, setting) {
+  const secondsPerBlow = 60 / setting.speed;
   const chromium = await startChromium(process.env.SITE ?? "site/tmp/site", `(${installMeter})()`);
   try {
     await saveMap(chromium, scatterRegions(regions));
@@ -48,12 +63,14 @@ async function measure(regions) {
     await press(chromium, ".sound-switch");
     await press(chromium, ".sound-switch");
     await sleep(800);
+    const before = await chromium.run(patternsFound);
+    if (regions > 0 && before === 0) throw new Error("the page didn't find the map");
     await press(chromium, ".driver-switch");
-    do await sleep(4000);
-    while ((await chromium.run("meter.thuds.length")) < 9);
+    await chromium.run(`(${moveKnob})(${JSON.stringify(setting)})`);
+    do await sleep(1000);
+    while ((await chromium.run("meter.thuds.length")) < 17);
 
-    const drawn = await chromium.run(`document.querySelectorAll(".shard").length`);
-    if (drawn !== regions + 1) throw new Error(`there are ${drawn} regions after the discovery`);
+    if ((await chromium.run(patternsFound)) === before) throw new Error("nothing was discovered");
     const { thuds, longestFrame } = await chromium.run("meter");
     const errors = thuds.slice(3).map((when, i) => Math.abs(when - thuds[3] - i * secondsPerBlow));
     return { frame: Math.round(longestFrame), stumble: Math.round(1000 * Math.max(...errors)) };
@@ -62,10 +79,13 @@ async function measure(regions) {
   }
 }
 
-for (const regions of [0, 1000, 3000, 10_000]) {
-  for (let run = 0; run < runs; run++) {
-    const { frame, stumble } = await measure(regions);
-    console.log(`${regions} regions: longest frame ${frame} ms, stumble ${stumble} ms`);
-    if (regions <= 1000 && stumble !== 0) process.exitCode = 1;
+for (const regions of [0, 1000, 3000, 6000]) {
+  for (const setting of settings) {
+    const results = [];
+    for (let run = 0; run < runs; run++) results.push(await measure(regions, setting));
+    const list = name => results.map(result => result[name]).join(", ");
+    console.log(`${regions} regions, at ${setting.speed} and ${setting.force}%`);
+    console.log(`  longest frames: ${list("frame")} ms; stumbles: ${list("stumble")} ms`);
+    if (regions <= 1000 && results.some(({ stumble }) => stumble !== 0)) process.exitCode = 1;
   }
 }
