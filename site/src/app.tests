@@ -1,5 +1,5 @@
-import test_tabs { css, open_tab, wait }
-import ./helpers { click_at, open_with_finds }
+import test_tabs { BrowserTab, css, open_tab, wait }
+import ./helpers { click_at, open_with_finds, start_at, wait_blows }
 
 with test_tabs
 
@@ -71,6 +71,36 @@ test "it fits a phone, with the shelf and the control both in view" {
   expect not tab.overflows_horizontally(css("html"))
   pad = tab.bounding_box(css(".pad"))
   expect pad.y + pad.height < 740.0
+}
+
+fn is_in_view(tab: BrowserTab, selector: Str, width: Int, height: Int) -> Bool {
+  box = tab.bounding_box(css(selector))
+  0.0 <= box.x < box.x + box.width <= F64(width)
+    and 0.0 <= box.y < box.y + box.height <= F64(height)
+}
+
+// Which of the things that a player needs are under a toast.
+fn covered(tab: BrowserTab) -> List<Text> {
+  notices = tab.bounding_boxes(css(".toasts > *"))
+  needed: List<Text> = ["h1", ".sound-switch", ".driver-switch", ".scene", ".pad"]
+  needed.filter(selector => notices.any(box => box.overlaps(tab.bounding_box(css(selector)))))
+}
+
+test "a phone that's held sideways shows the cups, the whole map and the driver's button" {
+  tab = open_tab("/")
+  tab.resize(844, 390)
+  for selector in [".scene", ".pad", ".driver-switch"] {
+    expect is_in_view(tab, selector, 844, 390)
+  }
+}
+
+test "on an upright phone, the first announcement covers nothing that a player needs" {
+  tab = open_tab("/")
+  tab.resize(390, 800)
+  start_at(tab, 170, 30)
+  wait_blows(6, 170)
+  expect tab.is_visible("New in the book: Once a blow, Hop and rattle")
+  expect is_in_view(tab, ".toasts", 390, 800) and covered(tab) == []
 }
 
 test "random use doesn't break it" {
