@@ -1,4 +1,4 @@
-import test_tabs { BrowserTab, css, open_tab, wait }
+import test_tabs { BrowserTab, becomes_true, css, open_tab, wait }
 import ./helpers { click_at, open_with_finds, start_at, wait_blows }
 
 with test_tabs
@@ -101,6 +101,35 @@ test "on an upright phone, the first announcement covers nothing that a player n
   wait_blows(6, 170)
   expect tab.is_visible("New in the book: Once a blow, Hop and rattle")
   expect is_in_view(tab, ".toasts", 390, 800) and covered(tab) == []
+}
+
+// The shortest of these are what a browser's own bars leave.
+const phone_screens = [
+  (320, 660), (360, 740), (430, 930), (568, 320), (667, 375), (740, 280), (844, 390), (932, 340),
+  (1004, 412), (960, 600),
+]
+
+test "on any phone, either way up, the instrument is in view and clear of announcements" {
+  set_time_limit(120s)
+  tab = open_tab("/")
+
+  // This leaves two announcements up at once, and the later one is long.
+  start_at(tab, 240, 3)
+  wait_blows(4, 240)
+  click_at(tab, 225, 27)
+  expect becomes_true(3s, () => tab.has_text(css(".toasts"), "Limp"))
+  for (width, height) in phone_screens {
+    tab.resize(width, height)
+    for selector in [".scene", ".pad", ".driver-switch", ".toasts"] {
+      expect is_in_view(tab, selector, width, height)
+    }
+
+    expect tab.bounding_boxes(css(".scene, .pad")).all(box => box.width > 240.0)
+    expect covered(tab) == [] and not tab.overflows_horizontally(css("html"))
+    tab.scroll_by(css("html"), 0.0, 100.0)
+    expect covered(tab) == []
+    tab.scroll_by(css("html"), 0.0, -100.0)
+  }
 }
 
 test "random use doesn't break it" {
