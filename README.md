@@ -13,6 +13,8 @@ It's written in Stet, whose pages are experimental. It has been tried only in Ch
 
 A press on the knob takes hold of it, even over a region. A press anywhere else is a click until it has moved ten pixels.
 
+On a phone, the cups, the whole map and the driver's button are in view together, and side by side if it's held sideways. That's tested down to 320 by 660, and 740 by 280. "New in the book" lies on the readings there, so it covers none of those, nor the title, and only the latest one shows. A browser without CSS anchors leaves it in the bottom corner.
+
 The browser keeps the map between visits and through a crash, and all of its tabs share it. The shelf pauses while its tab is hidden. If another tab clears the map, a pattern goes back on it only while it's being played.
 
 ## Its rules

@@ -28,9 +28,37 @@ main { max-width: 84rem; margin: 0 auto; padding: 1rem clamp(0.75rem, 2.5vw, 2re
 
 @media (max-width: 60rem) {
   .instrument { grid-template-columns: minmax(0, 1fr); max-width: 44rem; margin-inline: auto; }
+}
 
-  /* At the bottom, a toast would cover the control. */
-  .toasts { --toasts-inset: 0.5rem 0.75rem auto auto; }
+/* On a phone that's held sideways, the scene and the pad are side by side, as large as its height allows. map.css places the rest. */
+@media (orientation: landscape) and ((max-width: 60rem) or (max-height: 32rem)) {
+  main { padding-top: 0.5rem; }
+  .masthead { margin-bottom: 0.5rem; }
+  .masthead hgroup { flex-basis: 0; }
+  .masthead h1 { font-size: 1.3rem; }
+  .masthead p { display: none; }
+
+  .instrument {
+    --scene-width: calc((100svh - 8.5rem) * 760 / 400);
+    --pad-width: calc((100svh - 4rem) * 524 / 444);
+    grid-template: auto auto 1fr / minmax(0, var(--scene-width)) minmax(0, var(--pad-width));
+    justify-content: center;
+    gap: 0.5rem 0.75rem;
+    max-width: none;
+  }
+
+  .score { grid-column: 1 / -1; }
+}
+
+/* A small screen has no free corner, so the latest toast lies on the readings, and scrolls with them. */
+@media (max-width: 60rem) or (max-height: 32rem) {
+  @supports (anchor-name: --readings) {
+    .readings { anchor-name: --readings; }
+    .toasts { position: absolute; position-anchor: --readings; --toasts-inset: anchor(top) auto auto anchor(left); }
+    .toasts:has(*) { display: grid; width: anchor-size(width); max-width: none; min-height: anchor-size(height); }
+    .toasts > * { align-items: center; margin: 0; padding-block: 0.25rem; }
+    .toasts > :not(:first-child) { display: none; }
+  }
 }
 
 .colophon { display: grid; grid-template-columns: repeat(auto-fit, minmax(15rem, 1fr)); align-items: start; gap: 1rem 2rem; margin-top: 2rem; padding-top: 1.25rem; border-top: 1px solid var(--rule); }

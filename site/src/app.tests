@@ -118,12 +118,14 @@ test "on any phone, either way up, the instrument is in view and clear of announ
   wait_blows(4, 240)
   click_at(tab, 225, 27)
   expect becomes_true(3s, () => tab.has_text(css(".toasts"), "Limp"))
+  expect tab.is_visible("New in the book: Sitting still")
   for (width, height) in phone_screens {
     tab.resize(width, height)
     for selector in [".scene", ".pad", ".driver-switch", ".toasts"] {
       expect is_in_view(tab, selector, width, height)
     }
 
+    expect tab.is_visible("New in the book: Once a blow, Hop and rattle, Limp")
     expect tab.bounding_boxes(css(".scene, .pad")).all(box => box.width > 240.0)
     expect covered(tab) == [] and not tab.overflows_horizontally(css("html"))
     tab.scroll_by(css("html"), 0.0, 100.0)

@@ -12,3 +12,13 @@ dd { margin: 0; font: 700 1.6rem/1.1 var(--font-heading); font-variant-numeric: 
 .map :global([role="tablist"]) { display: grid; grid-template-columns: repeat(6, 1fr); gap: 0; }
 .map :global([role="tab"]) { display: flex; flex-direction: column; align-items: center; gap: 0.3rem; height: auto; padding: 0.5rem 0; font-size: 0.75rem; }
 .map :global([role="tab"] svg) { width: 2.6rem; height: 2.1rem; stroke-width: 1.25; }
+
+/* On a phone that's held sideways, the readings and the advice go under the scene, to leave the pad its height. */
+@media (orientation: landscape) and ((max-width: 60rem) or (max-height: 32rem)) {
+  .map { display: contents; }
+  .map :global([role="tabpanel"]) { grid-area: 1 / 2 / span 3; }
+  .map :global([role="tablist"]), .caption { grid-column: 1 / -1; }
+  .readings { padding: 0.15rem 0; }
+  dd { font-size: 1.2rem; }
+  .advice { font-size: 0.95rem; }
+}
