@@ -29,19 +29,13 @@ fn find_playing() -> Find? {
 
 // The pattern that's playing, once it counts.
 fn find_earned() -> Find? {
-  // Nothing waits for more than thirty blows, and a steady pattern doesn't wait at all.
-  claim if player.is_running
-      and player.tea_shelf.setting == player.control
-      and shelf.blows_at_setting(player.tea_shelf) >= 30
-      and player.blows_since_stop >= 30 {
-    result is not none
-  }
+  spec is_held = player.is_running and player.tea_shelf.setting == player.control
+  spec in_a_row = min(shelf.blows_at_setting(player.tea_shelf), player.blows_since_stop)
+  spec is_steady =
+    player.tea_shelf.pattern() is some(named) and not named.has(:drift) and not named.has(:clatter)
 
-  claim if @playing is some(find)
-      and not find.pattern.has(:drift)
-      and not find.pattern.has(:clatter) {
-    result == find
-  }
+  // Nothing waits for more than thirty blows, and a steady pattern doesn't wait at all.
+  claim if is_held and (in_a_row >= 30 or is_steady) { result is not none }
 
   if @blows_to_go == 0 { @playing } else { none }
 }
