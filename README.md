@@ -64,16 +64,16 @@ A region promises its setting, and not its pattern, because nothing but the shel
 
 **Up to 1,000 regions, a discovery leaves the beat steady, and outlasts a crash.**
 - Only tested: test/sound.mjs lets the frames after a discovery take as long as their scripts really do, and test/mishaps.mjs kills the browser after one.
-- Measured: slow/beat.mjs uses Chromium's own frames and audio clock. Each row is eight runs, over two settings, on four cores with no GPU. No phone has been measured.
+- Measured: slow/beat.mjs uses Chromium's own frames and audio clock. Each row is sixteen runs, over two settings, on four cores with no GPU. No phone has been measured.
 
 | Regions | Longest frame | Runs that stumbled |
 |-|-|-|
-| 0 | 19 to 34 ms | none |
-| 1,000 | 32 to 40 ms | none |
-| 3,000 | 55 to 67 ms | none |
-| 6,000 | 73 to 147 ms | three, by 36 to 156 ms |
+| 0 | 17 to 34 ms | none |
+| 1,000 | 28 to 40 ms | none |
+| 3,000 | 48 to 79 ms | one, by 41 ms |
+| 6,000 | 70 to 147 ms | five, by 36 to 156 ms |
 
-Each discovery saves the whole map, so its frame grows with the map. Past about 45 ms, the beat can stumble once, if a sound is due during that frame. So it can at 3,000 regions, or with fewer on a slower machine. No chime or region is lost. A large map is also slow to open: about three seconds at 3,000 regions.
+Each discovery saves the whole map, so its frame grows with the map. Past about 45 ms, the beat can stumble once, if a sound is due during that frame. A slower machine gets there with fewer regions. No chime or region is lost. A large map is also slow to open: about three seconds at 3,000 regions.
 
 ## The code
 

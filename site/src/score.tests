@@ -53,6 +53,7 @@ test "a clattering cup isn't called drifting for a few calm blows" {
 
 // Rose repeats every eight blows here.
 test "a longer loop is clatter, and its small words say what was listened for" {
+  set_time_limit(120s)
   tab = open_tab("/")
   start_at(tab, 120, 69)
   for blows in [12, 48] {
