@@ -17,6 +17,24 @@ On a phone, the cups, the whole map and the driver's button are in view together
 
 The browser keeps the map between visits and through a crash, and all of its tabs share it. The shelf pauses while its tab is hidden. If another tab clears the map, a pattern goes back on it only while it's being played.
 
+## Tunes
+
+**Writing.** A tune has a name of 1 to 40 characters, and up to 32 steps. A step is a setting held for 1 to 64 blows, and at 0% it's a rest. "Add this setting" appends the knob's setting for 8 blows, and begins "Untitled" if no tune is open. Move a step by its handle: drag it, tap it and then its new place, or use Space and the arrow keys. Deleting a tune asks first. Anything past a limit is refused with a sentence, and changes nothing.
+- A character is what a reader sees as one, so a flag or an accented letter counts once. A space counts too, and nothing is trimmed.
+- A name or a number of blows that's typed takes effect at Enter, or on leaving its field.
+
+**Playing.** "Play" first lets the cups settle. The blow that's under way ends, and then the driver gives no force, for one whole blow at least, until all five are seated. The knob stays where it was meanwhile. Then the driver strikes each step's blows with no gaps, and the knob follows. When the last blow's time is up, the driver stops, unless "Loop" is on. Then the first step follows without settling, so later passes may differ. An empty tune can't be played or sent.
+
+**Ending a tune.** Pressing the map, the knob or a cup in the book, or using the knob's keys, ends the tune, and the driver goes on by hand. "Stop the driver", clearing the map, changing the tune's steps, deleting it, and opening or starting another all end it and stop the driver. No other editing disturbs the driver, and nor does an edit that's refused or leaves the steps as they were. "Play" starts it again from the wait.
+
+**Discovering.** A tune names and maps patterns as a hand does. Neighboring steps with one setting are one hold, across a loop's seam too. A pattern counts only while it's still playing, so one that needs four blows takes a hold of five. The wait discovers nothing, and is no part of the first step's hold.
+
+**Keeping.** The browser keeps every edit between visits and through a crash, and its tabs share the tunes. Clearing the map leaves them. A visit begins with no tune open and "Loop" off.
+- If another tab changes or deletes a tune that's playing, its steps play on, and are shown, as they were until it ends. An edit made here meanwhile goes to the tune as it's now saved.
+- An edit to one tune never touches another. If two tabs change the same tune in the same instant, the later save wins.
+
+**Sending.** "Copy link" gives an address with the name and the steps after its `#`, which no server sees. If the browser won't copy it, the page shows it. Opening it shows the tune, and stops the driver if that was running. It's silent until "Play", and can't be edited until "Keep", which always adds a new tune. If the tune in a link is cut short, malformed or past a limit, the page says so and opens none of it.
+
 ## Its rules
 
 The proofs about the page's own state rest on Stet's experimental model of vars and handlers. No proof says what a view draws.
