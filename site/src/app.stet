@@ -11,6 +11,8 @@ import ./scene { Scene }
 import ./score { Score }
 import ./shelf { Shelf }
 import ./speaker { Speaker }
+import ./tray { Tunes }
+import ./tunes
 import ./web_audio { WebAudio }
 
 with Speaker = WebAudio {}
@@ -31,6 +33,9 @@ claim never uses discoveries.save_and_announce except [
   discoveries.cancel_saving,
 ]
 
+// A tune is deleted only after a yes.
+claim before tunes.delete(_) { dialog.confirm returned true }
+
 view Page() {
   // A new shelf would seat the cups in mid-air, so the page has only the one that it starts with.
   claim never uses Shelf.new except [player.tea_shelf]
@@ -49,6 +54,7 @@ view Page() {
       <RhythmMap/>
       <Score/>
     </div>
+    <Tunes/>
     <Book/>
     <Footer/>
     <dialog.ConfirmDialog/>

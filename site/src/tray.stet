@@ -1,0 +1,90 @@
+// The tune that's open, laid out as a tile for each step.
+import icons { Icon }
+import extra/sortable { Sortable }
+import ./draft { Row }
+import ./tune { Step }
+import ./tune_list { TuneList, length_of }
+import ./tunes
+
+pub view Tunes() {
+  <div class="tunes">
+    <section class="tray" aria-label="The open tune">
+      <Toolbar/>
+      if tunes.shown is some(open) and not open.rows.is_empty() {
+        <Steps rows={open.rows} key={tunes.open_id}/>
+      } else {
+        <p class="hint">"Find a rhythm that you like, and add its setting. At 0%, it’s a rest."</p>
+      }
+      <p class="notice" role="alert">{tunes.notice}</p>
+    </section>
+    <TuneList/>
+  </div>
+}
+
+view Toolbar() {
+  <header>
+    <div class="title">
+      if tunes.shown is some(open) {
+        <input
+          key={tunes.open_id}
+          aria-label="Name of the tune"
+          dir="auto"
+          autocomplete="off"
+          value={Text(open.name)}
+          on.change={tunes.change(:rename(value))}
+        />
+        <span class="length">{length_of(open)}</span>
+      } else {
+        <h2>"Write a tune"</h2>
+      }
+    </div>
+    <button on.click={tunes.add_setting()}><Icon name={icons.plus}/>"Add this setting"</button>
+  </header>
+}
+
+fn describe(step: Step) -> Text {
+  (speed, force) = (step.setting.speed, step.setting.force)
+  if force == 0 { "Rest at {speed}" } else { "{speed} at {force}%" }
+}
+
+view Steps(rows: List<Row>) {
+  <Sortable
+    class="steps"
+    items={rows}
+    id={row => row.id}
+    name={row => describe(row.step)}
+    label="Steps"
+    flow={:across}
+    by_handle_only
+    on.move={tunes.change(:move(value))}
+  >
+    view row(row) {
+      at = rows.find_where(it => it.id == row.id) else return
+      <Tile row={row} number={at + 1}/>
+    }
+  </Sortable>
+}
+
+view Tile(row: Row, number: Int) {
+  <div class="tile" class.rest={row.step.setting.force == 0}>
+    <small class="mark" aria-hidden="true">"{number}"</small>
+    <b>{describe(row.step)}</b>
+    <button
+      class="ghost icon small"
+      aria-label="Remove step {number}"
+      on.click={tunes.change(:remove(row.id))}
+    >
+      <Icon name={icons.x}/>
+    </button>
+    <label>
+      <input
+        aria-label="Blows in step {number}"
+        inputmode="numeric"
+        autocomplete="off"
+        value="{row.step.blows}"
+        on.change={tunes.set_blows(row.id, value)}
+      />
+      if row.step.blows == 1 { "blow" } else { "blows" }
+    </label>
+  </div>
+}

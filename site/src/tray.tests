@@ -1,0 +1,133 @@
+import test_tabs { css, open_tab, wait }
+import ./helpers {
+  click_at, elevenses, enter, notice_shown, open_tune, open_with_finds, open_with_tune, save_tune,
+  steps_shown, tunes_listed,
+}
+
+with test_tabs
+
+const elevenses_shown: List<Text> = [
+  "170 at 30% × 8", "220 at 56% × 12", "Rest at 140 × 2", "180 at 70% × 8",
+]
+
+test "a tune is written from the knob's settings, and is there at the next visit" {
+  set_time_limit(120s)
+  tab = open_tab("/")
+  tab.set_frame_rate(10)
+  for i, (speed, force, blows) in elevenses {
+    click_at(tab, speed, force)
+    tab.click("Add this setting")
+    expect tab.value("Blows in step {i + 1}") == "8" and tab.value("Name of the tune") == "Untitled"
+    enter(tab, "Blows in step {i + 1}", "{blows}")
+  }
+
+  enter(tab, "Name of the tune", "Elevenses")
+  expect tab.texts(css(".length")) == ["9.6 seconds"]
+
+  // None of that has disturbed the driver.
+  expect tab.is_visible("Stop the driver")
+  tab.reload()
+  expect tunes_listed(tab) == ["Elevenses 4 steps, 9.6 seconds"]
+  open_tune(tab, "Elevenses")
+  expect steps_shown(tab) == elevenses_shown
+}
+
+test "anything past a limit is refused with a sentence, and changes nothing" {
+  set_time_limit(120s)
+  steps = List.filled_by(32, i => (120 + i % 2 * 120, 100, 1))
+  tab = open_with_tune(steps)
+  tab.click("Add this setting")
+  expect notice_shown(tab) == "A tune can’t have more than 32 steps."
+  for name in ["", "a".repeat(41)] {
+    enter(tab, "Name of the tune", name)
+    expect notice_shown(tab) == "A tune’s name takes 1 to 40 characters."
+    expect tab.value("Name of the tune") == "Elevenses"
+  }
+
+  for blows in ["0", "65", "", "2.5", "99999999999999999999"] {
+    enter(tab, "Blows in step 2", blows)
+    expect notice_shown(tab) == "A step takes a whole number of blows, from 1 to 64."
+    expect tab.value("Blows in step 2") == "1"
+  }
+
+  tab.reload()
+  expect tunes_listed(tab) == ["Elevenses 32 steps, 12.0 seconds"]
+}
+
+test "a refusal goes at the next edit" {
+  tab = open_with_tune(elevenses)
+  enter(tab, "Blows in step 1", "65")
+  expect notice_shown(tab) != ""
+  enter(tab, "Blows in step 1", "64")
+  expect notice_shown(tab) == "" and tab.texts(css(".length")) == ["29.4 seconds"]
+}
+
+test "a step is moved and removed by the keyboard" {
+  tab = open_with_tune(elevenses)
+  tab.focus(css(".steps > li:first-child > button"))
+  for key in ["space", "right", "right", "space"] { tab.press(key) }
+  expect steps_shown(tab) == [1, 2, 0, 3].map(i => elevenses_shown[i])
+  tab.press_in("Remove step 2", "enter")
+  expect steps_shown(tab) == [1, 0, 3].map(i => elevenses_shown[i])
+}
+
+test "a step is moved and removed by touch" {
+  set_time_limit(120s)
+  tab = open_with_tune(elevenses)
+  tab.resize(360, 740)
+  tab.tap(css(".steps > li:last-child > button"))
+  tab.tap(css(".steps > li:first-child > button"))
+  expect steps_shown(tab) == [3, 0, 1, 2].map(i => elevenses_shown[i])
+  tab.tap("Remove step 2")
+  expect steps_shown(tab) == [3, 1, 2].map(i => elevenses_shown[i])
+}
+
+test "a new tune leaves the others, and one is deleted only after a yes" {
+  tab = open_with_tune(elevenses)
+  tab.click("New tune")
+  expect steps_shown(tab) == [] and tab.value("Name of the tune") == "Untitled"
+  tab.click("Delete Elevenses")
+  tab.press("escape")
+  expect tunes_listed(tab) == ["Elevenses 4 steps, 9.6 seconds", "Untitled 0 steps, 0.0 seconds"]
+  tab.click("Delete Untitled")
+  tab.click("Delete")
+  expect tab.is_visible("Write a tune")
+  tab.reload()
+  expect tunes_listed(tab) == ["Elevenses 4 steps, 9.6 seconds"]
+}
+
+test "two tabs edit a tune each, and clearing the map leaves both" {
+  set_time_limit(120s)
+  first = open_with_finds()
+  save_tune(first, "01", "Elevenses", elevenses)
+  save_tune(first, "02", "Supper", [(120, 20, 4)])
+  second = open_tab("/")
+  open_tune(first, "Elevenses")
+  open_tune(second, "Supper")
+  first.click("Add this setting")
+  second.click("Add this setting")
+  first.click("Clear the map")
+  first.click("Clear")
+  both: List<Text> = ["Elevenses 5 steps, 12.4 seconds", "Supper 2 steps, 4.8 seconds"]
+  expect tunes_listed(first) == both and tunes_listed(second) == both
+  wait(3s)
+  second.reload()
+  expect tunes_listed(second) == both and second.count(css(".shard")) == 0
+}
+
+test "a damaged tune doesn't hide the others" {
+  tab = open_with_tune(elevenses)
+  tab.store_file("tunes/00", `{"name":"Cracked","rows":[{"id"`.bytes)
+  tab.reload()
+  expect tunes_listed(tab) == ["Elevenses 4 steps, 9.6 seconds"]
+}
+
+test "an edit that there's no room for is saved once there is" {
+  tab = open_with_tune(elevenses)
+  tab.set_storage_full(true)
+  tab.click("Remove step 4")
+  tab.set_storage_full(false)
+  tab.click("Remove step 3")
+  tab.reload()
+  expect tunes_listed(tab) == ["Elevenses 2 steps, 6.1 seconds"]
+}
