@@ -1,0 +1,53 @@
+// How far the driver has got through a tune. It goes by blows, so no clock or frame can hurry it.
+import ./setting { Setting, Speed, fastest }
+import ./tune { Step }
+
+// The blow that's under way. At :called it's still the one from before "Play", at :waiting it has
+// no force, and at :playing it's the step's `blow`th.
+pub type Stage = called | waiting | playing(step: Size, blow: Size)
+
+// It has its own copy of the steps, so it plays on whatever becomes of the tune.
+pub type Performance {
+  pub readonly steps: List<Step>,
+  pub readonly stage: Stage = :called,
+  lull: Setting,
+}
+  claim @steps.size > 0
+  claim if @stage is :playing(step, blow) { step < @steps.size and 1 <= blow <= @steps[step].blows }
+  // The wait has no force, and is never one hold with the first step.
+  claim @lull.force == 0 and @lull != @steps[0].setting
+
+// The wait keeps the driver's `speed`. An empty tune can't be played.
+pub fn Performance.of(steps: [Step], speed: Speed) -> Performance? {
+  claim (result is none) == steps.is_empty()
+  claim if result is some(it) { it.steps == steps and it.stage is :called }
+
+  first = try steps.first()
+  var lull = Setting { speed, force: 0 }
+
+  // Otherwise the wait would count toward naming a rest that opens the tune.
+  if lull == first.setting {
+    lull.speed = if speed == fastest { speed - 1 } else { speed + 1 }
+  }
+
+  Performance { steps, lull }
+}
+
+pub fn Performance.is_waiting(self) -> Bool { @stage is not :playing(_, _) }
+
+pub fn Performance.setting(self) -> Setting {
+  if @stage is :playing(step, _) { @steps[step].setting } else { @lull }
+}
+
+// Where the next blow will take it, or none if the tune ends there.
+pub fn Performance.next(self, is_settled: Bool, is_looping: Bool) -> Performance? {
+  stage: Stage = match @stage {
+    :called => :waiting
+    :waiting => if is_settled { :playing(0, 1) } else { :waiting }
+    :playing(step, blow) if blow < @steps[step].blows => :playing(step, blow + 1)
+    :playing(step, _) if step + 1 < @steps.size => :playing(step + 1, 1)
+    :playing(_, _) => if is_looping { :playing(0, 1) } else { return none }
+  }
+
+  Performance { ..self, stage }
+}
