@@ -29,6 +29,8 @@ pub fn Draft.new() -> Draft { Draft {} }
 
 pub fn Draft.tune(self) -> Tune { Tune { name: @name, steps: @rows.map(row => row.step) } }
 
+pub fn Draft.with_name(self, name: Name) -> Draft { Draft { ..self, name } }
+
 pub type Edit =
   | rename(Text)
   | add(Setting)

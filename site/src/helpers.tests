@@ -1,9 +1,22 @@
 // Steps that several page tests take.
 import json
-import test_tabs { BrowserTab, TabStorageArea, css, open_tab, wait }
+import test_tabs { BrowserTab, TabStorageArea, becomes_true, css, open_tab, wait }
 import ./atlas { Atlas, Find }
+import ./cups { Cup }
 import ./draft { Draft }
-import ./setting { Setting }
+import ./plank { ticks_per_blow }
+import ./setting { Setting, Speed }
+import ./shelf { Blow, Landing }
+import ./speaker { Speaker }
+
+pub data FakeSpeaker {}
+
+pub FakeSpeaker is Speaker {
+  fn wake(self) {}
+  fn keep_time(self, _time: Int, _quiet_until: Int) {}
+  fn thud(self, _blow: Blow) {}
+  fn chime(self, _landing: Landing) {}
+}
 
 // The pad has four units for each step of speed or force.
 pub fn point_at(tab: BrowserTab, speed: Int, force: Int) {
@@ -96,3 +109,34 @@ pub fn steps_shown(tab: BrowserTab) -> List<Text> {
 pub fn tunes_listed(tab: BrowserTab) -> List<Text> { tab.texts(css(".tune-list .open")) }
 
 pub fn notice_shown(tab: BrowserTab) -> Text { tab.texts(css(".tray .notice")).join("") }
+
+// Which step is playing and which blow it's on, as in "220 at 56%, on blow 3", or "" if none is.
+pub fn place_shown(tab: BrowserTab) -> Text {
+  tab.texts(css(".tile[aria-current] b, .tile[aria-current] strong")).join(", ")
+}
+
+pub fn wait_for_place(tab: BrowserTab, place: Str) {
+  expect becomes_true(30s, () => place_shown(tab) == place)
+}
+
+pub fn wait_for_stop(tab: BrowserTab) {
+  expect becomes_true(30s, () => tab.is_visible("Start the driver"))
+}
+
+pub fn thuds() -> List<Blow> { Speaker.thud.calls.map(call => call.args.blow) }
+
+// The landings that have rung since a blow, with their times and ticks counted from that blow.
+pub fn rung_since(blow: Blow, speed: Speed) -> List<Landing> {
+  later = Speaker.chime.calls.map(call => call.args.landing).filter(it => it.time > blow.time)
+  first = later.first() else return []
+
+  // This takes the first of them to come while the driver is still at `speed`.
+  start = first.tick - (first.time - blow.time) / plank.tick_nanoseconds(speed)
+  later.map(it => Landing { ..it, time: it.time - blow.time, tick: it.tick - start })
+}
+
+// How many landings each cup has in the blows `from` to `to`, where the first blow is 1.
+pub fn count_landings(landings: [Landing], from: Int, to: Int) -> List<Int> {
+  within = landings.filter(it => (from - 1) * ticks_per_blow < it.tick <= to * ticks_per_blow)
+  Cup.all.map(cup => within.count(it => it.cup == cup))
+}

@@ -22,7 +22,7 @@ pub view RhythmMap() {
   var layer: Cup? = none
 
   <section class="map" aria-label="The control and its map">
-    <dl class="readings" aria-live="polite">
+    <dl class="readings" aria-live={if player.is_playing_tune { "off" } else { "polite" }}>
       <div><dt>"Blows a minute"</dt><dd>"{player.control.speed}"</dd></div>
       <div><dt>"Force"</dt><dd>"{player.control.force}%"</dd></div>
       <div><dt>"Patterns found"</dt><dd>"{discoveries.found.pattern_count()}"</dd></div>
@@ -48,6 +48,10 @@ view Advice() {
   <p class="advice" role="status">
     if not player.is_running {
       "Drag the brass knob: right for faster, up for harder."
+    } else if player.is_waiting {
+      "Waiting for the cups to settle…"
+    } else if discoveries.playing is none and player.is_playing_tune {
+      "A tune is playing. Press the map to take over."
     } else if discoveries.playing is none {
       "Hold it there while the cups find their rhythms…"
     } else if discoveries.blows_to_go > 0 {

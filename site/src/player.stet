@@ -1,8 +1,10 @@
-// The page's state: the control, and the shelf that it plays.
+// The page's state: the control, any tune that has it, and the shelf that it plays.
+import ./performance { Performance }
 import ./speaker { Speaker }
 import ./setting { Setting }
 import ./shelf { Landing, Shelf }
 import ./plank { ticks_per_blow }
+import ./tune { Step }
 
 // How many blows back the landings are kept, for drawing.
 pub const blows_remembered = 12
@@ -15,23 +17,62 @@ pub var is_running = false
 pub var is_muted = false
 pub var tea_shelf = Shelf()
 pub var recent_landings: List<Landing> = []
+pub var recital: Performance? = none
+pub var is_looping = false
 
-// The latest blow that came while the driver was stopped. To the shelf, it just had no force.
+pub live is_playing_tune = @recital is not none
+pub live is_waiting = @recital is some(now) and now.is_waiting()
+
+// Whether the driver is giving the control's setting, by hand or for a tune.
+pub live is_driving = @is_running and not @is_waiting
+
+// The latest blow that came while the driver was stopped or waiting. To the shelf, it just had no
+// force.
 var missed_blow = 0
 pub live blows_since_stop = max(@tea_shelf.tick / ticks_per_blow - @missed_blow - 1, 0)
 
-pub live next_blow = if @is_running { @control } else { Setting { ..@control, force: 0 } }
+live is_settled = @tea_shelf.is_settled()
+live coming = @recital?.next(@is_settled, @is_looping)
+
+pub live next_blow = if @coming is some(then) {
+  then.setting()
+} else if @is_running and not @is_playing_tune {
+  @control
+} else {
+  Setting { ..@control, force: 0 }
+}
 
 pub fn allow_sound() { Speaker.wake() }
 
-pub fn move_control(to: Setting) { @control = to }
+// These two are the player's hand, which takes over from a tune.
+pub fn move_control(to: Setting) {
+  @recital = none
+  @control = to
+}
 
 pub fn start() {
   allow_sound()
+  @recital = none
   @is_running = true
 }
 
-pub fn stop() { @is_running = false }
+pub fn stop() {
+  @recital = none
+  @is_running = false
+}
+
+pub fn play_tune(steps: [Step]) {
+  called = Performance.of(steps, @control.speed) else return
+  start()
+  @recital = called
+}
+
+// A driver that's going by hand is left alone.
+pub fn stop_tune() {
+  if @is_playing_tune { stop() }
+}
+
+pub fn set_looping(is_on: Bool) { @is_looping = is_on }
 
 pub fn switch_driver() {
   if @is_running { stop() } else { start() }
@@ -68,15 +109,25 @@ fn play_until(time: Int) {
 
   // A running driver takes the control's setting at its next blow.
   claim if old @is_running
+      and old @recital is none
       and @tea_shelf.tick / ticks_per_blow > (old @tea_shelf).tick / ticks_per_blow {
     @tea_shelf.setting == old @control
   }
 
   last_blow = @tea_shelf.tick / ticks_per_blow
+  after_blow = copy @coming
   landings = speaker.play(edit @tea_shelf, time, @next_blow, @is_muted)
   blow = @tea_shelf.tick / ticks_per_blow
-  if blow > last_blow and not @is_running { @missed_blow = blow }
+  if blow > last_blow and @is_playing_tune { follow_tune(after_blow) }
+  if blow > last_blow and not @is_driving { @missed_blow = blow }
   if landings.is_empty() { return }
   oldest = @tea_shelf.tick - blows_remembered * ticks_per_blow
   @recent_landings = @recent_landings.filter(landing => landing.tick >= oldest) + landings
+}
+
+// The knob goes with the blow that has just been struck, and stays where the tune leaves it.
+fn follow_tune(take now: Performance?) {
+  if now is some(playing) and not playing.is_waiting() { @control = playing.setting() }
+  @is_running = now is not none
+  @recital = now
 }

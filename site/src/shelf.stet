@@ -394,5 +394,10 @@ pub fn Shelf.is_at_rest(self) -> Bool {
   @tick == 0 or (@setting.force == 0 and @places.all(place => place.listener.verdict is :still))
 }
 
+// Whether nothing is moving, and nothing will before the next blow.
+pub fn Shelf.is_settled(self) -> Bool {
+  @setting.force == 0 and @places.all(place => place.motion == Motion {})
+}
+
 // How far it is from the last blow to the next, from 0 to 1.
 pub fn Shelf.phase(self) -> F64 { F64(@tick % ticks_per_blow) / F64(ticks_per_blow) }

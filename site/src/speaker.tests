@@ -1,15 +1,7 @@
 import test_tabs { open_tab, wait }
 import ./cups { Cup }
+import ./helpers { FakeSpeaker }
 import ./setting
-
-data FakeSpeaker {}
-
-FakeSpeaker is Speaker {
-  fn wake(self) {}
-  fn keep_time(self, _time: Int, _quiet_until: Int) {}
-  fn thud(self, _blow: Blow) {}
-  fn chime(self, _landing: Landing) {}
-}
 
 test "the page chimes once for each landing, at any frame rate"
     with test_tabs, Speaker = FakeSpeaker {} {

@@ -6,22 +6,27 @@ header { display: flex; flex-wrap: wrap; align-items: center; gap: 0.5rem; }
 .title h2, .title input { min-width: 0; margin: 0; font: 700 1.25rem/1.3 var(--font-heading); }
 .title input { flex: 1; }
 .length { color: var(--muted-foreground); white-space: nowrap; }
+.loop { display: flex; align-items: center; gap: 0.4rem; padding: 0.4rem 0.25rem; }
 .hint { margin: 0.6rem 0 0; color: var(--muted-foreground); font: italic 1.05rem/1.3 var(--font-heading); }
 
 /* Each step is a piece of willow pattern. */
 .tray :global(.steps) { display: grid; grid-template-columns: repeat(auto-fill, minmax(9.25rem, 1fr)); gap: 0.5rem; margin: 0.6rem 0 0; }
 .tray :global(.steps > li) { gap: 0; margin: 0; padding: 0.15rem 0.15rem 0.35rem 0; background: light-dark(#f6f8fb, #222a3a); border: 3px double var(--willow); border-radius: 14px; }
 .tray :global(.steps > li:has(.rest)) { background: none; border-color: var(--input); }
+.tray :global(.steps > li:has([aria-current])) { background: light-dark(#f6e2ae, #57452a); border-color: #d9a938; }
 .tile { position: relative; display: grid; flex: 1; grid-template-columns: minmax(0, 1fr) auto; align-items: center; min-width: 0; }
 .tile b { color: var(--willow); font: 700 1rem/1.2 var(--font-heading); white-space: nowrap; }
 .tile.rest b { color: var(--muted-foreground); font-style: italic; }
 .mark { position: absolute; right: 0.4rem; bottom: -0.2rem; color: var(--muted-foreground); font: italic 0.75rem/1 var(--font-heading); }
 .tile label { display: flex; grid-column: 1 / -1; align-items: center; gap: 0.35rem; color: var(--muted-foreground); font-weight: 400; }
+.tile strong { color: var(--foreground); font-size: 0.8rem; white-space: nowrap; }
+.tile[aria-current] .mark { display: none; }
 .tile input { width: 2.6rem; min-height: 0; height: 1.75rem; padding: 0; text-align: center; }
 
-/* It stays in view, however many steps there are. */
-.notice { position: sticky; bottom: 0.5rem; margin: 0; pointer-events: none; }
-.notice:not(:empty) { margin-top: 0.6rem; padding: 0.4rem 0.75rem; background: light-dark(#f6e2ae, #57452a); border-radius: 8px; }
+/* These stay in view, however many steps there are. */
+.notices { position: sticky; bottom: 0.5rem; pointer-events: none; }
+.notices p { margin: 0; }
+.notices p:not(:empty) { margin-top: 0.6rem; padding: 0.4rem 0.75rem; background: light-dark(#f6e2ae, #57452a); border-radius: 8px; }
 
 @media (max-width: 60rem) {
   .tunes { grid-template-columns: minmax(0, 1fr); }

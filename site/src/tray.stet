@@ -2,6 +2,7 @@
 import icons { Icon }
 import extra/sortable { Sortable }
 import ./draft { Row }
+import ./player
 import ./tune { Step }
 import ./tune_list { TuneList, length_of }
 import ./tunes
@@ -15,7 +16,12 @@ pub view Tunes() {
       } else {
         <p class="hint">"Find a rhythm that you like, and add its setting. At 0%, it’s a rest."</p>
       }
-      <p class="notice" role="alert">{tunes.notice}</p>
+      <div class="notices">
+        if player.is_waiting {
+          <p class="waiting">"The tune begins once every cup is seated."</p>
+        }
+        <p class="notice" role="alert">{tunes.notice}</p>
+      </div>
     </section>
     <TuneList/>
   </div>
@@ -39,6 +45,19 @@ view Toolbar() {
       }
     </div>
     <button on.click={tunes.add_setting()}><Icon name={icons.plus}/>"Add this setting"</button>
+    <button disabled={not tunes.can_play} on.click={tunes.play()}>
+      <Icon name={icons.play}/>
+      "Play"
+    </button>
+    <label class="loop">
+      <input
+        type="checkbox"
+        role="switch"
+        checked={player.is_looping}
+        on.change={player.set_looping(checked)}
+      />
+      "Loop"
+    </label>
   </header>
 }
 
@@ -66,7 +85,17 @@ view Steps(rows: List<Row>) {
 }
 
 view Tile(row: Row, number: Int) {
-  <div class="tile" class.rest={row.step.setting.force == 0}>
+  live blow: Size? = if player.recital?.stage is some(:playing(step, at)) and step + 1 == number {
+    at
+  } else {
+    none
+  }
+
+  <div
+    class="tile"
+    class.rest={row.step.setting.force == 0}
+    aria-current={if @blow is not none { "step" }}
+  >
     <small class="mark" aria-hidden="true">"{number}"</small>
     <b>{describe(row.step)}</b>
     <button
@@ -84,7 +113,13 @@ view Tile(row: Row, number: Int) {
         value="{row.step.blows}"
         on.change={tunes.set_blows(row.id, value)}
       />
-      if row.step.blows == 1 { "blow" } else { "blows" }
+      if @blow is some(at) {
+        <strong>"on blow {at}"</strong>
+      } else if row.step.blows == 1 {
+        "blow"
+      } else {
+        "blows"
+      }
     </label>
   </div>
 }

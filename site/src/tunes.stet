@@ -15,7 +15,14 @@ pub live kept = @saved.all.map((id, draft) => Kept { id, draft }).sorted_by(it =
 pub live is_loading = @saved.is_loading
 
 pub var open_id: Text? = none
-pub live shown: Draft? = if @open_id is some(id) { @saved.all.get(id) } else { none }
+live latest: Draft? = if @open_id is some(id) { @saved.all.get(id) } else { none }
+pub live can_play = @latest is some(open) and not open.rows.is_empty()
+
+// Only the open tune ever plays. Until it ends, it shows the steps that it had at "Play", whatever
+// another tab does to them.
+var played = Draft()
+pub live shown: Draft? =
+  if player.is_playing_tune { @played.with_name(@latest?.name else @played.name) } else { @latest }
 
 // A sentence about the latest thing that was asked for, such as why it was refused.
 pub var notice = ""
@@ -28,20 +35,30 @@ fn save_new(draft: Draft) -> Text {
 
 pub fn open(id: Str) {
   @notice = ""
+  if @open_id != id { player.stop_tune() }
   @open_id = id
 }
 
 pub fn start_new() { open(save_new(Draft())) }
 
 pub fn add_setting() {
-  if @shown is none { start_new() }
+  if @latest is none { start_new() }
   change(:add(player.control))
 }
 
 pub fn change(wanted: Edit) {
   id = @open_id else return
   @notice = ""
-  _ = @saved.change(id, it => it.apply(wanted)) catch refusal { @notice = refusal.sentence() }
+  is_there = @saved.change(id, it => it.apply(wanted)) catch refusal {
+    @notice = refusal.sentence()
+    return
+  }
+
+  if not is_there {
+    @notice = "This tune has been deleted in another tab."
+  } else if wanted is not :rename(_) and @latest?.rows != @played.rows {
+    player.stop_tune()
+  }
 }
 
 pub fn set_blows(id: Size, typed: Str) {
@@ -50,6 +67,12 @@ pub fn set_blows(id: Size, typed: Str) {
   } else {
     @notice = draft.Refusal.bad_blows.sentence()
   }
+}
+
+pub fn play() {
+  @notice = ""
+  @played = @latest else return
+  player.play_tune(@played.tune().steps)
 }
 
 pub action ask_to_delete(tune: Kept) {
@@ -61,5 +84,6 @@ pub action ask_to_delete(tune: Kept) {
 
 fn delete(id: Str) {
   @notice = ""
+  if @open_id == id { player.stop_tune() }
   @saved.remove(id)
 }
