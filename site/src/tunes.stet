@@ -21,8 +21,12 @@ pub live can_play = @latest is some(open) and not open.rows.is_empty()
 // Only the open tune ever plays. Until it ends, it shows the steps that it had at "Play", whatever
 // another tab does to them.
 var played = Draft()
-pub live shown: Draft? =
-  if player.is_playing_tune { @played.with_name(@latest?.name else @played.name) } else { @latest }
+
+pub live shown: Draft? = if player.is_playing_tune {
+  @played.with_name(@latest?.name else @played.name)
+} else {
+  @latest
+}
 
 // A sentence about the latest thing that was asked for, such as why it was refused.
 pub var notice = ""

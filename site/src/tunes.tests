@@ -1,0 +1,229 @@
+// What ends a tune, what leaves it playing, and what it discovers.
+import test_tabs { BrowserTab, css, wait }
+import ./helpers {
+  FakeSpeaker, click_at, elevenses, enter, notice_shown, open_tune, open_with_tune, place_shown,
+  point_at, reading, save_finds, save_tune, saved_finds, steps_shown, thuds, tunes_listed,
+  wait_blows, wait_for_place, wait_for_stop,
+}
+import ./atlas { Find }
+import ./setting { Setting }
+import ./shelf { Blow }
+import ./speaker { Speaker }
+
+with test_tabs, Speaker = FakeSpeaker {}
+
+const jig = [(240, 40, 3), (200, 70, 3)]
+
+fn forces_struck() -> List<Int> { thuds().map(blow => blow.force) }
+
+// Plays the jig up to its second blow, with another tune in the list and a region on the map.
+fn start_jig() -> BrowserTab {
+  tab = open_with_tune(jig)
+  save_tune(tab, "02", "Supper", [(120, 20, 4)])
+  once = Find { setting: Setting { speed: 220, force: 20 }, pattern: List.filled(5, :once) }
+  save_finds(tab, [once])
+  tab.click("Play")
+  wait_for_place(tab, "240 at 40%, on blow 2")
+  tab
+}
+
+test "an arrow key takes over from the next blow, and Play starts again from the wait" {
+  set_time_limit(120s)
+  tab = open_with_tune(elevenses)
+  written = steps_shown(tab)
+  tab.click("Play")
+  wait_for_place(tab, "220 at 56%, on blow 3")
+  tab.press_in(css(".pad"), "up")
+  expect place_shown(tab) == "" and reading(tab) == "220 57%"
+  wait_blows(24, 220)
+  expect forces_struck()[8..] == [56, 56, 56] + List.filled(24, 57)
+  expect every_gap_is(272, thuds()[8..]) and steps_shown(tab) == written
+  tab.click("Play")
+  expect tab.is_visible("Waiting for the cups to settle…")
+  wait_for_place(tab, "170 at 30%, on blow 1")
+  expect forces_struck()[35..] == [30]
+}
+
+fn every_gap_is(milliseconds: Int, blows: [Blow]) -> Bool {
+  List
+    .filled_by(blows.size - 1, i => (blows[i + 1].time - blows[i].time) / 1_000_000)
+    .all(gap => gap == milliseconds)
+}
+
+type Hand = map | knob | key | book
+
+test "a hand takes over in a step or in the wait, and the driver goes on" {
+  set_time_limit(300s)
+  tab = start_jig()
+  if each(false, true) {
+    tab.click("Play")
+    wait_blows(1, 240)
+    expect tab.is_visible("The tune begins once every cup is seated.")
+  }
+
+  hand = each(Hand.map, :knob, :key, :book)
+  match hand {
+    :map => click_at(tab, 222, 22)
+    :knob => click_at(tab, 240, 40)
+    :key => tab.press_in(css(".pad"), "enter")
+    :book => tab.click("Rose: Once a blow")
+  }
+
+  earlier = thuds().size
+  wait(2s)
+  force = if hand is :map | :book { 20 } else { 40 }
+  expect thuds().size >= earlier + 7 and forces_struck()[earlier..].all(it => it == force)
+  expect place_shown(tab) == "" and tab.count(css(".waiting")) == 0
+}
+
+test "a knob that was held before Play takes over once it's moved" {
+  tab = open_with_tune(jig)
+  point_at(tab, 170, 30)
+  tab.pointer_down()
+  tab.press_in("Play", "enter")
+  wait_for_place(tab, "240 at 40%, on blow 1")
+  point_at(tab, 200, 15)
+  expect place_shown(tab) == "" and reading(tab) == "200 15%" and tab.is_visible("Stop the driver")
+}
+
+type Ending = stop | clear | add | blows | move | remove | delete | open | start_new
+
+test "these end the tune, and stop the driver" {
+  set_time_limit(300s)
+  tab = start_jig()
+  match Ending.all[each(0..9)] {
+    :stop => tab.click("Stop the driver")
+    :clear => {
+      tab.click("Clear the map")
+      tab.click("Clear")
+    }
+    :add => tab.click("Add this setting")
+    :blows => enter(tab, "Blows in step 2", "4")
+    :move => {
+      tab.focus(css(".steps > li:first-child > button"))
+      for key in ["space", "right", "space"] { tab.press(key) }
+    }
+    :remove => tab.click("Remove step 2")
+    :delete => {
+      tab.click("Delete Elevenses")
+      tab.click("Delete")
+    }
+    :open => open_tune(tab, "Supper")
+    :start_new => tab.click("New tune")
+  }
+
+  expect tab.is_visible("Start the driver") and place_shown(tab) == ""
+  wait(1s)
+  expect forces_struck() == [40, 40]
+}
+
+test "nothing else disturbs it" {
+  set_time_limit(120s)
+  tab = start_jig()
+  enter(tab, "Name of the tune", "Jig")
+  enter(tab, "Blows in step 1", "65")
+  enter(tab, "Blows in step 1", "03")
+  open_tune(tab, "Jig")
+  tab.click("Delete Jig")
+  tab.press("escape")
+  tab.click("Delete Supper")
+  tab.click("Delete")
+  tab.click("Willow")
+  expect tab.value("Name of the tune") == "Jig" and place_shown(tab) != ""
+  wait_for_stop(tab)
+  expect forces_struck() == [40, 40, 40, 70, 70, 70]
+}
+
+test "no edit disturbs a driver that's going by hand" {
+  set_time_limit(120s)
+  tab = start_jig()
+  tab.press_in(css(".pad"), "up")
+  tab.click("Remove step 1")
+  open_tune(tab, "Supper")
+  tab.click("Delete Supper")
+  tab.click("Delete")
+  tab.click("Add this setting")
+  expect tab.is_visible("Stop the driver") and steps_shown(tab) == ["240 at 41% × 8"]
+}
+
+test "it plays on as it was, and is shown so, if another tab changes or deletes it" {
+  set_time_limit(120s)
+  tab = start_jig()
+  is_deleted = each(false, true)
+  if is_deleted {
+    tab.store_file("tunes/01", none)
+  } else {
+    save_tune(tab, "01", "Jig", [(130, 9, 1)])
+  }
+
+  wait_for_place(tab, "200 at 70%, on blow 1")
+  expect steps_shown(tab) == ["240 at 40% × 3", "200 at 70% × 3"]
+  tab.click("Remove step 2")
+  expect notice_shown(tab)
+    == if is_deleted {
+      "This tune has been deleted in another tab."
+    } else {
+      "That step has been removed in another tab."
+    }
+
+  wait_for_stop(tab)
+  expect forces_struck() == [40, 40, 40, 70, 70, 70]
+  expect steps_shown(tab) == if is_deleted { [] } else { ["130 at 9% × 1"] }
+}
+
+test "an edit here keeps what another tab has done to the tune that's playing" {
+  tab = start_jig()
+  save_tune(tab, "01", "Jig", jig + [(130, 9, 1)])
+  tab.click("Remove step 1")
+  expect steps_shown(tab) == ["200 at 70% × 3", "130 at 9% × 1"]
+  expect tunes_listed(tab)[0] == "Jig 2 steps, 1.4 seconds" and tab.is_visible("Start the driver")
+}
+
+fn patterns_mapped(steps: [(Int, Int, Int)]) -> Int {
+  tab = open_with_tune(steps)
+  tab.click("Play")
+  wait(1s)
+  for (speed, _, blows) in steps { wait_blows(blows, speed) }
+  wait(3s)
+  expect tab.is_visible("Start the driver")
+  saved_finds(tab)?.size else 0
+}
+
+test "four blows map nothing" { expect patterns_mapped([(170, 30, 4)]) == 0 }
+
+test "five do, even in two steps" { expect patterns_mapped([(170, 30, 2), (170, 30, 3)]) == 1 }
+
+test "clatter takes thirty-one" {
+  set_time_limit(120s)
+  blows = each(30, 31)
+  expect patterns_mapped([(120, 84, blows)]) == blows - 30
+}
+
+// The knob starts at 170, so that's the speed at which the driver would wait.
+test "a rest takes five too, whatever the wait and the stop add to it" {
+  blows = each(4, 5)
+  expect patterns_mapped([(170, 0, blows)]) == blows - 4
+}
+
+test "the wait discovers nothing, even with the knob at no force" {
+  tab = open_with_tune([(240, 100, 1)])
+  for _ in 0..3 { tab.press_in(css(".pad"), "shift+down") }
+  wait(1s)
+  tab.click("Stop the driver")
+  wait(3s)
+  tab.click("Play")
+  wait_for_stop(tab)
+  expect thuds().size == 1 and saved_finds(tab) is none
+}
+
+test "a hold goes on across a loop's seam" {
+  set_time_limit(120s)
+  tab = open_with_tune([(120, 84, 8)])
+  tab.click("Loop")
+  tab.click("Play")
+  wait_for_place(tab, "120 at 84%, on blow 1")
+  wait(14_800ms)
+  expect thuds().size == 30 and saved_finds(tab) is none
+  wait(500ms)
+  expect thuds().size == 31 and saved_finds(tab)?.size == 1
+}
