@@ -27,6 +27,13 @@ pub Draft is Json
 
 pub fn Draft.new() -> Draft { Draft {} }
 
+pub fn Draft.of(sent: Tune) -> Draft {
+  claim result.tune() == sent
+
+  rows = List.filled_by(sent.steps.size, id => Row { id, step: sent.steps[id] })
+  Draft { name: sent.name, rows, next_id: rows.size }
+}
+
 pub fn Draft.tune(self) -> Tune { Tune { name: @name, steps: @rows.map(row => row.step) } }
 
 pub fn Draft.with_name(self, name: Name) -> Draft { Draft { ..self, name } }

@@ -9,9 +9,20 @@ import ./tunes
 
 pub view Tunes() {
   <div class="tunes">
-    <section class="tray" aria-label="The open tune">
+    <section class="tray" aria-label="The open tune" tabindex="-1">
       <Toolbar/>
-      if tunes.shown is some(open) and not open.rows.is_empty() {
+      if tunes.is_showing_link and tunes.can_send and tunes.shown is some(open) {
+        <label class="address">
+          "This browser wouldn’t copy the link, so here it is."
+          <input readonly autofocus value={tunes.link_to(open)}/>
+        </label>
+      }
+      if tunes.is_linked and tunes.shown is some(sent) {
+        <ol class="steps" aria-label="Steps">
+          for at, row in sent.rows { <li><Tile row={row} number={at + 1}/></li> }
+        </ol>
+        <p class="hint">"This tune came in a link. Keep it to add it to yours, and to change it."</p>
+      } else if tunes.shown is some(open) and not open.rows.is_empty() {
         <Steps rows={open.rows} key={tunes.open_id}/>
       } else {
         <p class="hint">"Find a rhythm that you like, and add its setting. At 0%, it’s a rest."</p>
@@ -28,9 +39,13 @@ pub view Tunes() {
 }
 
 view Toolbar() {
-  <header>
+  <header id="toolbar">
     <div class="title">
-      if tunes.shown is some(open) {
+      if tunes.is_linked and tunes.shown is some(sent) {
+        <h2 dir="auto">{sent.name}</h2>
+        <span class="length">{length_of(sent)}</span>
+        <button class="primary" on.click={tunes.keep()}>"Keep"</button>
+      } else if tunes.shown is some(open) {
         <input
           key={tunes.open_id}
           aria-label="Name of the tune"
@@ -44,7 +59,10 @@ view Toolbar() {
         <h2>"Write a tune"</h2>
       }
     </div>
-    <button on.click={tunes.add_setting()}><Icon name={icons.plus}/>"Add this setting"</button>
+    <button disabled={tunes.is_linked} on.click={tunes.add_setting()}>
+      <Icon name={icons.plus}/>
+      "Add this setting"
+    </button>
     <button disabled={not tunes.can_play} on.click={tunes.play()}>
       <Icon name={icons.play}/>
       "Play"
@@ -58,6 +76,10 @@ view Toolbar() {
       />
       "Loop"
     </label>
+    <button class="ghost" disabled={not tunes.can_send} on.click={tunes.copy_link()}>
+      <Icon name={icons.link}/>
+      "Copy link"
+    </button>
   </header>
 }
 
@@ -98,17 +120,20 @@ view Tile(row: Row, number: Int) {
   >
     <small class="mark" aria-hidden="true">"{number}"</small>
     <b>{describe(row.step)}</b>
-    <button
-      class="ghost icon small"
-      aria-label="Remove step {number}"
-      on.click={tunes.change(:remove(row.id))}
-    >
-      <Icon name={icons.x}/>
-    </button>
+    if not tunes.is_linked {
+      <button
+        class="ghost icon small"
+        aria-label="Remove step {number}"
+        on.click={tunes.change(:remove(row.id))}
+      >
+        <Icon name={icons.x}/>
+      </button>
+    }
     <label>
       <input
         aria-label="Blows in step {number}"
         inputmode="numeric"
+        readonly={tunes.is_linked}
         autocomplete="off"
         value="{row.step.blows}"
         on.change={tunes.set_blows(row.id, value)}

@@ -1,8 +1,11 @@
 // The player's tunes, which the browser keeps, and the one that's open.
+import browser
+import router
 import storage
 import uuid
 import widgets/dialog
 import ./draft { Draft, Edit }
+import ./link
 import ./player
 
 // Each tune is saved by itself, so an edit to one can't lose another.
@@ -14,8 +17,19 @@ pub data Kept { key id: Text, draft: Draft }
 pub live kept = @saved.all.map((id, draft) => Kept { id, draft }).sorted_by(it => it.id)
 pub live is_loading = @saved.is_loading
 
-pub var open_id: Text? = none
-live latest: Draft? = if @open_id is some(id) { @saved.all.get(id) } else { none }
+// A tune from a link has no id until it's kept, so no edit can reach it.
+type Open = nothing | own(id: Text) | linked(Draft)
+
+var opened = Open.nothing
+pub live open_id: Text? = if @opened is :own(id) { id } else { none }
+pub live is_linked = @opened is :linked(_)
+
+live latest: Draft? = match @opened {
+  :nothing => none
+  :own(id) => @saved.all.get(id)
+  :linked(sent) => sent
+}
+
 pub live can_play = @latest is some(open) and not open.rows.is_empty()
 
 // Only the open tune ever plays. Until it ends, it shows the steps that it had at "Play", whatever
@@ -28,8 +42,13 @@ pub live shown: Draft? = if player.is_playing_tune {
   @latest
 }
 
+pub live can_send = @shown is some(open) and not open.rows.is_empty()
+
 // A sentence about the latest thing that was asked for, such as why it was refused.
 pub var notice = ""
+
+// The browser wouldn't copy the link, so the page shows it.
+pub var is_showing_link = false
 
 fn save_new(draft: Draft) -> Text {
   id = "{uuid.v7(Clock.now(), Random.bytes(16))}"
@@ -37,10 +56,18 @@ fn save_new(draft: Draft) -> Text {
   id
 }
 
-pub fn open(id: Str) {
+fn show(next: Open) {
   @notice = ""
+  @is_showing_link = false
+  @opened = next
+
+  // Otherwise a reload would bring the link back.
+  if next is :own(_) and not router.fragment().is_empty() { router.replace("/") }
+}
+
+pub fn open(id: Str) {
   if @open_id != id { player.stop_tune() }
-  @open_id = id
+  show(:own(id))
 }
 
 pub fn start_new() { open(save_new(Draft())) }
@@ -90,4 +117,41 @@ fn delete(id: Str) {
   @notice = ""
   if @open_id == id { player.stop_tune() }
   @saved.remove(id)
+}
+
+pub fn link_to(written: Draft) -> Text { "{window.origin}/#{link.write(written.tune())}" }
+
+pub action copy_link() {
+  skip if running
+
+  written = @shown else return
+  is_copied = await Clipboard.write(link_to(written))
+  @is_showing_link = not is_copied
+  @notice = if is_copied { "The link is copied." } else { "" }
+}
+
+// A link may also be pasted into a tab that's playing, or left by Back.
+task follow_link {
+  restart on router.fragment()
+
+  if @is_linked {
+    player.stop_tune()
+    show(:nothing)
+  }
+
+  if router.fragment().is_empty() { return }
+  if link.read(router.fragment()) is some(sent) {
+    player.stop()
+    show(:linked(Draft.of(sent)))
+  } else {
+    @notice = "The tune in this link is cut short, malformed or past a limit, so it wasn’t opened."
+  }
+
+  Window.scroll_into_view("toolbar")
+}
+
+// It's still the same tune, so it plays on.
+pub fn keep() {
+  :linked(sent) = copy @opened else return
+  show(:own(save_new(sent)))
 }
