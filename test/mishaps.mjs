@@ -13,6 +13,15 @@ function installHelpers() {
     while (!document.querySelector(selector)) await nextFrame();
     return document.querySelector(selector);
   };
+
+  window.texts = selector => [...document.querySelectorAll(selector)].map(it => it.textContent.trim());
+  window.press = async label => {
+    const find = () =>
+      [...document.querySelectorAll("button:enabled")].find(it => it.textContent.trim() === label);
+    while (!find()) await nextFrame();
+    find().click();
+    await nextFrame();
+  };
 }
 
 let chromium = await startChromium(process.env.SITE, `(${installHelpers})()`);
@@ -64,4 +73,51 @@ test("a discovery on a map of 1,000 regions outlasts one too", async () => {
     `Promise.race([${last}, new Promise(done => setTimeout(done, 20_000))]).then(() => {})`,
   );
   assert.deepEqual(await readings(), [170, 30, found]);
+});
+
+test("edits in two tabs, and clearing the map, outlast a crash", async () => {
+  const addStep = `press("Add this setting")`;
+  await saveMap(chromium, scatterRegions(3));
+  await chromium.openAndRun(addStep);
+  const second = await chromium.openTab();
+  await second.openAndRun(`${addStep}.then(() => ${addStep})`);
+  await sleep(1000);
+
+  await second.run(addStep);
+  await chromium.show();
+  await chromium.run(`${addStep}.then(() => press("Play")).then(() => press("Clear the map"))`);
+  await chromium.run(`press("Clear")`);
+  await sleep(3000);
+  chromium = await chromium.crash();
+
+  // What a crash took from the map comes back a moment after the page opens.
+  await chromium.openAndRun(`waitFor(".tune-list li").then(() => {})`);
+  await sleep(2000);
+  assert.deepEqual(await chromium.run(`texts(".tune-list li small, .shard, .driver-switch")`), [
+    "Start the driver",
+    "2 steps, 5.6 seconds",
+    "3 steps, 8.5 seconds",
+  ]);
+});
+
+test("a link that the browser won't copy is shown, and opens its tune", async () => {
+  const shownLink = `waitFor(".address input").then(field => field.value)`;
+  await chromium.openAndRun(`
+    navigator.clipboard.writeText = () => Promise.reject(new DOMException("", "NotAllowedError"));
+    document.execCommand = () => false;
+    press("Add this setting").then(() => press("Copy link"))`);
+  const first = await chromium.run(shownLink);
+
+  // It follows the tune, so it's never a link to an earlier version.
+  const link = await chromium.run(`press("Add this setting").then(() => ${shownLink})`);
+  assert.notEqual(link, first);
+  const friend = await chromium.openTab();
+  const shown = `waitFor(".tile").then(() => texts(".title > *, .tile b"))`;
+  assert.deepEqual(await friend.openAndRun(shown, link), [
+    "Untitled",
+    "5.6 seconds",
+    "Keep",
+    "170 at 30%",
+    "170 at 30%",
+  ]);
 });

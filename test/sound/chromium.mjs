@@ -72,28 +72,37 @@ async function launch(url, profile, preamble) {
     return receive(`${sent}`);
   }
 
-  const { targetId } = await send("Target.createTarget", { url: "about:blank" });
-  const { sessionId } = await send("Target.attachToTarget", { targetId, flatten: true });
-  await send("Page.enable", {}, sessionId);
-  await send("Page.addScriptToEvaluateOnNewDocument", { source: preamble }, sessionId);
+  async function openTab() {
+    const { targetId } = await send("Target.createTarget", { url: "about:blank" });
+    const { sessionId } = await send("Target.attachToTarget", { targetId, flatten: true });
+    await send("Page.enable", {}, sessionId);
+    await send("Page.addScriptToEvaluateOnNewDocument", { source: preamble }, sessionId);
 
-  async function run(expression) {
-    const options = { expression, awaitPromise: true, returnByValue: true };
-    const { result, exceptionDetails } = await send("Runtime.evaluate", options, sessionId);
-    if (exceptionDetails) throw new Error(result.description);
-    return result.value;
+    async function run(expression) {
+      const options = { expression, awaitPromise: true, returnByValue: true };
+      const { result, exceptionDetails } = await send("Runtime.evaluate", options, sessionId);
+      if (exceptionDetails) throw new Error(result.description);
+      return result.value;
+    }
+
+    return {
+      run,
+      mouse: event => send("Input.dispatchMouseEvent", event, sessionId),
+      show: () => send("Page.bringToFront", {}, sessionId),
+
+      // Loads the page afresh, and gives the value of an expression there.
+      async openAndRun(expression, address = url) {
+        const loaded = receive("Page.loadEventFired");
+        await Promise.all([loaded, send("Page.navigate", { url: address }, sessionId)]);
+        return run(expression);
+      },
+    };
   }
 
+  // The browser stands for its first tab too.
   return {
-    run,
-    mouse: event => send("Input.dispatchMouseEvent", event, sessionId),
-
-    // Loads the page afresh, and gives the value of an expression there.
-    async openAndRun(expression) {
-      const loaded = receive("Page.loadEventFired");
-      await Promise.all([loaded, send("Page.navigate", { url }, sessionId)]);
-      return run(expression);
-    },
+    ...(await openTab()),
+    openTab,
 
     // Kills the browser, and gives a new one that has whatever this one had put on disk.
     async crash() {
