@@ -10,7 +10,6 @@ header { display: flex; flex-wrap: wrap; align-items: center; gap: 0.5rem; scrol
 .length { color: var(--muted-foreground); white-space: nowrap; }
 .loop { display: flex; align-items: center; gap: 0.4rem; padding: 0.4rem 0.25rem; }
 .address { margin-top: 0.6rem; }
-.hint { margin: 0.6rem 0 0; color: var(--muted-foreground); font: italic 1.05rem/1.3 var(--font-heading); }
 
 /* Each step is a piece of willow pattern. */
 .tray :global(.steps) { display: grid; grid-template-columns: repeat(auto-fill, minmax(9.25rem, 1fr)); gap: 0.5rem; margin: 0.6rem 0 0; }
@@ -29,11 +28,14 @@ ol.steps .tile { gap: 0.25rem; padding: 0.25rem 0 0 0.75rem; }
 .tile[aria-current] .mark { display: none; }
 .tile input { width: 2.6rem; min-height: 0; height: 1.75rem; padding: 0; text-align: center; }
 
-/* These stay in view, however many steps there are. */
-.notices { position: sticky; bottom: 0.5rem; pointer-events: none; }
-.notices p { margin: 0; }
-.notices p:not(:empty) { margin-top: 0.6rem; padding: 0.4rem 0.75rem; background: light-dark(#f6e2ae, #57452a); border-radius: 8px; }
+footer { display: grid; align-content: center; min-height: 2.1rem; margin: 0.5rem 0 -0.25rem; padding: 0.2rem 0.6rem; line-height: 1.3; border-radius: 8px; }
+footer p { margin: 0; }
+.hint { color: var(--muted-foreground); font: italic 1rem/1.15 var(--font-heading); }
+
+/* This stays in view, however many steps there are. */
+footer.urgent { position: sticky; bottom: 0.5rem; background: light-dark(#f6e2ae, #57452a); pointer-events: none; }
 
 @media (max-width: 60rem) {
   .tunes { grid-template-columns: minmax(0, 1fr); }
+  footer { min-height: 2.8rem; }
 }

@@ -8,7 +8,7 @@ import ./tune_list { TuneList, length_of }
 import ./tunes
 
 pub view Tunes() {
-  <div class="tunes">
+  <div class="tunes" on.pointerdown={tunes.clear_notices()} on.keydown={tunes.clear_notices()}>
     <section class="tray" aria-label="The open tune" tabindex="-1">
       <Toolbar/>
       if tunes.is_showing_link and tunes.can_send and tunes.shown is some(open) {
@@ -21,21 +21,28 @@ pub view Tunes() {
         <ol class="steps" aria-label="Steps">
           for at, row in sent.rows { <li><Tile row={row} number={at + 1}/></li> }
         </ol>
-        <p class="hint">"This tune came in a link. Keep it to add it to yours, and to change it."</p>
       } else if tunes.shown is some(open) and not open.rows.is_empty() {
         <Steps rows={open.rows} key={tunes.open_id}/>
-      } else {
-        <p class="hint">"Find a rhythm that you like, and add its setting. At 0%, it’s a rest."</p>
       }
-      <div class="notices">
-        if player.is_waiting {
-          <p class="waiting">"The tune begins once every cup is seated."</p>
-        }
-        <p class="notice" role="alert">{tunes.notice}</p>
-      </div>
+      <Footnote/>
     </section>
     <TuneList/>
   </div>
+}
+
+// There's always a line here, so that nothing below it moves in the middle of a press.
+view Footnote() {
+  <footer class.urgent={player.is_waiting or not tunes.notices.is_empty()}>
+    <p class="notice" role="alert">{tunes.notices.join(" ")}</p>
+    if not tunes.notices.is_empty() { return }
+    if player.is_waiting {
+      <p class="waiting">"The tune begins once every cup is seated."</p>
+    } else if tunes.is_linked {
+      <p class="hint">"This tune came in a link. Keep it to make it yours, and to change it."</p>
+    } else {
+      <p class="hint">"Find a rhythm that you like, and add its setting. At 0%, it’s a rest."</p>
+    }
+  </footer>
 }
 
 view Toolbar() {

@@ -131,3 +131,10 @@ test "an edit that there's no room for is saved once there is" {
   tab.reload()
   expect tunes_listed(tab) == ["Elevenses 2 steps, 6.1 seconds"]
 }
+
+test "a refusal is still seen if the field is left by pressing a button" {
+  tab = open_with_tune(elevenses)
+  tab.type("Blows in step 1", "65")
+  tab.click(each("Play", "Add this setting", "Copy link", "New tune"))
+  expect notice_shown(tab).starts_with("A step takes a whole number of blows, from 1 to 64.")
+}

@@ -44,11 +44,18 @@ pub live shown: Draft? = if player.is_playing_tune {
 
 pub live can_send = @shown is some(open) and not open.rows.is_empty()
 
-// A sentence about the latest thing that was asked for, such as why it was refused.
-pub var notice = ""
+// What has come of the latest press, such as why an edit was refused. One press can do two things,
+// since leaving a field enters what's typed there.
+pub var notices: List<Text> = []
 
 // The browser wouldn't copy the link, so the page shows it.
 pub var is_showing_link = false
+
+fn say(sentence: Text) {
+  if not @notices.has(sentence) { @notices.push(sentence) }
+}
+
+pub fn clear_notices() { @notices = [] }
 
 fn save_new(draft: Draft) -> Text {
   id = "{uuid.v7(Clock.now(), Random.bytes(16))}"
@@ -57,7 +64,6 @@ fn save_new(draft: Draft) -> Text {
 }
 
 fn show(next: Open) {
-  @notice = ""
   @is_showing_link = false
   @opened = next
 
@@ -79,14 +85,13 @@ pub fn add_setting() {
 
 pub fn change(wanted: Edit) {
   id = @open_id else return
-  @notice = ""
   is_there = @saved.change(id, it => it.apply(wanted)) catch refusal {
-    @notice = refusal.sentence()
+    say(refusal.sentence())
     return
   }
 
   if not is_there {
-    @notice = "This tune has been deleted in another tab."
+    say("This tune has been deleted in another tab.")
   } else if wanted is not :rename(_) and @latest?.rows != @played.rows {
     player.stop_tune()
   }
@@ -96,12 +101,11 @@ pub fn set_blows(id: Size, typed: Str) {
   if typed.trim().to_int() is some(blows) {
     change(:set_blows(id, blows))
   } else {
-    @notice = draft.Refusal.bad_blows.sentence()
+    say(draft.Refusal.bad_blows.sentence())
   }
 }
 
 pub fn play() {
-  @notice = ""
   @played = @latest else return
   player.play_tune(@played.tune().steps)
 }
@@ -114,7 +118,6 @@ pub action ask_to_delete(tune: Kept) {
 }
 
 fn delete(id: Str) {
-  @notice = ""
   if @open_id == id { player.stop_tune() }
   @saved.remove(id)
 }
@@ -127,7 +130,7 @@ pub action copy_link() {
   written = @shown else return
   is_copied = await Clipboard.write(link_to(written))
   @is_showing_link = not is_copied
-  @notice = if is_copied { "The link is copied." } else { "" }
+  if is_copied { say("The link is copied.") }
 }
 
 // A link may also be pasted into a tab that's playing, or left by Back.
@@ -140,11 +143,12 @@ task follow_link {
   }
 
   if router.fragment().is_empty() { return }
+  clear_notices()
   if link.read(router.fragment()) is some(sent) {
     player.stop()
     show(:linked(Draft.of(sent)))
   } else {
-    @notice = "The tune in this link is cut short, malformed or past a limit, so it wasn’t opened."
+    say("The tune in this link is cut short, malformed or past a limit, so it wasn’t opened.")
   }
 
   Window.scroll_into_view("toolbar")
