@@ -1,5 +1,8 @@
 import test_tabs { BrowserTab, becomes_true, css, open_tab, wait }
-import ./helpers { click_at, open_with_finds, start_at, wait_blows }
+import ./helpers {
+  click_at, draft_of, enter, open_with_finds, open_with_tune, start_at, wait_blows,
+}
+import ./link
 
 with test_tabs
 
@@ -134,7 +137,52 @@ test "on any phone, either way up, the instrument is in view and clear of announ
   }
 }
 
+const longest_tune = List.filled(32, (240, 100, 64))
+
+test "at 1280 by 900, the cups, the map, Add this setting and Play are in view together" {
+  set_time_limit(120s)
+  tab = open_with_tune(longest_tune)
+  tab.resize(1280, 900)
+  for address in ["/", "/#{link.write(draft_of("W".repeat(40), longest_tune).tune())}"] {
+    if address != "/" { tab.visit(address) }
+    tab.click("Play")
+    for selector in [".scene", ".pad", "#toolbar"] { expect is_in_view(tab, selector, 1280, 900) }
+    expect tab.has_text(css("#toolbar"), "Add this setting")
+  }
+}
+
+test "on any phone, the longest tune fits, and a refusal is in view" {
+  set_time_limit(120s)
+  tab = open_with_tune(longest_tune)
+  enter(tab, "Name of the tune", "W".repeat(40))
+  for (width, height) in phone_screens {
+    tab.resize(width, height)
+    enter(tab, "Blows in step 9", "65")
+    expect is_in_view(tab, ".notice", width, height)
+    expect not tab.overflows_horizontally(css("html, .tile"))
+  }
+}
+
+test "on a phone, a link brings its tune into view, or says why not" {
+  tab = open_tab("/")
+  tab.resize(360, 740)
+  tab.visit("/#{link.write(draft_of("W".repeat(40), longest_tune).tune())}")
+  tab.reload()
+  expect is_in_view(tab, "#toolbar", 360, 740) and not tab.overflows_horizontally(css("html"))
+  tab.scroll_by(css("html"), 0.0, -3000.0)
+  tab.visit("/#tune=")
+  expect is_in_view(tab, ".notice", 360, 740)
+}
+
 test "random use doesn't break it" {
   set_time_limit(120s)
   open_with_finds().run_random_steps(40)
+}
+
+test "nor does it with a tune playing" {
+  set_time_limit(120s)
+  tab = open_with_tune([(240, 40, 3), (140, 0, 1), (200, 70, 3)])
+  tab.click("Loop")
+  tab.click("Play")
+  tab.run_random_steps(40)
 }

@@ -19,21 +19,21 @@ header { display: flex; flex-wrap: wrap; align-items: center; gap: 0.5rem; scrol
 ol.steps { padding: 0; list-style: none; }
 ol.steps .tile { gap: 0.25rem; padding: 0.25rem 0 0 0.75rem; }
 .tile { position: relative; display: grid; flex: 1; grid-template-columns: minmax(0, 1fr) auto; align-items: center; min-width: 0; }
-.tile b { color: var(--willow); font: 700 1rem/1.2 var(--font-heading); white-space: nowrap; }
+.tile b { color: var(--willow); font: 700 0.93rem/1.2 var(--font-heading); white-space: nowrap; }
 .tile.rest b { color: var(--muted-foreground); font-style: italic; }
 .mark { position: absolute; right: 0.4rem; bottom: -0.2rem; color: var(--muted-foreground); font: italic 0.75rem/1 var(--font-heading); }
 .tile label { display: flex; grid-column: 1 / -1; align-items: center; gap: 0.35rem; color: var(--muted-foreground); font-weight: 400; }
 .tile input[readonly] { width: auto; padding: 0; background: none; border: none; box-shadow: none; field-sizing: content; }
 .tile strong { color: var(--foreground); font-size: 0.8rem; white-space: nowrap; }
 .tile[aria-current] .mark { display: none; }
-.tile input { width: 2.6rem; min-height: 0; height: 1.75rem; padding: 0; text-align: center; }
+.tile input { flex: none; width: 2.1rem; min-height: 0; height: 1.75rem; padding: 0; text-align: center; }
 
 footer { display: grid; align-content: center; min-height: 2.1rem; margin: 0.5rem 0 -0.25rem; padding: 0.2rem 0.6rem; line-height: 1.3; border-radius: 8px; }
 footer p { margin: 0; }
 .hint { color: var(--muted-foreground); font: italic 1rem/1.15 var(--font-heading); }
 
 /* This stays in view, however many steps there are. */
-footer.urgent { position: sticky; bottom: 0.5rem; background: light-dark(#f6e2ae, #57452a); pointer-events: none; }
+footer.urgent { position: sticky; bottom: 0; background: light-dark(#f6e2ae, #57452a); }
 
 @media (max-width: 60rem) {
   .tunes { grid-template-columns: minmax(0, 1fr); }

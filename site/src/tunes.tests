@@ -134,6 +134,15 @@ test "nothing else disturbs it" {
   expect forces_struck() == [40, 40, 40, 70, 70, 70]
 }
 
+test "what's being typed outlasts the tune's blows, and another tab's save" {
+  tab = start_jig()
+  tab.type("Name of the tune", "Jig")
+  save_tune(tab, "02", "Supper", jig)
+  wait_for_stop(tab)
+  tab.press("enter")
+  expect tunes_listed(tab) == ["Jig 2 steps, 1.6 seconds", "Supper 2 steps, 1.6 seconds"]
+}
+
 test "no edit disturbs a driver that's going by hand" {
   set_time_limit(120s)
   tab = start_jig()
