@@ -23,13 +23,17 @@ fn find_playing() -> Find? {
     find.setting == player.tea_shelf.setting and player.tea_shelf.pattern() == find.pattern
   }
 
+  // The wait before a tune discovers nothing.
+  claim if player.recital is some(now) and now.is_waiting() { result is none }
+
   if not player.is_driving or player.tea_shelf.setting != player.control { return none }
   Find { setting: player.control, pattern: try player.tea_shelf.pattern() }
 }
 
 // The pattern that's playing, once it counts.
 fn find_earned() -> Find? {
-  spec is_held = player.is_driving and player.tea_shelf.setting == player.control
+  spec is_waiting = player.recital is some(now) and now.is_waiting()
+  spec is_held = player.is_running and not is_waiting and player.tea_shelf.setting == player.control
   spec in_a_row = min(shelf.blows_at_setting(player.tea_shelf), player.blows_since_stop)
   spec is_steady =
     player.tea_shelf.pattern() is some(named) and not named.has(:drift) and not named.has(:clatter)

@@ -39,8 +39,40 @@ pub fn Performance.setting(self) -> Setting {
   if @stage is :playing(step, _) { @steps[step].setting } else { @lull }
 }
 
+// Every blow of the steps, one after another.
+pub spec fn written_out(steps: [Step]) -> [Setting] {
+  steps.flat_map(step => range_list(0, step.blows).map(_ => step.setting))
+}
+
+// How many blows of this pass have been struck, counting the one that's under way.
+pub spec fn struck(now: Performance) -> Int {
+  if now.stage is :playing(step, blow) { written_out(now.steps[..step]).size + blow } else { 0 }
+}
+
+// Whether `now` is one blow on from `was`. Only the last blow of all can lead to none.
+pub spec fn follows(
+  was: Performance,
+  now: Performance?,
+  is_settled: Bool,
+  is_looping: Bool,
+) -> Bool {
+  blows = written_out(was.steps)
+  next = now else return struck(was) == blows.size and not is_looping
+  next.steps == was.steps
+    and next.stage is not :called
+    and if was.stage is :called or (was.stage is :waiting and not is_settled) {
+      next.stage is :waiting and next.setting().force == 0
+    } else {
+      struck(next) == (if struck(was) == blows.size and is_looping { 1 } else { struck(was) + 1 })
+        and 1 <= struck(next) <= blows.size
+        and next.setting() == blows[struck(next) - 1]
+    }
+}
+
 // Where the next blow will take it, or none if the tune ends there.
 pub fn Performance.next(self, is_settled: Bool, is_looping: Bool) -> Performance? {
+  claim follows(self, result, is_settled, is_looping)
+
   stage: Stage = match @stage {
     :called => :waiting
     :waiting => if is_settled { :playing(0, 1) } else { :waiting }

@@ -9,8 +9,9 @@ import ./tune { Step }
 // How many blows back the landings are kept, for drawing.
 pub const blows_remembered = 12
 
-// A hidden tab gets no frames, so a longer gap than this many milliseconds is cut short.
-const longest_frame = 100.0
+// A hidden tab gets no frames, so a longer gap than this many nanoseconds is cut short. That's less
+// than a blow, so a tune gets to choose every one.
+const longest_frame = 100_000_000
 
 pub var control = Setting { speed: 170, force: 30 }
 pub var is_running = false
@@ -88,16 +89,23 @@ task animate {
   run while @is_running or not @tea_shelf.is_at_rest()
 
   var last_frame = await Window.next_frame()
-  var time = @tea_shelf.time
+
+  // The shelf moves in whole ticks, so a frame leaves it this many nanoseconds ahead.
+  var ahead: Size = 0
   loop {
     now = await Window.next_frame()
-    time += (min(now - last_frame, longest_frame) * 1e6).to_int() else panic("a frame has no time")
+    gap = ((now - last_frame) * 1e6).to_int() else panic("a frame has no time")
+    time = @tea_shelf.time - ahead + min(gap, longest_frame)
     last_frame = now
     play_until(time)
+    ahead = @tea_shelf.time - time
   }
 }
 
 fn play_until(time: Int) {
+  proved require time <= @tea_shelf.time + longest_frame
+
+  spec began_in = (old @tea_shelf).tick / ticks_per_blow
   claim @tea_shelf.time >= time
 
   // The shelf that's heard is the one that's drawn.
@@ -114,11 +122,28 @@ fn play_until(time: Int) {
     @tea_shelf.setting == old @control
   }
 
+  // No frame has two blows. A tune moves on by one just when the shelf does, and that blow is its.
+  claim began_in <= @tea_shelf.tick / ticks_per_blow <= began_in + 1
+  claim if @tea_shelf.tick / ticks_per_blow == began_in or old @recital is none {
+    follow_tune.calls.is_empty()
+  }
+
+  claim if @tea_shelf.tick / ticks_per_blow > began_in and old @recital is some(was) {
+    performance.follows(was, @recital, (old @tea_shelf).is_settled(), old @is_looping)
+      and if @recital is some(now) {
+        @is_running
+          and @tea_shelf.setting == now.setting()
+          and (now.is_waiting() or @control == now.setting())
+      } else {
+        not @is_running and @tea_shelf.setting.force == 0
+      }
+  }
+
   last_blow = @tea_shelf.tick / ticks_per_blow
-  after_blow = copy @coming
+  (has_tune, after_blow) = (@is_playing_tune, copy @coming)
   landings = speaker.play(edit @tea_shelf, time, @next_blow, @is_muted)
   blow = @tea_shelf.tick / ticks_per_blow
-  if blow > last_blow and @is_playing_tune { follow_tune(after_blow) }
+  if blow > last_blow and has_tune { follow_tune(after_blow) }
   if blow > last_blow and not @is_driving { @missed_blow = blow }
   if landings.is_empty() { return }
   oldest = @tea_shelf.tick - blows_remembered * ticks_per_blow

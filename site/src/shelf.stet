@@ -225,6 +225,7 @@ spec fn who_and_when(landings: [Landing]) -> [(Cup, Int)] {
 // Runs until `time`. A blow can't be changed once it's struck, so `wanted` applies from the next.
 pub fn Shelf.run_until(edit self, time: Int, wanted: Setting) -> Events {
   spec longest_tick = plank.tick_nanoseconds(setting.slowest)
+  spec shortest_tick = plank.tick_nanoseconds(setting.fastest)
 
   // Nothing happens but one step after another, and all of their landings are reported.
   claim identical(self, after_ticks(old self, wanted, @tick - old @tick))
@@ -241,6 +242,7 @@ pub fn Shelf.run_until(edit self, time: Int, wanted: Setting) -> Events {
   // It stops within a tick of `time`, and has the wanted setting if it came to a blow.
   claim @tick >= old @tick
     and if time <= old @time { @tick == old @tick } else { time <= @time < time + longest_tick }
+  claim @time - old @time >= (@tick - old @tick) * shortest_tick
   claim @setting
     == if @tick / ticks_per_blow > old @tick / ticks_per_blow { wanted } else { old @setting }
 
