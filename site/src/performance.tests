@@ -1,3 +1,7 @@
+import ./cups { Cup }
+import ./plank { ticks_per_blow }
+import ./shelf { Shelf }
+
 fn start(steps: [Step]) -> Performance { Performance.of(steps, 170) else panic("it has no steps") }
 
 // The settings of up to `most` blows, with cups that are always settled.
@@ -33,3 +37,44 @@ test "it waits for as long as the cups take to settle" {
 }
 
 expect Performance.of([], 170) is none
+
+type Milliseconds = Int where 1 <= it <= 4000
+type FrameMilliseconds = Int where 5 <= it <= 100
+
+// Plays the steps as the page does, and gives who landed, when from the first blow, and how hard.
+fn landings_of(edit shelf: Shelf, steps: [Step], frame: Int) -> List<(Cup, Int, Int)> {
+  var now = start(steps), began: Int? = none, heard = List<(Cup, Int, Int)>()
+  called_at = shelf.time
+  loop {
+    next = now.next(shelf.is_settled(), false)
+    wanted = next?.setting() else Setting { ..now.setting(), force: 0 }
+    last_blow = shelf.tick / ticks_per_blow
+    landings = shelf.run_until(shelf.time + frame * 1_000_000, wanted).landings
+    is_struck = shelf.tick / ticks_per_blow > last_blow
+    struck_at = shelf.time - shelf.tick % ticks_per_blow * plank.tick_nanoseconds(wanted.speed)
+    if is_struck and next?.stage == Stage.playing(0, 1) { began = struck_at }
+    if began is some(first) {
+      for it in landings {
+        if is_struck and next is none and it.time > struck_at { break }
+        heard.push((it.cup, it.time - first, it.impact))
+      }
+    } else {
+      expect shelf.time - called_at < 6_000_000_000
+    }
+
+    if is_struck { now = next else return heard }
+  }
+}
+
+test "the cups settle within six seconds, and a tune then lands as it does on a new shelf" (
+  earlier: Setting,
+  held: Milliseconds,
+  frame: FrameMilliseconds,
+  first: Setting,
+  second: Setting,
+) {
+  steps = [Step { setting: first, blows: 2 }, Step { setting: second, blows: 3 }]
+  var fresh = Shelf(), used = Shelf()
+  _ = used.run_until(held * 1_000_000, earlier)
+  expect landings_of(edit used, steps, frame) == landings_of(edit fresh, steps, 16)
+}

@@ -48,6 +48,7 @@ pub fn swing(tick: Int, speed: Speed) -> Int {
 // What the swing is multiplied by to give the height of this cup's saucer.
 pub fn sway(cup: Cup, setting: Setting) -> Int {
   claim never panics
+  claim if setting.force == 0 { result == 0 }
 
   gain = flex(cup.position) * resonance(cup.grams, setting.speed)
   (F64(setting.force) * gain * 21.0).to_int() else panic("a sway is a small number")

@@ -6,6 +6,7 @@ import ./rhythm { Bar, Listener, Rhythm, rings }
 import ./setting { Setting }
 
 part shelf_lemmas
+part shelf_replay
 
 // Two landings are the same if they come in the same 48th of their blows, which is 5 to 10 ms.
 const ticks_per_slot = ticks_per_blow / 48
@@ -67,6 +68,26 @@ spec fn has_true_speeds(was: Place, from: Setting, now: Place, to: Setting) -> B
     }
 }
 
+// Like `stepped`, this is only for the claims.
+fn next_motion(was: Place, saucer_height: Int) -> Motion {
+  var next = copy was.motion
+  saucer = Saucer { height: saucer_height, speed: saucer_height - was.saucer.height }
+  _ = next.step(saucer, was.physics)
+  next
+}
+
+spec fn rescaled(speed: Int, from: Setting, to: Setting) -> Int {
+  if from == to { speed } else { speed * from.speed / to.speed }
+}
+
+// Exactly how a tick leaves a cup moving, so that nothing else can have a say in it.
+spec fn is_next_motion(was: Place, from: Setting, now: Place, to: Setting) -> Bool {
+  next = next_motion(was, now.saucer.height)
+  now.motion.height == next.height
+    and now.motion.is_seated == next.is_seated
+    and now.motion.speed == rescaled(next.speed, from, to)
+}
+
 spec fn stays_put(was: Place, now: Place) -> Bool {
   now.cup == was.cup
     and now.saucer.height == was.saucer.height
@@ -91,6 +112,7 @@ spec fn is_tuned(place: Place, chosen: Setting) -> Bool {
 fn Place.step(edit self, swing: Int, slot: Int) -> Size? {
   claim (result is not none) == lands(old self, swing)
   claim moves_freely(old self, self, swing) and is_supported(self)
+  claim @motion == next_motion(old self, @saucer.height)
   claim identical(self, Place { ..old self, saucer: @saucer, motion: @motion, bar: @bar })
 
   // The listener is told of each landing, and of nothing else.
@@ -115,6 +137,7 @@ fn Place.strike(edit self, from: Setting, to: Setting) {
   // The cup and its saucer keep their real speeds.
   claim is_same_speed(old @motion.speed, from, @motion.speed, to)
   claim is_same_speed(old @saucer.speed, from, @saucer.speed, to)
+  claim @motion.speed == rescaled(old @motion.speed, from, to)
 
   // No landing is carried over to the next bar, and no bar to the next setting.
   claim @bar == Bar {}
@@ -271,6 +294,7 @@ fn Shelf.step(edit self, wanted: Setting) -> List<Landing> {
   claim every i in 0..@places.size {
     moves_freely((old @places)[i], @places[i], next_swing(old self))
       and has_true_speeds((old @places)[i], old @setting, @places[i], @setting)
+      and is_next_motion((old @places)[i], old @setting, @places[i], @setting)
   }
 
   claim @tick == old @tick + 1 and @time == old @time + plank.tick_nanoseconds(old @setting.speed)
@@ -297,6 +321,7 @@ fn Shelf.step(edit self, wanted: Setting) -> List<Landing> {
         and is_tuned(@places[i], @setting)
         and moves_freely((old @places)[i], @places[i], swing)
         and has_true_speeds((old @places)[i], @setting, @places[i], @setting)
+        and is_next_motion((old @places)[i], @setting, @places[i], @setting)
     }
 
     invariant every landing in landings { landing.tick == @tick and Int(landing.cup) < at }
@@ -326,6 +351,7 @@ fn Shelf.step(edit self, wanted: Setting) -> List<Landing> {
           and is_tuned(@places[i], wanted)
           and stays_put(moved[i], @places[i])
           and has_true_speeds((old @places)[i], @setting, @places[i], wanted)
+          and is_next_motion((old @places)[i], @setting, @places[i], wanted)
           and has_heard(@places[i], @reported, @tuned_at, @tick / ticks_per_blow)
       }
 
