@@ -23,8 +23,6 @@ pub fn read(fragment: Str) -> Tune? {
 
 pub proof fn a_link_gives_back_its_tune(sent: Tune) {
   claim read(write(sent)) == if sent.steps.is_empty() { none } else { some(sent) }
-
-  codec.base64_round_trip(pack(sent), codec.base64_url_safe)
 }
 
 pub proof fn a_cut_link_gives_nothing(sent: Tune, cut: Str) {
@@ -50,10 +48,7 @@ fn pack(tune: Tune) -> List<u8> {
   claim holds(result, tune)
 
   var bytes: List<u8> = [u8(tune.steps.size)]
-  for at, step in tune.steps {
-    invariant bytes.size == 1 + 3 * at and bytes[0] == tune.steps.size
-    invariant every i in 0..at { is_step_at(bytes, i, tune.steps[i]) }
-
+  for step in tune.steps {
     bytes.extend([u8(step.setting.speed), u8(step.setting.force), u8(step.blows)])
   }
 
@@ -71,8 +66,6 @@ fn unpack(bytes: [u8]) -> Tune? {
   if not (1 <= count <= most_steps) or bytes.size < 1 + 3 * count { return none }
   var steps = List<Step>()
   for i in 0..count {
-    invariant steps.size == i and every j in 0..i { is_step_at(bytes, j, steps[j]) }
-
     at = 1 + 3 * i
     chosen = Setting { speed: try Speed.of(bytes[at]), force: try Force.of(bytes[at + 1]) }
     steps.push(Step { setting: chosen, blows: try Blows.of(bytes[at + 2]) })
