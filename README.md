@@ -13,7 +13,7 @@ It's written in Stet, whose pages are experimental. It has been tried only in Ch
 
 A press on the knob takes hold of it, even over a region. A press anywhere else is a click until it has moved ten pixels.
 
-On a phone, the cups, the whole map and the driver's button are in view together, and side by side if it's held sideways. That's tested down to 320 by 660, and 740 by 280. "New in the book" lies on the readings there, so it covers none of those, nor the title, and only the latest one shows. A browser without CSS anchors leaves it in the bottom corner.
+On a phone, the cups, the whole map and the driver's button are in view together, and side by side if it's held sideways. That's tested down to 320 by 660, and 740 by 280. The tunes come below all of that, so adding a setting there takes a scroll. "New in the book" lies on the readings there, so it covers none of those, nor the title, and only the latest one shows. A browser without CSS anchors leaves it in the bottom corner.
 
 The browser keeps the map between visits and through a crash, and all of its tabs share it. The shelf pauses while its tab is hidden. If another tab clears the map, a pattern goes back on it only while it's being played.
 
@@ -23,7 +23,7 @@ The browser keeps the map between visits and through a crash, and all of its tab
 - A character is what a reader sees as one, so a flag or an accented letter counts once. A space counts too, and nothing is trimmed.
 - A name or a number of blows that's typed takes effect at Enter, or on leaving its field.
 
-**Playing.** "Play" first lets the cups settle. The blow that's under way ends, and then the driver gives no force, for one whole blow at least, until all five are seated. The knob stays where it was meanwhile. Then the driver strikes each step's blows with no gaps, and the knob follows. When the last blow's time is up, the driver stops, unless "Loop" is on. Then the first step follows without settling, so later passes may differ. An empty tune can't be played or sent.
+**Playing.** "Play" first lets the cups settle. The blow that's under way ends, and then the driver gives no force, for one whole blow at least, until all five are seated. It looks once a frame, so a cup that's seated only in a blow's last frame adds a blow to the wait. The knob stays where it was meanwhile. Then the driver strikes each step's blows with no gaps, and the knob follows. When the last blow's time is up, the driver stops, unless "Loop" is on. Then the first step follows without settling, so later passes may differ. An empty tune can't be played or sent.
 
 **Ending a tune.** Pressing the map, the knob or a cup in the book, or using the knob's keys, ends the tune, and the driver goes on by hand. "Stop the driver", clearing the map, changing the tune's steps, deleting it, and opening or starting another all end it and stop the driver. No other editing disturbs the driver, and nor does an edit that's refused or leaves the steps as they were. "Play" starts it again from the wait.
 
@@ -65,20 +65,40 @@ A round is six blows at most, since the 48 blows that a round of twelve would ta
 A label describes the latest blows, so it can come and go. Four like hops in a row are named as a round of one blow, unless they're part of a long phrase that has already come four times.
 
 **A pattern with a cup that's "Drifting" or in "Wild clatter" counts only after thirty blows in a row at its setting.**
-- Proved: a pattern is sent to be saved only while the shelf is playing it, and one with such a cup only after those thirty blows. After thirty blows, whatever is playing counts. Any other pattern counts at once.
+- Proved: a pattern is sent to be saved only while the shelf is playing it, and one with such a cup only after those thirty blows. After thirty blows, whatever is playing counts. Any other pattern counts at once. Nothing counts during the wait before a tune.
 - Checked by the compiler: only one action can add a pattern to a map or show an announcement, and only two functions can use it: the one with that proof, and one that cancels it when the map is cleared.
 - Only tested: that a pattern which counts does get recorded and saved, noticing that a stop has missed a blow, and the line under the map.
 
-Until then the pattern isn't mapped, counted, announced or put in the book, nor put back after another tab clears the map. The cups' labels don't wait, and the book marks what a cup is playing only where that has been found. The count starts again when the driver takes another setting, or is stopped for long enough to miss a blow. A saved map keeps all that it has, however briefly that was played.
+Until then the pattern isn't mapped, counted, announced or put in the book, nor put back after another tab clears the map. The cups' labels don't wait, and the book marks what a cup is playing only where that has been found. The count starts again when the driver takes another setting, or misses a blow because it's stopped or waiting. A saved map keeps all that it has, however briefly that was played.
 
 Thirty blows don't settle everything. A cup that settles after the thirtieth may still add a second pattern, and so may one whose label comes and goes.
 
 **Clicking a region returns the driver to that setting.**
-- Proved: a click on the map sets the control to the exact setting of the nearest discovery within twelve steps, and in a tie to that of the one recorded later. If there's none, it gets the nearest setting. A running driver takes the control's setting at its next blow.
+- Proved: a click on the map sets the control to the exact setting of the nearest discovery within twelve steps, and in a tie to that of the one recorded later. If there's none, it gets the nearest setting. A driver that's running by hand takes the control's setting at its next blow.
 - Proved: a pattern is credited to the setting that's playing it. Once it's recorded, that setting belongs to a region with that pattern, found at most five steps away. Recording loses no earlier discovery and invents no other. What the book looks up for a cup and a rhythm is a discovery in which that cup played it.
 - Only tested: turning a pointer's position into a place on the map, telling a click from a drag or a press on the knob, that a click starts the driver, that Enter and Space do what a click does, that the regions are drawn where clicks find them, the book's buttons, and that what's heard is recorded and saved. test/mishaps.mjs loses a mouse button's release, and kills the browser three seconds after a discovery.
 
 A region promises its setting, and not its pattern, because nothing but the shelf and gravity may move a cup. At some settings, what the cups do depends on how they were moving when you arrived. Such a region shows its latest pattern.
+
+**Every Play of a tune gives the same landings, at the same times from its first blow.**
+- Proved: a tune's first blow comes only after a whole blow of no force, and only once the shelf is settled, with every cup at rest on its saucer. Any two settled shelves have their cups in the same state at that blow. From there, given the same blows, the same cups land in every tick, just as long after the first blow. The last two are claims about the shelf's ticks, and not about the page.
+- Only tested: the page as a whole, with the ticket's counts, after clatter, at 3, 10 and 60 frames a second and with a hidden tab. So are how loud each landing is, and that the wait ends, which took under six seconds in every test.
+
+Those times are the shelf's. As in play by hand, a frame that makes a sound overdue puts a stumble in what's heard, and changes no landing.
+
+**Until a tune is ended, each step gets exactly its blows.**
+- Proved: no frame has two blows, however slow it is. In a frame that has one, muted or not, the tune moves on by exactly one blow of its steps written out in order, and the shelf and the knob take that blow's setting. After the last, the first follows if "Loop" is on, and otherwise the driver stops. A frame with no blow doesn't call the function that moves the tune on.
+- Only tested: that "Play" is given the open tune's steps, what ends a tune and what doesn't, what a tune maps, and the step and the blow that the page shows.
+
+**A link gives back exactly the tune that was copied.**
+- Proved: reading the text that's written for a tune with any steps gives that very name and those steps, and the copy that's opened from it has them too. With any number of characters cut from its end, the text gives no tune.
+- Only tested: the text's way through the clipboard and the address, the sentence for a bad link, and "Keep". One test holds a link's exact text, so that those already sent go on opening.
+
+A link has no checksum, so one with a character changed in its middle may be another tune's. Anything after the `#` that isn't a tune gets the sentence for a bad link.
+
+**An edit past a limit changes nothing, and every other edit is kept.**
+- Proved: an edit is refused just if it's past a limit or its step has gone, and then the tune is as it was. Otherwise it changes just what it names. Of a move, it's proved that no step is lost, repeated or changed. The function that deletes a tune is called only after a yes.
+- Only tested: where a moved step lands, a tune's length in seconds, the fields and their sentences, and saving. test/mishaps.mjs edits a tune in each of two tabs, clears the map, and kills the browser three seconds later.
 
 **Up to 1,000 regions, a discovery leaves the beat steady, and outlasts a crash.**
 - Only tested: test/sound.mjs lets the frames after a discovery take as long as their scripts really do, and test/mishaps.mjs kills the browser after one.
@@ -103,15 +123,17 @@ Each discovery saves the whole map, so its frame grows with the map. Past about 
 
 | In site/src | Files |
 |-|-|
-| The physics | setting, cups, plank, motion, shelf, shelf_lemmas |
+| The physics | setting, cups, plank, motion, shelf, shelf_lemmas, shelf_replay |
+| Tunes | tune, draft, performance, link |
 | Naming rhythms, and mapping them | rhythm, atlas, geometry, shards, glaze |
 | Sound | synth, speaker, web_audio |
-| State | player, discoveries |
-| Views | app, scene, yard, china, score, swatch, map, pad, mosaic, book |
+| State | player, discoveries, tunes |
+| Views | app, scene, yard, china, score, swatch, map, pad, mosaic, book, tray, tune_list |
 
 The physics is a toy's. Cups move only up and down, and don't affect each other. Weight decides the speed at which a cup's part of the plank swings most. The picture squeezes great heights to keep the cups in view.
 
-The page uses Stet's look, icons, tabs, dialog, toasts and shortcuts. It leaves out three parts that might seem to fit:
+The page uses Stet's look, icons, tabs, dialog, toasts, shortcuts and sortable. It leaves out these parts where they might seem to fit:
 - extra/zoomable, because a drag on the map has to move the control.
-- extra/data_table, because the five lines under the shelf are a moving score, in the shelf's order.
+- extra/data_table, because the five lines under the shelf are a moving score, in the shelf's order. A tune's steps are put in order by hand, and the tunes are a plain list of names.
+- toasts for a tune's refusals, because on a phone they lie on the readings, out of sight of the tune.
 - tooltips, because a box beside the pointer would cover the map in play. A region has an SVG title, which also names it for a screen reader.
