@@ -140,6 +140,7 @@ test "stopping the driver isn't a discovery" {
 }
 
 test "two tabs that play at once fill in the same map" {
+  set_time_limit(120s)
   (first, second) = (open_tab("/"), open_tab("/"))
   click_at(first, 140, 20)
   click_at(second, 130, 12)

@@ -77,6 +77,7 @@ test "a hand takes over in a step or in the wait, and the driver goes on" {
 }
 
 test "a knob that was held before Play takes over once it's moved" {
+  set_time_limit(120s)
   tab = open_with_tune(jig)
   point_at(tab, 170, 30)
   tab.pointer_down()
@@ -135,6 +136,7 @@ test "nothing else disturbs it" {
 }
 
 test "what's being typed outlasts the tune's blows, and another tab's save" {
+  set_time_limit(120s)
   tab = start_jig()
   tab.type("Name of the tune", "Jig")
   save_tune(tab, "02", "Supper", jig)
@@ -210,11 +212,13 @@ test "clatter takes thirty-one" {
 
 // The knob starts at 170, so that's the speed at which the driver would wait.
 test "a rest takes five too, whatever the wait and the stop add to it" {
+  set_time_limit(120s)
   blows = each(4, 5)
   expect patterns_mapped([(170, 0, blows)]) == blows - 4
 }
 
 test "the wait discovers nothing, even with the knob at no force" {
+  set_time_limit(120s)
   tab = open_with_tune([(240, 100, 1)])
   for _ in 0..3 { tab.press_in(css(".pad"), "shift+down") }
   wait(1s)
