@@ -25,6 +25,10 @@ The browser keeps the map between visits and through a crash, and all of its tab
 
 **Playing.** "Play" first lets the cups settle. The blow that's under way ends, and then the driver gives no force, for one whole blow at least, until all five are seated. It looks once a frame, so a cup that's seated only in a blow's last frame adds a blow to the wait. The knob stays where it was meanwhile. Then the driver strikes each step's blows with no gaps, and the knob follows. When the last blow's time is up, the driver stops, unless "Loop" is on. Then the first step follows without settling, so later passes may differ. An empty tune can't be played or sent.
 
+**Pausing.** "Pause" works from "Play" until the tune ends, in the wait too. The driver then strikes no blow, the step and its blow stay marked, and the knob stays where it is, for as long as you like. "Resume" lets the blow that was under way finish, and goes on with the next. After the last, the tune stops or loops, as "Loop" is set then. Whatever ends a playing tune ends a paused one in the same way, and whatever leaves one playing leaves it paused. A pause isn't saved or sent.
+- The whole shelf stands still, as it does in a hidden tab, so a cup that's in the air hangs there until the tune is resumed or ended. If the cups came down meanwhile, the rest of the tune would land differently.
+- So a pause misses no blow, and doesn't break a hold. Nothing is discovered during it, or put back on a map that another tab clears.
+
 **Ending a tune.** Pressing the map, the knob or a cup in the book, or using the knob's keys, ends the tune, and the driver goes on by hand. "Stop the driver", clearing the map, changing the tune's steps, deleting it, and opening or starting another all end it and stop the driver. No other editing disturbs the driver, and nor does an edit that's refused or leaves the steps as they were. "Play" starts it again from the wait.
 
 **Discovering.** A tune names and maps patterns as a hand does. Neighboring steps with one setting are one hold, across a loop's seam too. A pattern counts only while it's still playing, so one that needs four blows takes a hold of five. The wait discovers nothing, and is no part of the first step's hold.
@@ -33,7 +37,7 @@ The browser keeps the map between visits and through a crash, and all of its tab
 - If another tab changes or deletes a tune that's playing, its steps play on, and are shown, as they were until it ends. An edit made here meanwhile goes to the tune as it's now saved.
 - An edit to one tune never touches another. If two tabs change the same tune in the same instant, the later save wins.
 
-**Sending.** "Copy link" gives an address with the name and the steps after its `#`, which no server sees. If the browser won't copy it, the page shows it. Opening it shows the tune, and stops the driver if that was running. It's silent until "Play", and can't be edited until "Keep", which always adds a new tune. If the tune in a link is cut short, malformed or past a limit, the page says so and opens none of it.
+**Sending.** "Copy link" gives an address with the name and the steps after its `#`, which no server sees. If the browser won't copy it, the page shows it. Opening it shows the tune, and stops the driver if that was running. It's silent until "Play", and can't be edited until "Keep", which always adds a new tune. Until then, "Play" also scrolls the picture of the shelf into view, if any cup isn't wholly in view. If the tune in a link is cut short, malformed or past a limit, the page says so and opens none of it.
 
 ## Its rules
 
