@@ -67,6 +67,7 @@ pub fn open_with_finds(area: TabStorageArea = :unsent) -> BrowserTab {
 
 // A tune's steps are written as a speed, a force and a number of blows.
 pub const elevenses = [(170, 30, 8), (220, 56, 12), (140, 0, 2), (180, 70, 8)]
+pub const nap = [(150, 24, 6), (200, 26, 8), (120, 0, 2), (170, 30, 4)]
 
 pub fn draft_of(name: Str, steps: [(Int, Int, Int)]) -> Draft {
   var written = Draft()

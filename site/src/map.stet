@@ -48,6 +48,8 @@ view Advice() {
   <p class="advice" role="status">
     if not player.is_running {
       "Drag the brass knob: right for faster, up for harder."
+    } else if player.is_paused {
+      "The tune is paused. Press Resume to go on."
     } else if player.is_waiting {
       "Waiting for the cups to settle…"
     } else if discoveries.playing is none and player.is_playing_tune {

@@ -10,6 +10,7 @@ pub type Stage = called | waiting | playing(step: Size, blow: Size)
 pub type Performance {
   pub readonly steps: List<Step>,
   pub readonly stage: Stage = :called,
+  pub readonly is_paused: Bool = false,
   lull: Setting,
 }
   claim @steps.size > 0
@@ -32,6 +33,8 @@ pub fn Performance.of(steps: [Step], speed: Speed) -> Performance? {
 
   Performance { steps, lull }
 }
+
+pub fn Performance.switch_pause(edit self) { @is_paused = not @is_paused }
 
 pub fn Performance.is_waiting(self) -> Bool { @stage is not :playing(_, _) }
 

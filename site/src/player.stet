@@ -23,6 +23,7 @@ pub var is_looping = false
 
 pub live is_playing_tune = @recital is not none
 pub live is_waiting = @recital is some(now) and now.is_waiting()
+pub live is_paused = @recital is some(now) and now.is_paused
 
 // Whether the driver is giving the control's setting, by hand or for a tune.
 pub live is_driving = @is_running and not @is_waiting
@@ -73,6 +74,11 @@ pub fn stop_tune() {
   if @is_playing_tune { stop() }
 }
 
+pub fn switch_pause() {
+  allow_sound()
+  if edit @recital is some(now) { now.switch_pause() }
+}
+
 pub fn set_looping(is_on: Bool) { @is_looping = is_on }
 
 pub fn switch_driver() {
@@ -84,9 +90,10 @@ pub fn switch_sound() {
   @is_muted = not @is_muted
 }
 
-// The cups go on moving after the driver stops, until they've all come down.
+// The cups go on moving after the driver stops, until they've all come down. A pause holds them
+// where they are, or else the rest of the tune would land differently.
 task animate {
-  run while @is_running or not @tea_shelf.is_at_rest()
+  run while not @is_paused and (@is_running or not @tea_shelf.is_at_rest())
 
   var last_frame = await Window.next_frame()
 

@@ -32,10 +32,12 @@ pub view Tunes() {
 
 // There's always a line here, so that nothing below it moves in the middle of a press.
 view Footnote() {
-  <footer class.urgent={player.is_waiting or not tunes.notices.is_empty()}>
+  live is_settling = player.is_waiting and not player.is_paused
+
+  <footer class.urgent={@is_settling or not tunes.notices.is_empty()}>
     <p class="notice" role="alert">{tunes.notices.join(" ")}</p>
     if not tunes.notices.is_empty() { return }
-    if player.is_waiting {
+    if @is_settling {
       <p class="waiting">"The tune begins once every cup is seated."</p>
     } else if tunes.is_linked {
       <p class="hint">"This tune came in a link. Keep it to make it yours, and to change it."</p>
@@ -74,6 +76,7 @@ view Toolbar() {
       <Icon name={icons.play}/>
       "Play"
     </button>
+    <PauseSwitch/>
     <label class="loop">
       <input
         type="checkbox"
@@ -88,6 +91,22 @@ view Toolbar() {
       "Copy link"
     </button>
   </header>
+}
+
+view PauseSwitch() {
+  <button
+    class="pause-switch"
+    disabled={not player.is_playing_tune}
+    on.click={player.switch_pause()}
+  >
+    if player.is_paused {
+      <Icon name={icons.step_forward}/>
+      "Resume"
+    } else {
+      <Icon name={icons.pause}/>
+      "Pause"
+    }
+  </button>
 }
 
 fn describe(step: Step) -> Text {

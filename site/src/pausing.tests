@@ -1,0 +1,186 @@
+import test_tabs { BrowserTab, becomes_true, css, open_tab, wait }
+import ./helpers {
+  FakeSpeaker, count_landings, elevenses, enter, nap, notice_shown, open_tune, open_with_tune,
+  place_shown, reading, rung_since, save_tune, thuds, wait_for_place, wait_for_stop,
+}
+import ./speaker { Speaker }
+
+with test_tabs, Speaker = FakeSpeaker {}
+
+fn play_nap() -> BrowserTab {
+  tab = open_with_tune(nap)
+  tab.click("Play")
+  tab
+}
+
+fn pause_nap_at(place: Str) -> BrowserTab {
+  tab = play_nap()
+  wait_for_place(tab, place)
+  tab.click("Pause")
+  tab
+}
+
+fn is_paused(tab: BrowserTab) -> Bool {
+  tab.texts(css(".advice")) == ["The tune is paused. Press Resume to go on."]
+    and tab.is_enabled("Resume")
+}
+
+// Waits for the driver to stop, and checks all that it has played since the `earlier` thuds.
+fn expect_whole_nap(tab: BrowserTab, earlier: Int = 0) {
+  wait_for_stop(tab)
+  expect thuds()[earlier..].map(blow => blow.force)
+    == List.filled(6, 24) + List.filled(8, 26) + List.filled(4, 30)
+  expect count_landings(rung_since(thuds()[earlier], 150), 1, 20) == [18, 30, 22, 30, 18]
+  expect tab.is_disabled("Pause")
+}
+
+test "a paused tune keeps its place for a minute, and then goes on with the next blow" {
+  set_time_limit(120s)
+  tab = pause_nap_at("200 at 26%, on blow 3")
+  wait(1m)
+  expect thuds().size == 9 and place_shown(tab) == "200 at 26%, on blow 3" and is_paused(tab)
+  expect reading(tab) == "200 26%"
+  expect tab.attribute(css(".knob"), "transform") == "translate(320 296)"
+  tab.click("Resume")
+  expect becomes_true(1s, () => place_shown(tab) == "200 at 26%, on blow 4")
+  expect_whole_nap(tab)
+}
+
+test "Space pauses and resumes in every blow, and none is skipped or struck twice" {
+  set_time_limit(120s)
+  tab = play_nap()
+  tab.focus("Pause")
+  for (speed, force, blows) in nap {
+    step = if force == 0 { "Rest at {speed}" } else { "{speed} at {force}%" }
+    for blow in 1..=blows {
+      place = "{step}, on blow {blow}"
+      expect becomes_true(1s, () => place_shown(tab) == place)
+      tab.press("space")
+      struck = thuds().size
+      wait(2s)
+      expect is_paused(tab) and tab.is_focused("Resume")
+      expect place_shown(tab) == place and thuds().size == struck
+      tab.press("space")
+      expect tab.is_focused("Pause")
+    }
+  }
+
+  expect_whole_nap(tab)
+}
+
+test "a tune that's paused in its wait stays so through a hidden tab, and then waits on" {
+  set_time_limit(120s)
+  tab = play_nap()
+  tab.click("Pause")
+  wait(10s)
+  tab.hide()
+  wait(1s)
+  tab.show()
+  wait(2s)
+  expect thuds().is_empty() and place_shown(tab) == "" and is_paused(tab)
+  expect tab.count(css(".waiting")) == 0
+  tab.click("Resume")
+  expect tab.is_visible("Waiting for the cups to settle…") and tab.count(css(".waiting")) == 1
+  expect_whole_nap(tab)
+}
+
+test "one that's paused in its last blow stops or loops as Loop is set at Resume" {
+  set_time_limit(120s)
+  (was_looping, is_looping) = each((false, true), (false, false), (true, false))
+  tab = play_nap()
+  if was_looping { tab.click("Loop") }
+  wait_for_place(tab, "170 at 30%, on blow 4")
+  tab.click("Pause")
+  wait(5s)
+  if is_looping != was_looping { tab.click("Loop") }
+  expect is_paused(tab) and thuds().size == 18
+  tab.click("Resume")
+  if is_looping {
+    expect becomes_true(1s, () => place_shown(tab) == "150 at 24%, on blow 1")
+    expect thuds()[18..].map(blow => blow.force) == [24] and reading(tab) == "150 24%"
+  } else {
+    wait(3s)
+    expect tab.is_visible("Start the driver")
+    expect_whole_nap(tab)
+  }
+}
+
+test "an arrow key takes over from a paused tune" {
+  set_time_limit(120s)
+  tab = pause_nap_at("200 at 26%, on blow 3")
+  wait(1s)
+  tab.press_in(css(".pad"), "up")
+  expect reading(tab) == "200 27%" and place_shown(tab) == "" and tab.is_disabled("Pause")
+  wait(1s)
+  expect thuds()[9..].map(blow => blow.force) == [27, 27, 27]
+}
+
+test "stopping the driver or removing a step ends it, and the cups come down" {
+  set_time_limit(120s)
+  tab = pause_nap_at("200 at 26%, on blow 3")
+  tab.click(each("Stop the driver", "Remove step 4"))
+  expect tab.is_disabled("Pause") and tab.is_visible("Start the driver") and place_shown(tab) == ""
+  wait(3s)
+  expect thuds().size == 9 and tab.texts(css(".verdict b")) == List.filled(5, "Sitting still")
+}
+
+test "a new name, a link and a refusal leave it paused, and Play starts it from the wait" {
+  set_time_limit(120s)
+  tab = pause_nap_at("200 at 26%, on blow 3")
+  enter(tab, "Name of the tune", "Doze")
+  tab.click("Copy link")
+  enter(tab, "Blows in step 1", "65")
+  expect notice_shown(tab) == "A step takes a whole number of blows, from 1 to 64."
+  wait(1s)
+  expect is_paused(tab) and place_shown(tab) == "200 at 26%, on blow 3" and thuds().size == 9
+  tab.click("Play")
+  expect tab.is_visible("Waiting for the cups to settle…") and tab.is_enabled("Pause")
+  expect_whole_nap(tab, earlier: 9)
+}
+
+test "Pause is disabled with no tune open, before Play, and in play by hand" {
+  tab = open_tab("/")
+  expect tab.is_disabled("Pause")
+  save_tune(tab, "01", "Nap", nap)
+  open_tune(tab, "Nap")
+  expect tab.is_disabled("Pause")
+  tab.click("Start the driver")
+  expect tab.is_disabled("Pause")
+  tab.click("Play")
+  expect tab.is_enabled("Pause")
+}
+
+test "a pause isn't saved or sent" {
+  set_time_limit(120s)
+  tab = open_with_tune(nap)
+  tab.click("Copy link")
+  (address, saved) = (tab.copied(), tab.stored_file("tunes/01"))
+  tab.click("Play")
+  tab.click("Pause")
+  tab.set_clipboard("")
+  tab.click("Copy link")
+  expect tab.copied() == address and tab.stored_file("tunes/01") == saved
+  tab.reload()
+  open_tune(tab, "Elevenses")
+  expect tab.is_disabled("Pause") and tab.is_visible("Start the driver")
+}
+
+// In Elevenses, cups are often in the air from one blow to the next.
+test "a wild tune lands just the same, though it's paused after every few frames" {
+  set_time_limit(300s)
+  tab = open_with_tune(elevenses)
+  tab.click("Play")
+  wait_for_stop(tab)
+  wait(3s)
+  straight_through = rung_since(thuds()[0], 170)
+  tab.click("Play")
+  while tab.is_enabled("Pause") {
+    tab.click("Pause")
+    wait(700ms)
+    tab.click("Resume")
+    wait(350ms)
+  }
+
+  wait(3s)
+  expect thuds().size == 56 and rung_since(thuds()[28], 170) == straight_through
+}
