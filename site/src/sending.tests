@@ -60,6 +60,20 @@ test "a linked tune can be edited only once it's kept, and plays on through Keep
   expect tab.is_visible("Start the driver") and tunes_listed(tab) == ["Jig 1 step, 0.9 seconds"]
 }
 
+test "a paused one stays paused through Keep, and a pasted link ends it" {
+  set_time_limit(120s)
+  tab = open_tab(address_of("Jig", [(240, 40, 3), (200, 70, 3)]))
+  tab.set_frame_rate(10)
+  tab.click("Play")
+  wait_for_place(tab, "240 at 40%, on blow 2")
+  tab.click("Pause")
+  tab.click("Keep")
+  wait(1s)
+  expect place_shown(tab) == "240 at 40%, on blow 2" and tab.is_enabled("Resume")
+  tab.visit(address_of("Elevenses", elevenses))
+  expect tab.is_visible("Start the driver") and tab.is_disabled("Pause") and thuds().size == 2
+}
+
 test "a link with any number of characters cut from its tune says so, and opens nothing" {
   set_time_limit(120s)
   whole = address_of(odd_name, elevenses)

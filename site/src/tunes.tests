@@ -1,4 +1,4 @@
-// What ends a tune, what leaves it playing, and what it discovers.
+// What ends a tune, what leaves it playing or paused, and what it discovers.
 import test_tabs { BrowserTab, css, wait }
 import ./helpers {
   FakeSpeaker, click_at, elevenses, enter, notice_shown, open_tune, open_with_tune, place_shown,
@@ -17,14 +17,22 @@ const jig = [(240, 40, 3), (200, 70, 3)]
 fn forces_struck() -> List<Int> { thuds().map(blow => blow.force) }
 
 // Plays the jig up to its second blow, with another tune in the list and a region on the map.
-fn start_jig() -> BrowserTab {
+fn start_jig(is_paused: Bool = false) -> BrowserTab {
   tab = open_with_tune(jig)
   save_tune(tab, "02", "Supper", [(120, 20, 4)])
   once = Find { setting: Setting { speed: 220, force: 20 }, pattern: List.filled(5, :once) }
   save_finds(tab, [once])
   tab.click("Play")
   wait_for_place(tab, "240 at 40%, on blow 2")
+  if is_paused { tab.click("Pause") }
   tab
+}
+
+// Checks that the jig is still paused at that blow, and lets it go on.
+fn resume_jig(tab: BrowserTab) {
+  wait(1s)
+  expect place_shown(tab) == "240 at 40%, on blow 2" and forces_struck() == [40, 40]
+  tab.click("Resume")
 }
 
 test "an arrow key takes over from the next blow, and Play starts again from the wait" {
@@ -52,7 +60,7 @@ fn every_gap_is(milliseconds: Int, blows: [Blow]) -> Bool {
 
 type Hand = map | knob | key | book
 
-test "a hand takes over in a step or in the wait, and the driver goes on" {
+test "a hand takes over in a step or in the wait, paused or not, and the driver goes on" {
   set_time_limit(300s)
   tab = start_jig()
   if each(false, true) {
@@ -61,6 +69,7 @@ test "a hand takes over in a step or in the wait, and the driver goes on" {
     expect tab.is_visible("The tune begins once every cup is seated.")
   }
 
+  if each(false, true) { tab.click("Pause") }
   hand = each(Hand.map, :knob, :key, :book)
   match hand {
     :map => click_at(tab, 222, 22)
@@ -73,7 +82,7 @@ test "a hand takes over in a step or in the wait, and the driver goes on" {
   wait(2s)
   force = if hand is :map | :book { 20 } else { 40 }
   expect thuds().size >= earlier + 7 and forces_struck()[earlier..].all(it => it == force)
-  expect place_shown(tab) == "" and tab.count(css(".waiting")) == 0
+  expect place_shown(tab) == "" and tab.count(css(".waiting")) == 0 and tab.is_disabled("Pause")
 }
 
 test "a knob that was held before Play takes over once it's moved" {
@@ -89,9 +98,9 @@ test "a knob that was held before Play takes over once it's moved" {
 
 type Ending = stop | clear | add | blows | move | remove | delete | open | start_new
 
-test "these end the tune, and stop the driver" {
+test "these end the tune, paused or not, and stop the driver" {
   set_time_limit(300s)
-  tab = start_jig()
+  tab = start_jig(is_paused: each(false, true))
   match Ending.all[each(0..9)] {
     :stop => tab.click("Stop the driver")
     :clear => {
@@ -113,14 +122,15 @@ test "these end the tune, and stop the driver" {
     :start_new => tab.click("New tune")
   }
 
-  expect tab.is_visible("Start the driver") and place_shown(tab) == ""
+  expect tab.is_visible("Start the driver") and place_shown(tab) == "" and tab.is_disabled("Pause")
   wait(1s)
   expect forces_struck() == [40, 40]
 }
 
 test "nothing else disturbs it" {
   set_time_limit(120s)
-  tab = start_jig()
+  is_paused = each(false, true)
+  tab = start_jig(is_paused: is_paused)
   enter(tab, "Name of the tune", "Jig")
   enter(tab, "Blows in step 1", "65")
   enter(tab, "Blows in step 1", "03")
@@ -131,6 +141,7 @@ test "nothing else disturbs it" {
   tab.click("Delete")
   tab.click("Willow")
   expect tab.value("Name of the tune") == "Jig" and place_shown(tab) != ""
+  if is_paused { resume_jig(tab) }
   wait_for_stop(tab)
   expect forces_struck() == [40, 40, 40, 70, 70, 70]
 }
@@ -159,7 +170,8 @@ test "no edit disturbs a driver that's going by hand" {
 
 test "it plays on as it was, and is shown so, if another tab changes or deletes it" {
   set_time_limit(120s)
-  tab = start_jig()
+  is_paused = each(false, true)
+  tab = start_jig(is_paused: is_paused)
   is_deleted = each(false, true)
   if is_deleted {
     tab.store_file("tunes/01", none)
@@ -167,6 +179,7 @@ test "it plays on as it was, and is shown so, if another tab changes or deletes 
     save_tune(tab, "01", "Jig", [(130, 9, 1)])
   }
 
+  if is_paused { resume_jig(tab) }
   wait_for_place(tab, "200 at 70%, on blow 1")
   expect steps_shown(tab) == ["240 at 40% × 3", "200 at 70% × 3"]
   tab.click("Remove step 2")
