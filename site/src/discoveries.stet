@@ -45,6 +45,7 @@ fn find_earned() -> Find? {
 }
 
 task record_patterns {
+  run while not player.is_paused
   restart on @earned
 
   record(@earned else return)

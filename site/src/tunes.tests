@@ -253,3 +253,32 @@ test "a hold goes on across a loop's seam" {
   wait(500ms)
   expect thuds().size == 31 and saved_finds(tab)?.size == 1
 }
+
+test "and across a pause, which adds nothing to it" {
+  set_time_limit(120s)
+  blows = each(30, 31)
+  tab = open_with_tune([(120, 84, blows)])
+  tab.click("Play")
+  wait_for_place(tab, "120 at 84%, on blow 20")
+  tab.click("Pause")
+  wait(10s)
+  expect saved_finds(tab) is none
+  tab.click("Resume")
+  wait_for_stop(tab)
+  expect (saved_finds(tab)?.size else 0) == blows - 30
+}
+
+test "a paused tune doesn't refill a map that another tab clears, until it's resumed" {
+  set_time_limit(120s)
+  tab = open_with_tune([(170, 30, 20)])
+  tab.click("Play")
+  wait_for_place(tab, "170 at 30%, on blow 7")
+  tab.click("Pause")
+  expect saved_finds(tab)?.size == 1
+  save_finds(tab, [])
+  wait(2s)
+  expect saved_finds(tab)?.size == 0
+  tab.click("Resume")
+  wait(1s)
+  expect saved_finds(tab)?.size == 1
+}
