@@ -1,6 +1,7 @@
-import test_tabs { BrowserTab, becomes_true, css, open_tab, wait }
+import test_tabs { BrowserTab, becomes_true, css, open_blank_tab, open_tab, wait }
 import ./helpers {
-  click_at, draft_of, enter, open_with_finds, open_with_tune, start_at, wait_blows,
+  click_at, draft_of, enter, open_tune, open_with_finds, open_with_tune, save_tune, start_at,
+  wait_blows,
 }
 import ./link
 
@@ -139,7 +140,7 @@ test "on any phone, either way up, the instrument is in view and clear of announ
 
 const longest_tune = List.filled(32, (240, 100, 64))
 
-test "at 1280 by 900, the cups, the map, Add this setting and Play are in view together" {
+test "at 1280 by 900, the cups, the map, Add this setting, Play and Pause are in view together" {
   set_time_limit(120s)
   tab = open_with_tune(longest_tune)
   tab.resize(1280, 900)
@@ -148,7 +149,50 @@ test "at 1280 by 900, the cups, the map, Add this setting and Play are in view t
     tab.click("Play")
     for selector in [".scene", ".pad", "#toolbar"] { expect is_in_view(tab, selector, 1280, 900) }
     expect tab.has_text(css("#toolbar"), "Add this setting")
+      and tab.has_text(css("#toolbar"), "Pause")
   }
+}
+
+test "on any phone, Pause is beside Play, works by touch, and stays under the finger" {
+  set_time_limit(300s)
+  tab = open_blank_tab()
+  tab.add_touch_screen()
+  tab.visit("/")
+  tab.set_frame_rate(10)
+  save_tune(tab, "01", "Jig", [(240, 3, 8)])
+  open_tune(tab, "Jig")
+  for (width, height) in phone_screens[..] + [(390, 800)] {
+    tab.resize(width, height)
+
+    // Play may now be where Resume was, and Stet would drop a quick tap there as half of a double.
+    wait(600ms)
+    tab.tap("Play")
+    (play, pause) = (tab.bounding_box("Play"), tab.bounding_box("Pause"))
+    expect pause.y == play.y and 0.0 < pause.x - play.x - play.width < 16.0
+
+    // The line under the map is longer at some times than at others.
+    for advice in ["A tune is playing", "on the map"] {
+      expect becomes_true(5s, () => tab.has_text(css(".advice"), advice))
+      expect tab.bounding_box("Pause") == pause
+      tab.tap("Pause")
+      expect tab.bounding_box("Resume") == pause
+      tab.tap("Resume")
+    }
+  }
+}
+
+test "the note about the wait doesn't cover Pause at the foot of a phone's screen" {
+  set_time_limit(120s)
+  tab = open_with_tune(longest_tune)
+  tab.resize(390, 800)
+  tab.click("Play")
+  pause = tab.bounding_box("Pause")
+  tab.scroll_by(css("html"), 0.0, pause.y + pause.height - 795.0)
+  expect tab.bounding_box(css(".waiting")).overlaps(tab.bounding_box("Pause"))
+  tab.point_at("Pause", 20.0, 20.0)
+  tab.pointer_down()
+  tab.pointer_up()
+  expect tab.is_enabled("Resume") and tab.bounding_box("Resume").y > 750.0
 }
 
 test "on any phone, the longest tune fits, and a refusal is in view" {

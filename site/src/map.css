@@ -6,7 +6,9 @@ dt { color: var(--muted-foreground); font-size: 0.75rem; font-weight: 400; }
 dd { margin: 0; font: 700 1.6rem/1.1 var(--font-heading); font-variant-numeric: lining-nums tabular-nums; }
 
 .caption { margin: auto 0 -0.75rem; color: var(--muted-foreground); text-align: center; }
-.advice { margin: 0; text-align: center; font: italic 1.05rem/1.3 var(--font-heading); }
+
+/* There's always room for two lines, so that Pause doesn't move as a tune plays. */
+.advice { min-height: 2.6em; margin: 0; text-align: center; font: italic 1.05rem/1.3 var(--font-heading); }
 
 .map :global([role="tabpanel"]) { margin: 0; padding: 0; }
 .map :global([role="tablist"]) { display: grid; grid-template-columns: repeat(6, 1fr); gap: 0; }

@@ -3,11 +3,14 @@
 
 header { display: flex; flex-wrap: wrap; align-items: center; gap: 0.5rem; scroll-margin-bottom: 5.5rem; }
 .title { display: flex; flex: 1 1 16rem; align-items: center; gap: 0.75rem; min-width: 0; margin-right: 0.5rem; }
+.title:has(h2) { flex-basis: auto; min-width: min(16rem, 100%); }
 .title h2, .title input { min-width: 0; margin: 0; font: 700 1.25rem/1.3 var(--font-heading); }
 .title h2 { overflow-wrap: anywhere; white-space: pre-wrap; }
 .title input { flex: 1; }
 .title button { flex: none; }
 .length { color: var(--muted-foreground); white-space: nowrap; }
+.transport { display: flex; gap: 0.5rem; }
+.pause-switch { min-width: 7rem; }
 .loop { display: flex; align-items: center; gap: 0.4rem; padding: 0.4rem 0.25rem; }
 .address { margin-top: 0.6rem; }
 
@@ -34,6 +37,9 @@ footer p { margin: 0; }
 
 /* This stays in view, however many steps there are. */
 footer.urgent { position: sticky; bottom: 0; background: light-dark(#f6e2ae, #57452a); }
+
+/* Pause works during the wait, so the note about that goes behind it. */
+.tray:has(.waiting) header { position: relative; z-index: 1; background: var(--panel); }
 
 @media (max-width: 60rem) {
   .tunes { grid-template-columns: minmax(0, 1fr); }

@@ -72,11 +72,13 @@ view Toolbar() {
       <Icon name={icons.plus}/>
       "Add this setting"
     </button>
-    <button disabled={not tunes.can_play} on.click={tunes.play()}>
-      <Icon name={icons.play}/>
-      "Play"
-    </button>
-    <PauseSwitch/>
+    <div class="transport">
+      <button disabled={not tunes.can_play} on.click={tunes.play()}>
+        <Icon name={icons.play}/>
+        "Play"
+      </button>
+      <PauseSwitch/>
+    </div>
     <label class="loop">
       <input
         type="checkbox"
