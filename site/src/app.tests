@@ -1,8 +1,9 @@
 import test_tabs { BrowserTab, becomes_true, css, open_blank_tab, open_tab, wait }
 import ./helpers {
-  click_at, draft_of, enter, open_tune, open_with_finds, open_with_tune, save_tune, start_at,
+  click_at, draft_of, enter, nap, open_tune, open_with_finds, open_with_tune, save_tune, start_at,
   wait_blows,
 }
+import ./cups { Cup }
 import ./link
 
 with test_tabs
@@ -216,6 +217,50 @@ test "on a phone, a link brings its tune into view, or says why not" {
   tab.scroll_by(css("html"), 0.0, -3000.0)
   tab.visit("/#tune=")
   expect is_in_view(tab, ".notice", 360, 740)
+}
+
+fn cups_in_view(tab: BrowserTab, width: Int, height: Int) -> Int {
+  Cup.all.count(cup => is_in_view(tab, ".scene .{cup.name} .cup", width, height))
+}
+
+fn open_link_to_nap(width: Int, height: Int) -> BrowserTab {
+  tab = open_blank_tab()
+  tab.resize(width, height)
+  tab.visit("/#{link.write(draft_of("Nap", nap).tune())}")
+  tab.set_frame_rate(10)
+  tab
+}
+
+test "on a phone, Play brings the cups into view, until a linked tune is kept" {
+  set_time_limit(120s)
+  (width, height) = each((390, 800), (320, 660), (740, 280))
+  tab = open_link_to_nap(width, height)
+  expect cups_in_view(tab, width, height) == 0
+  tab.tap("Play")
+  expect cups_in_view(tab, width, height) == 5 and is_in_view(tab, ".scene", width, height)
+  wait(2s)
+  expect cups_in_view(tab, width, height) == 5
+
+  tab.scroll_by(css("html"), 0.0, tab.bounding_box(css("#toolbar")).y - 100.0)
+  tab.tap("Keep")
+  wait(1s)
+  scene = tab.bounding_box(css(".scene"))
+  tab.tap("Play")
+  expect tab.has_text(css(".advice"), "Waiting") and cups_in_view(tab, width, height) == 0
+  wait(2s)
+  expect tab.bounding_box(css(".scene")) == scene
+}
+
+test "it scrolls if even the rim of one cup is cut off, and not if only the wall is" {
+  set_time_limit(120s)
+  tab = open_link_to_nap(1280, 800)
+  rim = tab.bounding_boxes(css(".scene .cup")).map(box => box.y).min() else panic("no cups")
+  is_cut = each(false, true)
+  tab.scroll_by(css("html"), 0.0, if is_cut { rim + 2.0 } else { rim - 2.0 })
+  scene = tab.bounding_box(css(".scene"))
+  expect scene.y < 0.0 and (cups_in_view(tab, 1280, 800) < 5) == is_cut
+  tab.click("Play")
+  expect cups_in_view(tab, 1280, 800) == 5 and (tab.bounding_box(css(".scene")) != scene) == is_cut
 }
 
 test "random use doesn't break it" {

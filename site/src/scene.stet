@@ -19,6 +19,7 @@ fn level(height: Int) -> F64 { saucer_level - 275.0 * F64(height) / (F64(height)
 
 pub view Scene() {
   <svg
+    id="scene"
     class="scene"
     viewBox="0 0 760 400"
     role="img"
@@ -41,9 +42,11 @@ pub view Scene() {
         <Rings landing={landing} faded={F64(age) / F64(ring_time)}/>
       }
     }
-    for place in player.tea_shelf.places key place.cup {
-      <CupAndSaucer place={place} seconds={F64(player.tea_shelf.time) / 1e9}/>
-    }
+    <g id="cups">
+      for place in player.tea_shelf.places key place.cup {
+        <CupAndSaucer place={place} seconds={F64(player.tea_shelf.time) / 1e9}/>
+      }
+    </g>
   </svg>
 }
 

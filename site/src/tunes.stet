@@ -1,5 +1,6 @@
 // The player's tunes, which the browser keeps, and the one that's open.
 import browser
+import page
 import router
 import storage
 import uuid
@@ -108,6 +109,14 @@ pub fn set_blows(id: Size, typed: Str) {
 pub fn play() {
   @played = @latest else return
   player.play_tune(@played.tune().steps)
+  if @is_linked { bring_cups_into_view() }
+}
+
+// The whole scene comes with them, so that they have room to hop.
+fn bring_cups_into_view() {
+  cups = page.rect("#cups") else panic("the cups are always drawn")
+  (_, height) = Window.size()
+  if cups.y < 0.0 or cups.y + cups.height > F64(height) { Window.scroll_into_view("scene") }
 }
 
 pub action ask_to_delete(tune: Kept) {
