@@ -24,6 +24,10 @@ claim never uses speaker.play except [player.play_until]
 // Nor can one move the shelf on and leave its landings unheard.
 claim never uses Shelf.run_until except [speaker.play]
 
+// The same goes for a thud, and for moving a tune on, so neither can happen during a pause.
+claim never uses Speaker.thud except [speaker.play]
+claim never uses player.follow_tune except [player.play_until]
+
 // A pattern has one way onto the map and into the book, and has to be earned there.
 claim never uses Atlas.record except [discoveries.save_and_announce]
 claim never uses toasts.show except [discoveries.save_and_announce]

@@ -33,7 +33,8 @@ fn find_playing() -> Find? {
 // The pattern that's playing, once it counts.
 fn find_earned() -> Find? {
   spec is_waiting = player.recital is some(now) and now.is_waiting()
-  spec is_held = player.is_running and not is_waiting and player.tea_shelf.setting == player.control
+  spec is_going = player.is_running and not is_waiting and not player.is_paused
+  spec is_held = is_going and player.tea_shelf.setting == player.control
   spec in_a_row = min(shelf.blows_at_setting(player.tea_shelf), player.blows_since_stop)
   spec is_steady =
     player.tea_shelf.pattern() is some(named) and not named.has(:drift) and not named.has(:clatter)
@@ -41,11 +42,10 @@ fn find_earned() -> Find? {
   // Nothing waits for more than thirty blows, and a steady pattern doesn't wait at all.
   claim if is_held and (in_a_row >= 30 or is_steady) { result is not none }
 
-  if @blows_to_go == 0 { @playing } else { none }
+  if @blows_to_go == 0 and not player.is_paused { @playing } else { none }
 }
 
 task record_patterns {
-  run while not player.is_paused
   restart on @earned
 
   record(@earned else return)
@@ -70,6 +70,7 @@ spec fn is_earned(find: Find, tea_shelf: shelf.Shelf, blows_since_stop: Int) -> 
 
 fn record(heard: Find) {
   proved require is_earned(heard, player.tea_shelf, player.blows_since_stop)
+  proved require not player.is_paused
 
   save_and_announce(heard)
 }

@@ -21,7 +21,9 @@ pub type Performance {
 // The wait keeps the driver's `speed`. An empty tune can't be played.
 pub fn Performance.of(steps: [Step], speed: Speed) -> Performance? {
   claim (result is none) == steps.is_empty()
-  claim if result is some(it) { it.steps == steps and it.stage is :called }
+  claim if result is some(it) {
+    it.steps == steps and it.stage is :called and not it.is_paused
+  }
 
   first = try steps.first()
   var lull = Setting { speed, force: 0 }
@@ -62,6 +64,7 @@ pub spec fn follows(
   blows = written_out(was.steps)
   next = now else return struck(was) == blows.size and not is_looping
   next.steps == was.steps
+    and next.is_paused == was.is_paused
     and next.stage is not :called
     and if was.stage is :called or (was.stage is :waiting and not is_settled) {
       next.stage is :waiting and next.setting().force == 0

@@ -76,6 +76,17 @@ pub fn stop_tune() {
 
 pub fn switch_pause() {
   allow_sound()
+  pause_or_resume()
+}
+
+fn pause_or_resume() {
+  claim @recital?.is_paused == (old @recital).map(was => not was.is_paused)
+
+  // The tune keeps its place, and the shelf and the knob keep theirs, so no blow is lost or added.
+  claim @recital?.steps == old @recital?.steps and @recital?.stage == old @recital?.stage
+  claim identical(@tea_shelf, old @tea_shelf) and @control == old @control
+  claim @is_running == old @is_running
+
   if edit @recital is some(now) { now.switch_pause() }
 }
 
@@ -101,6 +112,9 @@ task animate {
   var ahead: Size = 0
   loop {
     now = await Window.next_frame()
+
+    // A pause stops this task, but a proof can't see that.
+    if @is_paused { continue }
     gap = ((now - last_frame) * 1e6).to_int() else panic("a frame has no time")
     time = @tea_shelf.time - ahead + min(gap, longest_frame)
     last_frame = now
@@ -111,6 +125,9 @@ task animate {
 
 fn play_until(time: Int) {
   proved require time <= @tea_shelf.time + longest_frame
+
+  // Nothing else can run the shelf, so a paused tune has no blow.
+  proved require not @is_paused
 
   spec began_in = (old @tea_shelf).tick / ticks_per_blow
   claim @tea_shelf.time >= time
