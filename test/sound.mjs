@@ -145,6 +145,28 @@ test("a suspended browser gets no sound until the next press, and no backlog", a
   assertPrompt(take, 0.05);
 });
 
+test("a pause is silent, and Resume wakes the sound with nothing late, lost or repeated", async () => {
+  const take = await play(async () => {
+    await studio.drive(220, 56);
+    await studio.click("Stop the driver");
+    await studio.click("Add this setting");
+    await studio.click("Play");
+    await studio.run(1.5);
+    await studio.click("Pause");
+    await studio.run(5);
+    studio.suspend();
+    await studio.click("Resume");
+    await studio.run(5);
+  });
+
+  const thuds = soundsOf("hammer", take);
+  assert.equal(thuds.length, 8);
+  assert.ok(thuds[2].when < 1.55 && 6.5 < thuds[3].when && thuds[3].when < 7.5);
+  assert.ok(take.sounds.every(({ when }) => when < 1.55 || when > 6.5));
+  pairChimes(take);
+  assertPrompt(take, 0.05);
+});
+
 test("the speakers give the notes of the cups that hop, and no others", async () => {
   const { output } = await play(async () => {
     await studio.drive(130, 12);
