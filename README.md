@@ -69,7 +69,7 @@ A round is six blows at most, since the 48 blows that a round of twelve would ta
 A label describes the latest blows, so it can come and go. Four like hops in a row are named as a round of one blow, unless they're part of a long phrase that has already come four times.
 
 **A pattern with a cup that's "Drifting" or in "Wild clatter" counts only after thirty blows in a row at its setting.**
-- Proved: a pattern is sent to be saved only while the shelf is playing it, and one with such a cup only after those thirty blows. After thirty blows, whatever is playing counts. Any other pattern counts at once. Nothing counts during the wait before a tune.
+- Proved: a pattern is sent to be saved only while the shelf is playing it, and one with such a cup only after those thirty blows. After thirty blows, whatever is playing counts. Any other pattern counts at once. Nothing counts during the wait before a tune, and nothing is sent to be saved during a pause.
 - Checked by the compiler: only one action can add a pattern to a map or show an announcement, and only two functions can use it: the one with that proof, and one that cancels it when the map is cleared.
 - Only tested: that a pattern which counts does get recorded and saved, noticing that a stop has missed a blow, and the line under the map.
 
@@ -86,17 +86,24 @@ A region promises its setting, and not its pattern, because nothing but the shel
 
 **Every Play of a tune gives the same landings, at the same times from its first blow.**
 - Proved: a tune's first blow comes only after a whole blow of no force, and only once the shelf is settled, with every cup at rest on its saucer. Any two settled shelves have their cups in the same state at that blow. From there, given the same blows, the same cups land in every tick, just as long after the first blow. The last two are claims about the shelf's ticks, and not about the page.
-- Only tested: the page as a whole, with the ticket's counts, after clatter, at 3, 10 and 60 frames a second and with a hidden tab. So are how loud each landing is, and that the wait ends, which took under six seconds in every test.
+- Only tested: the page as a whole, with the ticket's counts, after clatter, at 3, 10 and 60 frames a second, with a hidden tab and with pauses. So are how loud each landing is, and that the wait ends, which took under six seconds in every test.
 
-Those times are the shelf's. As in play by hand, a frame that makes a sound overdue puts a stumble in what's heard, and changes no landing.
+Those times are the shelf's, so they leave out pauses. As in play by hand, a frame that makes a sound overdue puts a stumble in what's heard, and changes no landing.
 
 **Until a tune is ended, each step gets exactly its blows.**
 - Proved: no frame has two blows, however slow it is. In a frame that has one, muted or not, the tune moves on by exactly one blow of its steps written out in order, and the shelf and the knob take that blow's setting. After the last, the first follows if "Loop" is on, and otherwise the driver stops. A frame with no blow doesn't call the function that moves the tune on.
 - Only tested: that "Play" is given the open tune's steps, what ends a tune and what doesn't, what a tune maps, and the step and the blow that the page shows.
 
+**While a tune is paused, the driver strikes no blow, and no pause skips a blow or strikes one twice.**
+- Proved: the function that plays a frame is never called while a tune is paused. Pausing and resuming leave the tune's steps, its place in them, the shelf and the knob as they were, so the next blow is the one that would have come. A tune starts unpaused, and no blow pauses or resumes it.
+- Checked by the compiler: only that function can run the shelf, ask for a thud, or call the one that moves the tune on.
+- Only tested: the button and its focus, that the next blow comes within a second of "Resume", what ends a paused tune and what leaves it paused, and the line under the map. test/sound.mjs checks that no sound is lost, repeated or late around a pause.
+
+Sounds are booked a little ahead, usually by 30 ms. So a blow that was struck just before the press is marked, and is heard just after it. Below ten frames a second the shelf runs slow, and "Resume" may take longer too.
+
 **A link gives back exactly the tune that was copied.**
 - Proved: reading the text that's written for a tune with any steps gives that very name and those steps, and the copy that's opened from it has them too. With any number of characters cut from its end, the text gives no tune.
-- Only tested: the text's way through the clipboard and the address, the sentence for a bad link, and "Keep". One test holds a link's exact text, so that those already sent go on opening.
+- Only tested: the text's way through the clipboard and the address, the sentence for a bad link, the scroll to the cups, and "Keep". One test holds a link's exact text, so that those already sent go on opening.
 
 A link has no checksum, so one with a character changed in its middle may be another tune's. Anything after the `#` that isn't a tune gets the sentence for a bad link.
 
