@@ -69,7 +69,7 @@ A round is six blows at most, since the 48 blows that a round of twelve would ta
 A label describes the latest blows, so it can come and go. Four like hops in a row are named as a round of one blow, unless they're part of a long phrase that has already come four times.
 
 **A pattern with a cup that's "Drifting" or in "Wild clatter" counts only after thirty blows in a row at its setting.**
-- Proved: a pattern is sent to be saved only while the shelf is playing it, and one with such a cup only after those thirty blows. After thirty blows, whatever is playing counts. Any other pattern counts at once. Nothing counts during the wait before a tune, and nothing is sent to be saved during a pause.
+- Proved: a pattern is sent to be saved only while the shelf is playing it, and one with such a cup only after those thirty blows. After thirty blows, whatever is playing counts. Any other pattern counts at once. Nothing counts during the wait before a tune, and no pattern is sent to be saved during a pause.
 - Checked by the compiler: only one action can add a pattern to a map or show an announcement, and only two functions can use it: the one with that proof, and one that cancels it when the map is cleared.
 - Only tested: that a pattern which counts does get recorded and saved, noticing that a stop has missed a blow, and the line under the map.
 
