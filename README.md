@@ -122,7 +122,7 @@ A link has no checksum, so one with a character changed in its middle may be ano
 | 3,000 | 48 to 79 ms | one, by 41 ms |
 | 6,000 | 70 to 147 ms | five, by 36 to 156 ms |
 
-Each discovery saves the whole map, so its frame grows with the map. Past about 45 ms, the beat can stumble once, if a sound is due during that frame. A slower machine gets there with fewer regions. No chime or region is lost. A large map is also slow to open: about three seconds at 3,000 regions.
+Each discovery saves the whole map, so its frame grows with the map. Past about 45 ms, the beat can stumble once, if a sound is due during that frame. A slower machine gets there with fewer regions: in a later session, frames at 1,000 took 33 to 55 ms, and about one run in ten stumbled at the harder setting. No chime or region is lost. A large map is also slow to open: about three seconds at 3,000 regions.
 
 ## The code
 
