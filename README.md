@@ -41,23 +41,29 @@ The browser keeps the map between visits and through a crash, and all of its tab
 
 ## Its rules
 
-The proofs about the page's own state rest on Stet's experimental model of vars and handlers. No proof says what a view draws.
+Each rule below says which parts of it are proved, and which are only tested. They all share three gaps:
+- No proof says what the page draws, or which button a press reaches.
+- A proof covers one action, such as an edit or a pause. That a button takes that action on the open tune, and does nothing else, is only tested.
+- The proofs about the page's own state rest on Stet's experimental model of pages.
+
+A frame is one redrawing of the page. A tick is the shelf's smallest step of time, and a blow has 1,920 of them.
 
 **Each chime comes from exactly one landing.**
-- Proved: a landing happens just when a cup that's above its saucer meets it, so a bounce that's too weak to lift the cup doesn't ring again. Each frame moves the shelf on to the time that it's given, and asks the speaker for one chime for each landing in that frame, in order, or for none if the page is muted. The function that matches the shelf's time to the audio clock never puts the next chime in the past, nor the shelf an eighth of a second ahead.
+- Proved: a cup lands just when it's above its saucer and meets it, so a bounce that's too weak to lift it doesn't ring again. Each frame asks for one chime for each of its landings, in order, or for none if the page is muted.
+- Proved: each frame moves the shelf on to the time that it's given. The time that's worked out for the next chime is never in the audio clock's past, and the shelf is less than an eighth of a second ahead of that clock.
 - Checked by the compiler: nothing but a frame can ask for a chime or run the shelf, and only web_audio.stet can use the browser's sound. No handler or task can make a new shelf. Nothing stops player.stet from putting back an earlier copy, which it doesn't do today.
 - Only tested: what the speaker hands to Web Audio. test/sound.mjs plays the built page, and checks that each landing that's drawn is booked once, whole, in its cup's voice and within 0.1 ms of its place in the rhythm. After a hidden tab, or a frame so slow that a sound is overdue, the rhythm may stumble, and there it checks that no chime is lost, repeated or booked in the past. A chime's samples and loudness, and the hammer's thuds, are only tested too.
 - Neither: a real audio device. That script supplies the frames and the audio clock, and renders the sound offline.
 
-While a browser holds sound back, landings are silent, and their chimes aren't saved up.
+A bounce may last under a millisecond, and still counts as a landing. While a browser holds sound back, landings are silent, and their chimes aren't saved up.
 
 **A cup stays seated until the shelf drops away faster than it can fall.**
-- Proved, for every cup in every tick of a run: a seated cup moves with its saucer, and leaves exactly when the saucer ends up below where free fall would take the cup. A cup never sinks through its saucer, and only gravity acts on it in the air. Neither a blow nor a new setting moves, unseats or lands a cup by itself, or changes its real speed by more than rounding. The plank is level when either comes.
-- Proved only of the function that moves one cup: it never bounces away faster than it arrived.
-- Only tested: the shape of the plank's swing, how much of it each saucer gets, and the strength of gravity. The claims take those from plank.stet. Take-offs and flights are compared with a plain model in seconds.
+- Proved, for every cup in every tick: a seated cup moves with its saucer, and leaves exactly when the saucer ends up below where free fall would take the cup. A cup never sinks through its saucer, and only gravity acts on it in the air. Neither a blow nor a new setting moves, unseats or lands a cup by itself, or changes its real speed by more than rounding. The plank is level when either comes.
+- Proved only of the function that moves one cup: a cup never bounces away faster than it arrived.
+- Only tested: the shape of the plank's swing, how much of it each saucer gets, and the strength of gravity. The proofs take those from plank.stet. Take-offs and flights are compared with a plain model in seconds.
 
 **A rhythm is labeled as repeating only after the same list of landings has come around four times.**
-- Proved: whenever a cup's rhythm is a repeating one, the landings that the shelf reported for it, up to the latest blow, end with the same round four times, all at the driver's present setting. That round is never silent, isn't a shorter one played over, and isn't just a part of a longer one that has come four times too.
+- Proved: a cup has a repeating label only if its latest landings are the same round four times over, all at the driver's present setting. That round is never silent, isn't a shorter one played over, and isn't just a part of a longer one that has come four times too.
 - Proved: such a round is always labeled at the blow that completes it, unless the cup is marked as having sat through the last four blows. Then it's "Sitting still", and hasn't rung in them. A round gets the one name that fits how many blows it takes and which of them ring. After thirty blows at one setting, every cup has a name.
 - Proved: a cup that's said to have no round is "Drifting" just if it's nearly steady over its latest sixteen blows, and is otherwise in "Wild clatter". The first four blows at a setting are never among those. Nearly steady means that a round of up to three blows keeps its number of landings, and none moves by more than five 48ths of a blow from one turn to the next.
 - Only tested: when between the twelfth and thirtieth blows a cup is said to have no round, that a cup which stays seated is marked so, the count of rounds while it listens, and the words on the page.
@@ -69,11 +75,11 @@ A round is six blows at most, since the 48 blows that a round of twelve would ta
 A label describes the latest blows, so it can come and go. Four like hops in a row are named as a round of one blow, unless they're part of a long phrase that has already come four times.
 
 **A pattern with a cup that's "Drifting" or in "Wild clatter" counts only after thirty blows in a row at its setting.**
-- Proved: a pattern is sent to be saved only while the shelf is playing it, and one with such a cup only after those thirty blows. After thirty blows, whatever is playing counts. Any other pattern counts at once. Nothing counts during the wait before a tune, and no pattern is sent to be saved during a pause.
-- Checked by the compiler: only one action can add a pattern to a map or show an announcement, and only two functions can use it: the one with that proof, and one that cancels it when the map is cleared.
-- Only tested: that a pattern which counts does get recorded and saved, noticing that a stop has missed a blow, and the line under the map.
+- Proved: a pattern is sent to be saved only while the shelf is playing it, and one with such a cup only after those thirty blows. After thirty blows, whatever is playing counts. Any other pattern counts at once. No pattern is sent to be saved during a pause.
+- Checked by the compiler: only one action can add a pattern to a map or announce it. Only two functions can use that action: the one with those proofs, and one that cancels it when the map is cleared.
+- Only tested: that nothing is mapped during the wait before a tune, that a pattern which counts does get recorded and saved, noticing that a stop has missed a blow, and the line under the map.
 
-Until then the pattern isn't mapped, counted, announced or put in the book, nor put back after another tab clears the map. The cups' labels don't wait, and the book marks what a cup is playing only where that has been found. The count starts again when the driver takes another setting, or misses a blow because it's stopped or waiting. A saved map keeps all that it has, however briefly that was played.
+Until it counts, a pattern isn't mapped, counted, announced or put in the book, nor put back after another tab clears the map. The cups' labels don't wait, and the book marks what a cup is playing only where that has been found. The count starts again when the driver takes another setting, or misses a blow because it's stopped or waiting. A saved map keeps all that it has, however briefly that was played.
 
 Thirty blows don't settle everything. A cup that settles after the thirtieth may still add a second pattern, and so may one whose label comes and goes.
 
@@ -85,33 +91,33 @@ Thirty blows don't settle everything. A cup that settles after the thirtieth may
 A region promises its setting, and not its pattern, because nothing but the shelf and gravity may move a cup. At some settings, what the cups do depends on how they were moving when you arrived. Such a region shows its latest pattern.
 
 **Every Play of a tune gives the same landings, at the same times from its first blow.**
-- Proved: a tune's first blow comes only after a whole blow of no force, and only once the shelf is settled, with every cup at rest on its saucer. Any two settled shelves have their cups in the same state at that blow. From there, given the same blows, the same cups land in every tick, just as long after the first blow. The last two are claims about the shelf's ticks, and not about the page.
-- Only tested: the page as a whole, with the ticket's counts, after clatter, at 3, 10 and 60 frames a second, with a hidden tab and with pauses. So are how loud each landing is, and that the wait ends, which took under six seconds in every test.
+- Proved: a tune's first blow comes only after a whole blow of no force, and only once the shelf is settled, with every cup at rest on its saucer. The cups then start alike, whatever was playing before. From there, the same blows give the same landings at the same times. Those last two are proved of the shelf by itself, and not of the page that runs it.
+- Only tested: the page as a whole, against known counts of landings, after clatter, at 3, 10 and 60 frames a second, with a hidden tab and with pauses. So are how loud each landing is, and that the wait ends. The longest wait that's been seen is about seven seconds.
 
 Those times are the shelf's, so they leave out pauses. As in play by hand, a frame that makes a sound overdue puts a stumble in what's heard, and changes no landing.
 
 **Until a tune is ended, each step gets exactly its blows.**
-- Proved: no frame has two blows, however slow it is. In a frame that has one, muted or not, the tune moves on by exactly one blow of its steps written out in order, and the shelf and the knob take that blow's setting. After the last, the first follows if "Loop" is on, and otherwise the driver stops. A frame with no blow doesn't call the function that moves the tune on.
-- Only tested: that "Play" is given the open tune's steps, what ends a tune and what doesn't, what a tune maps, and the step and the blow that the page shows.
+- Proved: no frame has two blows, however slow it is. At each blow, muted or not, the tune moves on by exactly one, and the shelf and the knob take that blow's setting. After the last, the first follows if "Loop" is on, and otherwise the driver stops.
+- Only tested: that the tune keeps its place between blows, what ends a tune and what doesn't, what a tune maps, and the step and the blow that the page shows.
 
 **While a tune is paused, the driver strikes no blow, and no pause skips a blow or strikes one twice.**
-- Proved: the function that plays a frame is never called while a tune is paused. Pausing and resuming leave the tune's steps, its place in them, the shelf and the knob as they were, so the next blow is the one that would have come. A tune starts unpaused, and no blow pauses or resumes it.
-- Checked by the compiler: only that function can run the shelf, ask for a thud, or call the one that moves the tune on.
-- Only tested: the button and its focus, that the next blow comes within a second of "Resume", what ends a paused tune and what leaves it paused, and the line under the map. test/sound.mjs checks that no sound is lost, repeated or late around a pause.
+- Proved: the shelf never runs while a tune is paused, so there's no blow and no thud. The act of pausing or resuming leaves the tune's steps, its place in them, the shelf and the knob as they were. A tune starts unpaused, and no blow pauses or resumes it.
+- Only tested: that nothing else moves the tune's place during a pause, the button and its focus, that the next blow comes within a second of "Resume", what ends a paused tune and what leaves it paused, and the line under the map. test/sound.mjs checks that no sound is lost, repeated or late around a pause.
 
 Sounds are booked a little ahead, usually by 30 ms. So a blow that was struck just before the press is marked, and is heard just after it. Below ten frames a second the shelf runs slow, and "Resume" may take longer too.
 
 **A link gives back exactly the tune that was copied.**
-- Proved: reading the text that's written for a tune with any steps gives that very name and those steps, and the copy that's opened from it has them too. With any number of characters cut from its end, the text gives no tune.
+- Proved: for any tune that isn't empty, the text after a link's `#` reads back as that very name and those steps. With any number of characters cut from its end, it gives no tune.
 - Only tested: the text's way through the clipboard and the address, the sentence for a bad link, the scroll to the cups, and "Keep". One test holds a link's exact text, so that those already sent go on opening.
 
 A link has no checksum, so one with a character changed in its middle may be another tune's. Anything after the `#` that isn't a tune gets the sentence for a bad link.
 
 **An edit past a limit changes nothing, and every other edit is kept.**
-- Proved: an edit is refused just if it's past a limit or its step has gone, and then the tune is as it was. Otherwise it changes just what it names. Of a move, it's proved that no step is lost, repeated or changed. The function that deletes a tune is called only after a yes.
-- Only tested: where a moved step lands, a tune's length in seconds, the fields and their sentences, and saving. test/mishaps.mjs edits a tune in each of two tabs, clears the map, and kills the browser three seconds later.
+- Proved: an edit is refused just if it's past a limit or its step has gone, and then the tune is as it was. Otherwise it changes just what it names. A move loses, repeats and changes no step. "Delete" goes ahead only after a yes.
+- Only tested: that nothing else deletes a tune, where a moved step lands, a tune's length in seconds, the fields and their sentences, and saving. test/mishaps.mjs edits a tune in each of two tabs, clears the map, and kills the browser three seconds later.
 
 **Up to 1,000 regions, a discovery leaves the beat steady, and outlasts a crash.**
+- Not proved, and on a slow machine the beat doesn't always hold.
 - Only tested: test/sound.mjs lets the frames after a discovery take as long as their scripts really do, and test/mishaps.mjs kills the browser after one.
 - Measured: slow/beat.mjs uses Chromium's own frames and audio clock. Each row is sixteen runs, over two settings, on four cores with no GPU. No phone has been measured.
 
@@ -122,7 +128,7 @@ A link has no checksum, so one with a character changed in its middle may be ano
 | 3,000 | 48 to 79 ms | one, by 41 ms |
 | 6,000 | 70 to 147 ms | five, by 36 to 156 ms |
 
-Each discovery saves the whole map, so its frame grows with the map. Past about 45 ms, the beat can stumble once, if a sound is due during that frame. A slower machine gets there with fewer regions: in a later session, frames at 1,000 took 33 to 55 ms, and about one run in ten stumbled at the harder setting. No chime or region is lost. A large map is also slow to open: about three seconds at 3,000 regions.
+Each discovery saves the whole map, so its frame grows with the map. Past about 45 ms, the beat can stumble once, if a sound is due during that frame. A slower machine gets there with fewer regions: in two later sessions, frames at 1,000 took 33 to 69 ms. In one, about a tenth of the runs at the harder setting stumbled, and in the other, three of all eight runs. No chime or region is lost. A large map is also slow to open: about three seconds at 3,000 regions.
 
 ## The code
 
