@@ -1,6 +1,6 @@
 // A press does what it was aimed at. These go by where things are on the screen, as a finger does.
 import test_tabs { BrowserTab, css, open_blank_tab, wait }
-import ./helpers { FakeSpeaker, notice_shown, save_tune, steps_shown, tunes_listed }
+import ./helpers { FakeSpeaker, nap, notice_shown, open_tune, save_tune, steps_shown, tunes_listed }
 import ./speaker { Speaker }
 
 with test_tabs, Speaker = FakeSpeaker {}
@@ -68,4 +68,39 @@ test "and one low on the tune itself opens it" {
   tab = open_bad_link(each(320, 344, 360, 390))
   tap_at(tab, middle_of(tab, css(".tune-list li:nth-child(2) .open"), lower_by: 12.0))
   expect steps_shown(tab).size == 2 and notice_shown(tab) == ""
+}
+
+fn open_on_phone(steps: [(Int, Int, Int)]) -> BrowserTab {
+  tab = open_phone(390, 800)
+  save_tune(tab, "01", "Nap", steps)
+  open_tune(tab, "Nap")
+  tab
+}
+
+test "a tap on a notice that covers the steps dismisses it, and does nothing else" {
+  set_time_limit(300s)
+  (steps, button, sentence) = each(
+    (nap[..].list(), "Copy link", "The link is copied."),
+    (List.filled(32, (170, 30, 8)), "Add this setting", "A tune can’t have more than 32 steps."),
+  )
+  tab = open_on_phone(steps)
+  (written, listed) = (steps_shown(tab), tunes_listed(tab))
+  scroll_to(tab, "Remove step 2", 798.0)
+  tab.tap(button)
+  expect notice_shown(tab) == sentence
+  expect tab.bounding_box(css(".urgent")).overlaps(tab.bounding_box("Remove step 2"))
+  tap_at(tab, Spot { x: each(40.0, 195.0, 342.0), y: each(778.0, 797.0) })
+  expect steps_shown(tab) == written and notice_shown(tab) == ""
+  expect tab.count(css(".steps :focus, input:focus")) == 0
+  tab.reload()
+  expect tunes_listed(tab) == listed
+}
+
+test "one tap removes a step that's in plain sight, whether or not a notice is showing" {
+  set_time_limit(120s)
+  tab = open_on_phone(nap)
+  scroll_to(tab, "Remove step 2", 700.0)
+  if each(false, true) { tab.tap("Copy link") }
+  tap_at(tab, middle_of(tab, "Remove step 2"))
+  expect steps_shown(tab) == ["150 at 24% × 6", "Rest at 120 × 2", "170 at 30% × 4"]
 }
