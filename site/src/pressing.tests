@@ -1,6 +1,8 @@
 // A press does what it was aimed at. These go by where things are on the screen, as a finger does.
 import test_tabs { BrowserTab, css, open_blank_tab, wait }
-import ./helpers { FakeSpeaker, nap, notice_shown, open_tune, save_tune, steps_shown, tunes_listed }
+import ./helpers {
+  FakeSpeaker, enter, nap, notice_shown, open_tune, save_tune, steps_shown, tunes_listed,
+}
 import ./speaker { Speaker }
 
 with test_tabs, Speaker = FakeSpeaker {}
@@ -30,6 +32,25 @@ fn touch(tab: BrowserTab, spot: Spot) {
 fn tap_at(tab: BrowserTab, spot: Spot) {
   touch(tab, spot)
   tab.finger_up()
+}
+
+type Pointer = finger | mouse
+
+fn press(tab: BrowserTab, pointer: Pointer, target: Str) {
+  match pointer {
+    :finger => touch(tab, middle_of(tab, target))
+    :mouse => {
+      tab.hover(target)
+      tab.pointer_down()
+    }
+  }
+}
+
+fn release(tab: BrowserTab, pointer: Pointer) {
+  match pointer {
+    :finger => tab.finger_up()
+    :mouse => tab.pointer_up()
+  }
 }
 
 // Scrolls until the target's lower edge is this far down the window.
@@ -70,8 +91,8 @@ test "and one low on the tune itself opens it" {
   expect steps_shown(tab).size == 2 and notice_shown(tab) == ""
 }
 
-fn open_on_phone(steps: [(Int, Int, Int)]) -> BrowserTab {
-  tab = open_phone(390, 800)
+fn open_on_phone(steps: [(Int, Int, Int)], width: Int = 390) -> BrowserTab {
+  tab = open_phone(width, 800)
   save_tune(tab, "01", "Nap", steps)
   open_tune(tab, "Nap")
   tab
@@ -103,4 +124,43 @@ test "one tap removes a step that's in plain sight, whether or not a notice is s
   if each(false, true) { tab.tap("Copy link") }
   tap_at(tab, middle_of(tab, "Remove step 2"))
   expect steps_shown(tab) == ["150 at 24% × 6", "Rest at 120 × 2", "170 at 30% × 4"]
+}
+
+// Each way that the line under the steps can be about to change.
+type News = bad_link | copied | refused | refused_on_leaving | wait_ending | wait_cut_short
+
+fn stir_up(tab: BrowserTab, news: News) {
+  match news {
+    :bad_link => tab.visit("/#tune=")
+    :copied => tab.tap("Copy link")
+    :refused => enter(tab, "Name of the tune", "")
+    :refused_on_leaving => tab.type("Blows in step 1", "65")
+    :wait_ending => tab.tap("Play")
+    :wait_cut_short => {
+      tab.tap("Play")
+      tab.type("Blows in step 1", "12")
+    }
+  }
+}
+
+test "whatever the tunes have to say, nothing there moves or is uncovered while it's pressed" {
+  set_time_limit(300s)
+  tab = open_on_phone(nap, width: each(320, 768))
+  stir_up(tab, News.all[each(0..6)])
+
+  // The line lies either over the steps, or above the list.
+  (target, foot) = each(("Remove step 1", 720.0), ("Delete Nap", 790.0))
+  scroll_to(tab, target, foot)
+  parts = css(".tunes button, .tunes input, .tunes footer")
+  before = tab.bounding_boxes(parts)
+  pointer = each(Pointer.finger, :mouse)
+  press(tab, pointer, target)
+  wait(1500ms)
+  expect tab.bounding_boxes(parts) == before
+  release(tab, pointer)
+  if target == "Delete Nap" {
+    expect tab.is_visible("Delete “Nap”?")
+  } else {
+    expect steps_shown(tab) == ["200 at 26% × 8", "Rest at 120 × 2", "170 at 30% × 4"]
+  }
 }
