@@ -22,6 +22,7 @@ The browser keeps the map between visits and through a crash, and all of its tab
 **Writing.** A tune has a name of 1 to 40 characters, and up to 32 steps. A step is a setting held for 1 to 64 blows, and at 0% it's a rest. "Add this setting" appends the knob's setting for 8 blows, and begins "Untitled" if no tune is open. Move a step by its handle: drag it, tap it and then its new place, or use Space and the arrow keys. Deleting a tune asks first. Anything past a limit is refused with a sentence, and changes nothing.
 - A character is what a reader sees as one, so a flag or an accented letter counts once. A space counts too, and nothing is trimmed.
 - A name or a number of blows that's typed takes effect at Enter, or on leaving its field.
+- A notice, such as a refusal, goes at the next key or press in the tunes. A tap on it does nothing else. The line that shows it stays as it is until a press there is over, so it never moves or uncovers anything under a finger.
 
 **Playing.** "Play" first lets the cups settle. The blow that's under way ends, and then the driver gives no force, for one whole blow at least, until all five are seated. It looks once a frame, so a cup that's seated only in a blow's last frame adds a blow to the wait. The knob stays where it was meanwhile. Then the driver strikes each step's blows with no gaps, and the knob follows. When the last blow's time is up, the driver stops, unless "Loop" is on. Then the first step follows without settling, so later passes may differ. An empty tune can't be played or sent.
 

@@ -1,5 +1,5 @@
 // A press does what it was aimed at. These go by where things are on the screen, as a finger does.
-import test_tabs { BrowserTab, css, open_blank_tab, wait }
+import test_tabs { BoundingBox, BrowserTab, css, open_blank_tab, wait }
 import ./helpers {
   FakeSpeaker, enter, nap, notice_shown, open_tune, save_tune, steps_shown, tunes_listed,
 }
@@ -19,9 +19,13 @@ fn open_phone(width: Int, height: Int, address: Str = "/") -> BrowserTab {
   tab
 }
 
+fn middle(box: BoundingBox) -> Spot {
+  Spot { x: box.x + box.width / 2.0, y: box.y + box.height / 2.0 }
+}
+
 fn middle_of(tab: BrowserTab, target: Str, lower_by: F64 = 0.0) -> Spot {
-  box = tab.bounding_box(target)
-  Spot { x: box.x + box.width / 2.0, y: box.y + box.height / 2.0 + lower_by }
+  spot = middle(tab.bounding_box(target))
+  Spot { ..spot, y: spot.y + lower_by }
 }
 
 fn touch(tab: BrowserTab, spot: Spot) {
@@ -143,6 +147,12 @@ fn stir_up(tab: BrowserTab, news: News) {
   }
 }
 
+// This goes by middles, since a button shrinks a little while it's held.
+fn layout_of_tunes(tab: BrowserTab) -> List<Text> {
+  parts = tab.bounding_boxes(css(".tunes button, .tunes input, .tunes footer"))
+  parts.map(box => "{middle(box).x.to_fixed(1)}, {middle(box).y.to_fixed(1)}")
+}
+
 test "whatever the tunes have to say, nothing there moves or is uncovered while it's pressed" {
   set_time_limit(300s)
   tab = open_on_phone(nap, width: each(320, 768))
@@ -151,12 +161,11 @@ test "whatever the tunes have to say, nothing there moves or is uncovered while 
   // The line lies either over the steps, or above the list.
   (target, foot) = each(("Remove step 1", 720.0), ("Delete Nap", 790.0))
   scroll_to(tab, target, foot)
-  parts = css(".tunes button, .tunes input, .tunes footer")
-  before = tab.bounding_boxes(parts)
+  before = layout_of_tunes(tab)
   pointer = each(Pointer.finger, :mouse)
   press(tab, pointer, target)
   wait(1500ms)
-  expect tab.bounding_boxes(parts) == before
+  expect layout_of_tunes(tab) == before
   release(tab, pointer)
   if target == "Delete Nap" {
     expect tab.is_visible("Delete “Nap”?")

@@ -7,8 +7,47 @@ import ./tune { Step }
 import ./tune_list { TuneList, length_of }
 import ./tunes
 
+// The line under the steps. Its height varies, and it may lie over them.
+type Note = notices(Text) | waiting | linked | hint
+
+live latest_note: Note = if not tunes.notices.is_empty() {
+  :notices(tunes.notices.join(" "))
+} else if player.is_waiting and not player.is_paused {
+  :waiting
+} else if tunes.is_linked {
+  :linked
+} else {
+  :hint
+}
+
+// It stays as it was until a press is over, so that the press ends on what it began on.
+var held_note: Note? = none
+live note = @held_note else @latest_note
+
+action hold_note() {
+  restart if running
+
+  @held_note = @note
+  await race(
+    () => await Window.wait_for(["click", "keydown"]),
+    () => {
+      await Window.wait_for(["pointerup", "pointercancel", "contextmenu"])
+
+      // A finger's click comes a moment after it lifts, and some presses have none.
+      await sleep(300ms)
+    },
+  )
+
+  @held_note = none
+}
+
 pub view Tunes() {
-  <div class="tunes" on.pointerdown={tunes.clear_notices()} on.keydown={tunes.clear_notices()}>
+  fn press() {
+    hold_note()
+    tunes.clear_notices()
+  }
+
+  <div class="tunes" on.pointerdown={press()} on.keydown={tunes.clear_notices()}>
     <section class="tray" aria-label="The open tune" tabindex="-1">
       <Toolbar/>
       if tunes.is_showing_link and tunes.can_send and tunes.shown is some(open) {
@@ -30,19 +69,20 @@ pub view Tunes() {
   </div>
 }
 
-// There's always a line here, so that nothing below it moves in the middle of a press.
 view Footnote() {
-  live is_settling = player.is_waiting and not player.is_paused
-
-  <footer class.urgent={@is_settling or not tunes.notices.is_empty()}>
-    <p class="notice" role="alert">{tunes.notices.join(" ")}</p>
-    if not tunes.notices.is_empty() { return }
-    if @is_settling {
-      <p class="waiting">"The tune begins once every cup is seated."</p>
-    } else if tunes.is_linked {
-      <p class="hint">"This tune came in a link. Keep it to make it yours, and to change it."</p>
-    } else {
-      <p class="hint">"Find a rhythm that you like, and add its setting. At 0%, it’s a rest."</p>
+  <footer class.urgent={@note is :notices(_) | :waiting}>
+    <p class="notice" role="alert">
+      if @note is :notices(said) { {said} }
+    </p>
+    match @note {
+      :notices(_) => {}
+      :waiting => <p class="waiting">"The tune begins once every cup is seated."</p>
+      :linked => <p class="hint">
+        "This tune came in a link. Keep it to make it yours, and to change it."
+      </p>
+      :hint => <p class="hint">
+        "Find a rhythm that you like, and add its setting. At 0%, it’s a rest."
+      </p>
     }
   </footer>
 }
