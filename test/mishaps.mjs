@@ -121,3 +121,40 @@ test("a link that the browser won't copy is shown, and opens its tune", async ()
     "170 at 30%",
   ]);
 });
+
+// A browser gives a broad fingertip's tap to any button that the tip's edge touches.
+test("a fingertip on a notice doesn't press a button that peeps out above it", async () => {
+  const phone = await chromium.openTab();
+  const screen = { width: 390, height: 800, deviceScaleFactor: 1, mobile: true };
+  await phone.command("Emulation.setDeviceMetricsOverride", screen);
+  await phone.command("Emulation.setTouchEmulationEnabled", { enabled: true });
+  await phone.openAndRun(`(async () => {
+    navigator.clipboard.writeText = async () => {};
+    for (let i = 0; i < 8; i++) await press("Add this setting");
+  })()`);
+
+  // Shows 20 pixels of "Remove step 2" above the notice, and taps this far below the notice's edge.
+  async function tapBelowEdge(pixels, radius) {
+    const { x, y } = await phone.run(`(async () => {
+      await press("Copy link");
+      const notice = await waitFor(".urgent");
+      const button = document.querySelector("[aria-label='Remove step 2']");
+      scrollBy(0, button.getBoundingClientRect().y + 20 + notice.offsetHeight - innerHeight);
+      return { x: button.getBoundingClientRect().x + 18, y: notice.getBoundingClientRect().y };
+    })()`);
+    await sleep(600);
+    const touchPoints = [{ x, y: y + pixels, radiusX: radius, radiusY: radius }];
+    await phone.command("Input.dispatchTouchEvent", { type: "touchStart", touchPoints });
+    await phone.command("Input.dispatchTouchEvent", { type: "touchEnd", touchPoints: [] });
+    await sleep(600);
+    return phone.run(`texts(".tile").length`);
+  }
+
+  for (const radius of [12, 20]) {
+    for (const pixels of [3, 8]) assert.equal(await tapBelowEdge(pixels, radius), 8);
+  }
+
+  // One that's on the button presses it, and so does one that just misses it in the open.
+  assert.equal(await tapBelowEdge(-10, 12), 7);
+  assert.equal(await tapBelowEdge(-23, 12), 6);
+});

@@ -1,7 +1,8 @@
 // A press does what it was aimed at. These go by where things are on the screen, as a finger does.
+import json
 import test_tabs { BoundingBox, BrowserTab, css, open_blank_tab, wait }
 import ./helpers {
-  FakeSpeaker, enter, nap, notice_shown, open_tune, save_tune, steps_shown, tunes_listed,
+  FakeSpeaker, draft_of, enter, nap, notice_shown, open_tune, save_tune, steps_shown, tunes_listed,
 }
 import ./speaker { Speaker }
 
@@ -172,4 +173,20 @@ test "whatever the tunes have to say, nothing there moves or is uncovered while 
   } else {
     expect steps_shown(tab) == ["200 at 26% × 8", "Rest at 120 × 2", "170 at 30% × 4"]
   }
+}
+
+fn remove_in_another_tab(tab: BrowserTab, step: Int) {
+  var changed = draft_of("Nap", nap)
+  changed.apply(:remove(changed.rows[step - 1].id))
+  tab.store_file("tunes/01", json.encode(changed).bytes)
+}
+
+test "a step that slides under a finger isn't removed" {
+  set_time_limit(120s)
+  tab = open_on_phone(nap)
+  scroll_to(tab, "Remove step 2", 500.0)
+  press(tab, :finger, "Remove step 2")
+  remove_in_another_tab(tab, 1)
+  release(tab, :finger)
+  expect steps_shown(tab) == ["200 at 26% × 8", "Rest at 120 × 2", "170 at 30% × 4"]
 }

@@ -87,6 +87,7 @@ async function launch(url, profile, preamble) {
 
     return {
       run,
+      command: (method, params) => send(method, params, sessionId),
       mouse: event => send("Input.dispatchMouseEvent", event, sessionId),
       show: () => send("Page.bringToFront", {}, sessionId),
 
