@@ -1,6 +1,6 @@
 // A press does what it was aimed at. These go by where things are on the screen, as a finger does.
 import json
-import test_tabs { BoundingBox, BrowserTab, css, open_blank_tab, wait }
+import test_tabs { BoundingBox, BrowserTab, css, open_blank_tab, role, wait }
 import ./helpers {
   FakeSpeaker, draft_of, enter, nap, notice_shown, open_tune, save_tune, steps_shown, tunes_listed,
 }
@@ -189,4 +189,34 @@ test "a step that slides under a finger isn't removed" {
   remove_in_another_tab(tab, 1)
   release(tab, :finger)
   expect steps_shown(tab) == ["200 at 26% × 8", "Rest at 120 × 2", "170 at 30% × 4"]
+}
+
+test "whichever step is pressed, and whichever goes meanwhile, no other is removed" {
+  set_time_limit(300s)
+  tab = open_on_phone(nap)
+  written = steps_shown(tab)
+  (aimed, gone) = (each(1..=3), each(1..=4))
+  scroll_to(tab, "Remove step 1", 500.0)
+  press(tab, :finger, "Remove step {aimed}")
+  remove_in_another_tab(tab, gone)
+  release(tab, :finger)
+
+  // If the button has stayed under the finger, the tap still counts.
+  left = [1, 2, 3, 4].filter(step => step != gone and not (step == aimed and aimed < gone))
+  expect steps_shown(tab) == left.map(step => written[step - 1])
+}
+
+test "nor is another tune asked about or opened, nor another field entered" {
+  set_time_limit(300s)
+  tab = open_on_phone(nap)
+  for id in 2..=4 { save_tune(tab, "0{id}", "Jig {id}", nap) }
+  scroll_to(tab, css(".tune-list"), 790.0)
+  target = each("Blows in step 2", "Delete Jig 3", "Jig 3 4 steps, 7.2 seconds")
+  pointer = each(Pointer.finger, :mouse)
+  press(tab, pointer, target)
+  remove_in_another_tab(tab, 1)
+  tab.store_file("tunes/02", none)
+  release(tab, pointer)
+  expect tab.count(role(:dialog)) == 0 and tab.value("Name of the tune") == "Nap"
+  expect not tab.is_focused("Blows in step 2")
 }
