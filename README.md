@@ -13,6 +13,8 @@ It's written in Stet, whose pages are experimental. It has been tried only in Ch
 
 A press on the knob takes hold of it, even over a region. A press anywhere else is a click until it has moved ten pixels.
 
+A press on a button or a field counts only if it began there. If the page moves under a finger, as when another tab removes a step, the tap does nothing.
+
 On a phone, the cups, the whole map and the driver's button are in view together, and side by side if it's held sideways. That's tested down to 320 by 660, and 740 by 280. The tunes come below all of that, so adding a setting there takes a scroll. "New in the book" lies on the readings there, so it covers none of those, nor the title, and only the latest one shows. A browser without CSS anchors leaves it in the bottom corner.
 
 The browser keeps the map between visits and through a crash, and all of its tabs share it. The shelf pauses while its tab is hidden. If another tab clears the map, a pattern goes back on it only while it's being played.
@@ -145,7 +147,7 @@ Each discovery saves the whole map, so its frame grows with the map. Past about 
 | Tunes | tune, draft, performance, link |
 | Naming rhythms, and mapping them | rhythm, atlas, geometry, shards, glaze |
 | Sound | synth, speaker, web_audio |
-| State | player, discoveries, tunes |
+| State | player, discoveries, tunes, presses |
 | Views | app, scene, yard, china, score, swatch, map, pad, mosaic, book, tray, tune_list |
 
 The physics is a toy's. Cups move only up and down, and don't affect each other. Weight decides the speed at which a cup's part of the plank swings most. The picture squeezes great heights to keep the cups in view.

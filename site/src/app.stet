@@ -7,6 +7,7 @@ import ./book { Book }
 import ./discoveries
 import ./map { RhythmMap }
 import ./player
+import ./presses
 import ./scene { Scene }
 import ./score { Score }
 import ./shelf { Shelf }
@@ -44,7 +45,7 @@ view Page() {
   // A new shelf would seat the cups in mid-air, so the page has only the one that it starts with.
   claim never uses Shelf.new except [player.tea_shelf]
 
-  <main>
+  <main on.mount={presses.watch()}>
     <header class="masthead">
       <hgroup>
         <h1>"The Rattling Tea Shelf"</h1>
