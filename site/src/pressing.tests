@@ -2,7 +2,8 @@
 import json
 import test_tabs { BoundingBox, BrowserTab, css, open_blank_tab, role, wait }
 import ./helpers {
-  FakeSpeaker, draft_of, enter, nap, notice_shown, open_tune, save_tune, steps_shown, tunes_listed,
+  FakeSpeaker, count_landings, draft_of, enter, nap, notice_shown, open_tune, open_with_tune,
+  rung_since, save_tune, steps_shown, thuds, tunes_listed, wait_for_place, wait_for_stop,
 }
 import ./speaker { Speaker }
 
@@ -219,4 +220,67 @@ test "nor is another tune asked about or opened, nor another field entered" {
   release(tab, pointer)
   expect tab.count(role(:dialog)) == 0 and tab.value("Name of the tune") == "Nap"
   expect not tab.is_focused("Blows in step 2")
+}
+
+// Nap is kept and open, on a phone for a finger and on a desktop for a mouse.
+fn open_nap_for(pointer: Pointer) -> BrowserTab {
+  if pointer is :finger { return open_on_phone(nap) }
+  tab = open_with_tune(nap)
+  tab.resize(1280, 900)
+  tab
+}
+
+fn hit(tab: BrowserTab, pointer: Pointer, target: Str) {
+  if pointer is :finger { tab.tap(target) } else { tab.click(target) }
+}
+
+fn expect_silence(tab: BrowserTab) {
+  struck = thuds().size
+  expect tab.is_visible("Start the driver")
+  wait(4s)
+  expect thuds().size == struck and tab.is_visible("Start the driver")
+}
+
+test "Stop the driver keeps the blows that were being typed, and stops a tune, paused or not" {
+  set_time_limit(120s)
+  pointer = each(Pointer.mouse, :finger)
+  tab = open_nap_for(pointer)
+  hit(tab, pointer, "Play")
+  wait_for_place(tab, "150 at 24%, on blow 2")
+  if each(false, true) { hit(tab, pointer, "Pause") }
+  tab.type("Blows in step 1", "12")
+  hit(tab, pointer, "Stop the driver")
+  expect steps_shown(tab)[0] == "150 at 24% × 12" and tab.texts(css(".length")) == ["9.6 seconds"]
+  expect_silence(tab)
+}
+
+test "with blows being typed, a driver that's played by hand starts and stops as it's told" {
+  set_time_limit(120s)
+  pointer = each(Pointer.mouse, :finger)
+  tab = open_nap_for(pointer)
+  was_going = each(false, true)
+  if was_going { hit(tab, pointer, "Start the driver") }
+  tab.type("Blows in step 1", "12")
+  hit(tab, pointer, if was_going { "Stop the driver" } else { "Start the driver" })
+  expect tab.texts(css(".length")) == ["9.6 seconds"]
+  if was_going {
+    expect_silence(tab)
+  } else {
+    wait(2s)
+    expect thuds().map(blow => blow.force) == List.filled(5, 30) and tab.is_disabled("Pause")
+  }
+}
+
+test "and Play starts the tune again from the wait, with those blows" {
+  set_time_limit(120s)
+  pointer = each(Pointer.mouse, :finger)
+  tab = open_nap_for(pointer)
+  hit(tab, pointer, "Play")
+  wait_for_place(tab, "150 at 24%, on blow 2")
+  tab.type("Blows in step 1", "12")
+  hit(tab, pointer, "Play")
+  expect tab.is_visible("Waiting for the cups to settle…")
+  wait_for_stop(tab)
+  expect thuds().size == 2 + 24
+  expect count_landings(rung_since(thuds()[2], 150), 1, 26) == [24, 36, 28, 36, 24]
 }
