@@ -284,3 +284,41 @@ test "and Play starts the tune again from the wait, with those blows" {
   expect thuds().size == 2 + 24
   expect count_landings(rung_since(thuds()[2], 150), 1, 26) == [24, 36, 28, 36, 24]
 }
+
+type Going = by_hand | waiting | playing | paused
+
+test "Stop the driver stops it, however it was going and whatever was being typed" {
+  set_time_limit(300s)
+  pointer = each(Pointer.mouse, :finger)
+  tab = open_nap_for(pointer)
+  going = Going.all[each(0..4)]
+  hit(tab, pointer, if going is :by_hand { "Start the driver" } else { "Play" })
+  if going is :playing | :paused { wait_for_place(tab, "150 at 24%, on blow 1") }
+  if going is :paused { hit(tab, pointer, "Pause") }
+  (field, text) =
+    each(("Blows in step 4", "1"), ("Blows in step 2", "65"), ("Name of the tune", "Doze"))
+  tab.type(field, text)
+  hit(tab, pointer, "Stop the driver")
+  expect_silence(tab)
+}
+
+test "it stays stopped if the tune runs out while the button is held, until the next press" {
+  set_time_limit(120s)
+  tab = open_on_phone([(240, 40, 2)])
+  tab.tap("Play")
+  tab.focus("Stop the driver")
+  scroll_to(tab, "Stop the driver", 800.0)
+  pointer: Pointer? = each(some(Pointer.mouse), some(Pointer.finger), none)
+  if pointer is some(held) { press(tab, held, "Stop the driver") } else { tab.key_down("space") }
+  wait_for_stop(tab)
+  if pointer is some(held) {
+    release(tab, held)
+  } else {
+    tab.key_repeat("space")
+    tab.key_up("space")
+  }
+
+  expect_silence(tab)
+  tab.press_in("Start the driver", "enter")
+  expect tab.is_visible("Stop the driver")
+}
