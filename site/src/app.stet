@@ -80,7 +80,16 @@ view SoundSwitch() {
 }
 
 view DriverSwitch() {
-  <button class="primary driver-switch" on.click={player.switch_driver()}>
+  // This is noted as a press begins, since a tune may run out or be edited before the click.
+  var was_running = false
+
+  <button
+    class="primary driver-switch"
+    on.pointerdown={@was_running = player.is_running}
+    on.keydown={if not event.repeat { @was_running = player.is_running }}
+    on.blur={@was_running = false}
+    on.click={player.switch_driver(replace(edit @was_running, false))}
+  >
     if player.is_running {
       <Icon name={icons.square}/>
       "Stop the driver"

@@ -92,8 +92,11 @@ fn pause_or_resume() {
 
 pub fn set_looping(is_on: Bool) { @is_looping = is_on }
 
-pub fn switch_driver() {
-  if @is_running { stop() } else { start() }
+// `was_running` is from when the press began.
+pub fn switch_driver(was_running: Bool) {
+  claim @is_running == not (was_running or old @is_running) and @recital is none
+
+  if was_running or @is_running { stop() } else { start() }
 }
 
 pub fn switch_sound() {
