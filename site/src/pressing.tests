@@ -322,3 +322,34 @@ test "it stays stopped if the tune runs out while the button is held, until the 
   tab.press_in("Start the driver", "enter")
   expect tab.is_visible("Stop the driver")
 }
+
+const link_to_nap = "/#tune=BJYYBsgaCHgAAqoeBE5hcA.tea"
+
+fn are_cups_in_view(tab: BrowserTab, height: Int) -> Bool {
+  tab.bounding_boxes(css(".scene .cup")).all(box => 0.0 <= box.y <= F64(height) - box.height)
+}
+
+test "a double tap on a linked tune's Play brings the cups into view, and plays it whole" {
+  set_time_limit(300s)
+  (width, height) = each((375, 667), (320, 660), (768, 1024), (844, 390))
+  tab = open_phone(width, height, address: link_to_nap)
+  spot = middle_of(tab, "Play")
+  tap_at(tab, spot)
+  wait(each(110ms, 300ms))
+  tap_at(tab, spot)
+  expect are_cups_in_view(tab, height) and tab.is_enabled("Pause")
+  wait_for_stop(tab)
+  expect thuds().size == 18
+  expect count_landings(rung_since(thuds()[0], 150), 1, 20) == [18, 30, 22, 30, 18]
+}
+
+test "a tap on the map there a second later ends it, and the driver goes on by hand" {
+  set_time_limit(120s)
+  (width, height) = each((375, 667), (320, 660), (768, 1024), (844, 390))
+  tab = open_phone(width, height, address: link_to_nap)
+  spot = middle_of(tab, "Play")
+  tap_at(tab, spot)
+  wait(1s)
+  tap_at(tab, spot)
+  expect tab.is_disabled("Pause") and tab.is_visible("Stop the driver")
+}
