@@ -3,7 +3,7 @@ import json
 import test_tabs { BoundingBox, BrowserTab, css, open_blank_tab, role, wait }
 import ./helpers {
   FakeSpeaker, count_landings, draft_of, enter, nap, notice_shown, open_tune, open_with_tune,
-  rung_since, save_tune, steps_shown, thuds, tunes_listed, wait_for_place, wait_for_stop,
+  reading, rung_since, save_tune, steps_shown, thuds, tunes_listed, wait_for_place, wait_for_stop,
 }
 import ./speaker { Speaker }
 
@@ -30,26 +30,27 @@ fn middle_of(tab: BrowserTab, target: Str, lower_by: F64 = 0.0) -> Spot {
   Spot { ..spot, y: spot.y + lower_by }
 }
 
-fn touch(tab: BrowserTab, spot: Spot) {
-  whole = tab.bounding_box(css("body"))
-  tab.finger_down(css("body"), spot.x - whole.x, spot.y - whole.y)
-}
-
-fn tap_at(tab: BrowserTab, spot: Spot) {
-  touch(tab, spot)
-  tab.finger_up()
-}
-
 type Pointer = finger | mouse
 
-fn press(tab: BrowserTab, pointer: Pointer, target: Str) {
+fn press_at(tab: BrowserTab, pointer: Pointer, spot: Spot) {
+  whole = tab.bounding_box(css("body"))
+  (x, y) = (spot.x - whole.x, spot.y - whole.y)
   match pointer {
-    :finger => touch(tab, middle_of(tab, target))
+    :finger => tab.finger_down(css("body"), x, y)
     :mouse => {
-      tab.hover(target)
+      tab.point_at(css("body"), x, y)
       tab.pointer_down()
     }
   }
+}
+
+fn press(tab: BrowserTab, pointer: Pointer, target: Str) {
+  press_at(tab, pointer, middle_of(tab, target))
+}
+
+fn tap_at(tab: BrowserTab, spot: Spot) {
+  press_at(tab, :finger, spot)
+  tab.finger_up()
 }
 
 fn release(tab: BrowserTab, pointer: Pointer) {
@@ -351,5 +352,43 @@ test "a tap on the map there a second later ends it, and the driver goes on by h
   tap_at(tab, spot)
   wait(1s)
   tap_at(tab, spot)
+  expect tab.is_disabled("Pause") and tab.is_visible("Stop the driver")
+}
+
+// Presses the link's Play, with its lower edge this far down a phone's screen, and says where.
+fn play_link_at(tab: BrowserTab, pointer: Pointer, foot: F64) -> Spot {
+  scroll_to(tab, "Play", foot)
+  spot = middle_of(tab, "Play")
+  press_at(tab, pointer, spot)
+  release(tab, pointer)
+  expect middle_of(tab, "Play") != spot
+  spot
+}
+
+test "whatever has scrolled under Play, a second press there within half a second does nothing" {
+  set_time_limit(300s)
+  tab = open_phone(375, 667, address: link_to_nap)
+  pointer = each(Pointer.finger, :mouse)
+
+  // These come to lie on the scene, the map, its advice and its tabs.
+  spot = play_link_at(tab, pointer, each(120.0, 330.0, 480.0, 600.0, 665.0))
+  (gap, slip) = each((20ms, 0.0), (480ms, 16.0))
+  wait(gap)
+  press_at(tab, pointer, Spot { x: spot.x + slip, y: spot.y - slip })
+  wait(100ms)
+  release(tab, pointer)
+  expect tab.is_enabled("Pause") and tab.is_focused("Play") and reading(tab) == "170 30%"
+  expect tab.attribute("All cups", "aria-selected") == "true"
+}
+
+test "one that's later or elsewhere counts" {
+  set_time_limit(120s)
+  tab = open_phone(375, 667, address: link_to_nap)
+  pointer = each(Pointer.finger, :mouse)
+  spot = play_link_at(tab, pointer, 400.0)
+  (gap, slip) = each((520ms, 0.0), (20ms, 26.0))
+  wait(gap)
+  press_at(tab, pointer, Spot { ..spot, x: spot.x + slip })
+  release(tab, pointer)
   expect tab.is_disabled("Pause") and tab.is_visible("Stop the driver")
 }
