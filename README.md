@@ -41,6 +41,7 @@ The browser keeps the map between visits and through a crash, and all of its tab
 - An edit to one tune never touches another. If two tabs change the same tune in the same instant, the later save wins.
 
 **Sending.** "Copy link" gives an address with the name and the steps after its `#`, which no server sees. If the browser won't copy it, the page shows it. Opening it shows the tune, and stops the driver if that was running. It's silent until "Play", and can't be edited until "Keep", which always adds a new tune. Until then, "Play" also scrolls the picture of the shelf into view, if any cup isn't wholly in view. If the tune in a link is cut short, malformed or past a limit, the page says so and opens none of it.
+- For half a second after a "Play" that scrolls the page, a second press in the same spot has no effect on whatever has scrolled under it. The same spot means within 24 pixels. A press that begins later or elsewhere counts as usual.
 
 ## Its rules
 

@@ -1,6 +1,7 @@
 // Keeps a press from reaching a control that it wasn't aimed at, anywhere on the page. A browser
 // gives a tap to whatever is under the finger as it lifts, or is near it.
 import browser
+import ./geometry { Point }
 
 // What a press began on. A stray one may do nothing at all.
 type Aim = control(Element) | background | stray
@@ -9,6 +10,20 @@ var aim: Aim? = none
 
 // Notices that may lie over a control.
 const covers = ".urgent, .toasts > *"
+
+// Where the page has just moved from under a press, in pixels from the window's corner.
+var vacated: Point? = none
+
+// A second press is in the same spot if it's within this many pixels of the first.
+const spot_radius = 24.0
+
+pub action ignore_second_press(spot: Point) {
+  restart if running
+
+  @vacated = spot
+  await sleep(500ms)
+  @vacated = none
+}
 
 // These hear each event before any handler does. A mousedown is what moves the focus.
 pub fn watch() {
@@ -19,7 +34,7 @@ pub fn watch() {
 }
 
 fn begin(event: browser.PointerEvent) {
-  if has_slid_off_notice(event) {
+  if is_second_press(event) or has_slid_off_notice(event) {
     @aim = :stray
     cancel(event)
   } else {
@@ -49,6 +64,11 @@ fn cancel(event: Event) {
 fn control_of(event: Event) -> Element? {
   target = try event.target_element
   target.closest("label") else target.closest("button, input")
+}
+
+fn is_second_press(event: browser.PointerEvent) -> Bool {
+  first = @vacated else return false
+  first.distance(Point { x: event.client_x, y: event.client_y }) <= spot_radius
 }
 
 // Whether the finger is on a notice, and the browser has given its press to something else.

@@ -2,6 +2,7 @@
 import icons { Icon }
 import extra/sortable { Sortable }
 import ./draft { Row }
+import ./geometry { Point }
 import ./player
 import ./tune { Step }
 import ./tune_list { TuneList, length_of }
@@ -87,6 +88,10 @@ view Footnote() {
   </footer>
 }
 
+fn spot_of(click: PointerEvent) -> Point? {
+  if click.click_count > 0 { Point { x: click.client_x, y: click.client_y } } else { none }
+}
+
 view Toolbar() {
   <header id="toolbar">
     <div class="title">
@@ -113,7 +118,7 @@ view Toolbar() {
       "Add this setting"
     </button>
     <div class="transport">
-      <button disabled={not tunes.can_play} on.click={tunes.play()}>
+      <button disabled={not tunes.can_play} on.click={tunes.play(spot_of(event))}>
         <Icon name={icons.play}/>
         "Play"
       </button>

@@ -6,8 +6,10 @@ import storage
 import uuid
 import widgets/dialog
 import ./draft { Draft, Edit }
+import ./geometry { Point }
 import ./link
 import ./player
+import ./presses
 
 // Each tune is saved by itself, so an edit to one can't lose another.
 live saved = storage.records<Draft>("tunes")
@@ -106,17 +108,21 @@ pub fn set_blows(id: Size, typed: Str) {
   }
 }
 
-pub fn play() {
+// `pressed_at` is none if a key did it.
+pub fn play(pressed_at: Point?) {
   @played = @latest else return
   player.play_tune(@played.tune().steps)
-  if @is_linked { bring_cups_into_view() }
+  if @is_linked { bring_cups_into_view(pressed_at) }
 }
 
 // The whole scene comes with them, so that they have room to hop.
-fn bring_cups_into_view() {
+fn bring_cups_into_view(pressed_at: Point?) {
   cups = page.rect("#cups") else panic("the cups are always drawn")
   (_, height) = Window.size()
-  if cups.y < 0.0 or cups.y + cups.height > F64(height) { Window.scroll_into_view("scene") }
+  if cups.y < 0.0 or cups.y + cups.height > F64(height) {
+    Window.scroll_into_view("scene")
+    if pressed_at is some(spot) { presses.ignore_second_press(spot) }
+  }
 }
 
 pub action ask_to_delete(tune: Kept) {
