@@ -4,25 +4,8 @@ import assert from "node:assert/strict";
 import { after, test } from "node:test";
 import { setTimeout as sleep } from "node:timers/promises";
 import { startChromium } from "./sound/chromium.mjs";
+import { installHelpers } from "./sound/helpers.mjs";
 import { saveMap, scatterRegions } from "./sound/maps.mjs";
-
-// This runs inside the page.
-function installHelpers() {
-  window.nextFrame = () => new Promise(requestAnimationFrame);
-  window.waitFor = async selector => {
-    while (!document.querySelector(selector)) await nextFrame();
-    return document.querySelector(selector);
-  };
-
-  window.texts = selector => [...document.querySelectorAll(selector)].map(it => it.textContent.trim());
-  window.press = async label => {
-    const find = () =>
-      [...document.querySelectorAll("button:enabled")].find(it => it.textContent.trim() === label);
-    while (!find()) await nextFrame();
-    find().click();
-    await nextFrame();
-  };
-}
 
 let chromium = await startChromium(process.env.SITE, `(${installHelpers})()`);
 after(() => chromium.close());
