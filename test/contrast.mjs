@@ -1,7 +1,7 @@
 #!/usr/bin/env node
 // Reads the built page in Chromium with forced colors, which a page test can't turn on.
 import assert from "node:assert/strict";
-import { after, test } from "node:test";
+import { test } from "node:test";
 import { startChromium } from "./sound/chromium.mjs";
 import { installHelpers } from "./sound/helpers.mjs";
 
@@ -39,47 +39,68 @@ function installMeter() {
 
   window.contrastOfGrounds = selector =>
     ratio(...[...document.querySelectorAll(selector)].map(ground));
+
+  window.waitForFades = async () => {
+    const fades = document.getAnimations().filter(it => it instanceof CSSTransition);
+    await Promise.allSettled(fades.map(it => it.finished));
+  };
 }
 
-const chromium = await startChromium(process.env.SITE, `(${installHelpers})(); (${installMeter})()`);
-after(() => chromium.close());
-
-await chromium.openAndRun(`(async () => {
-  for (const label of ["Add this setting", "New tune", "Add this setting"]) await press(label);
-  await new Promise(done => setTimeout(done, 1000));
-})()`);
-
-// Waits for any color that's fading to get there.
-const faded = `Promise.allSettled(document.getAnimations()
-  .filter(it => it instanceof CSSTransition).map(it => it.finished))`;
-
-async function openFirstTune(theme, forcedColors = "active") {
+// Makes two tunes in a new browser, which lasts as long as the test, and opens the first.
+async function openFirstTune(t, theme, forcedColors = "active") {
+  const preamble = `(${installHelpers})(); (${installMeter})()`;
+  const chromium = await startChromium(process.env.SITE, preamble);
+  t.after(() => chromium.close());
   const features = [
     { name: "prefers-color-scheme", value: theme },
     { name: "forced-colors", value: forcedColors },
   ];
   await chromium.command("Emulation.setEmulatedMedia", { features });
-  await chromium.openAndRun(`waitFor(".tune-list li + li")
-    .then(() => waitFor(".open")).then(first => first.click())
-    .then(() => waitFor(".open[aria-current]")).then(() => ${faded}).then(() => {})`);
+  await chromium.openAndRun(`(async () => {
+    for (const label of ["Add this setting", "New tune", "Add this setting"]) await press(label);
+    await waitFor(".tune-list li + li");
+    document.querySelector(".open").click();
+    await waitFor("li:first-child > .open[aria-current]");
+    await waitForFades();
+  })()`);
+  return chromium;
 }
 
+// Each of these brings up more words, after the one before.
+const scenes = [
+  `press("Play").then(() => waitFor(".waiting"))`,
+  `waitFor(".tile[aria-current]").then(() => waitFor(".toasts > *"))`,
+  `press("Copy link").then(() => waitFor(".urgent, .address"))`,
+  `waitFor(".open + button").then(bin => bin.click()).then(() => waitFor("dialog"))`,
+];
+
+// The open tune's background, and the color of the line below its name.
 const usualColors = {
   light: ["rgb(246, 226, 174)", "rgb(105, 98, 89)"],
   dark: ["rgb(87, 69, 42)", "rgb(169, 164, 155)"],
 };
 
 for (const theme of ["light", "dark"]) {
-  test(`with forced ${theme} colors, the open tune is legible, and stands out`, async () => {
-    await openFirstTune(theme);
+  test(`with forced ${theme} colors, the open tune is legible, and stands out`, async t => {
+    const chromium = await openFirstTune(t, theme);
     assert.equal(await chromium.run(`texts(".open :is(b, small)").length`), 4);
     assert.deepEqual(await chromium.run(`hardToRead(".open :is(b, small)")`), []);
     assert.ok((await chromium.run(`contrastOfGrounds(".open")`)) >= 3);
   });
 
-  test(`without them, it has its usual ${theme} colors`, async () => {
-    await openFirstTune(theme, "none");
-    const colors = await chromium.run(`waitFor(".open[aria-current]").then(open =>
+  // Forced colors leave a picture's words alone, and dim a disabled button's.
+  test(`with forced ${theme} colors, all of the page's words are legible`, async t => {
+    const chromium = await openFirstTune(t, theme);
+    const words = "body :not(svg *, :disabled, script)";
+    for (const scene of scenes) {
+      await chromium.run(`${scene}.then(waitForFades)`);
+      assert.deepEqual(await chromium.run(`hardToRead("${words}")`), []);
+    }
+  });
+
+  test(`without forced colors, the open tune has its usual ${theme} ones`, async t => {
+    const chromium = await openFirstTune(t, theme, "none");
+    const colors = await chromium.run(`waitFor(".open").then(open =>
       [getComputedStyle(open).backgroundColor, getComputedStyle(open.querySelector("small")).color])`);
     assert.deepEqual(colors, usualColors[theme]);
   });
