@@ -17,6 +17,8 @@ A press on a button or a field counts only if it began there. If the page moves 
 
 On a phone, the cups, the whole map and the driver's button are in view together, and side by side if it's held sideways. That's tested down to 320 by 660, and 740 by 280. The tunes come below all of that, so adding a setting there takes a scroll. "New in the book" lies on the readings there, so it covers none of those, nor the title, and only the latest one shows. A browser without CSS anchors leaves it in the bottom corner.
 
+With forced colors, as in high contrast, the open tune has the system's highlight colors in the list. test/contrast.mjs checks that the page's words then have a contrast of 4.5 to 1, apart from those in pictures and on disabled buttons.
+
 The browser keeps the map between visits and through a crash, and all of its tabs share it. The shelf pauses while its tab is hidden. If another tab clears the map, a pattern goes back on it only while it's being played.
 
 ## Tunes

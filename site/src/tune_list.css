@@ -8,3 +8,9 @@ li { display: flex; align-items: center; gap: 0.25rem; margin: 0; }
 .open[aria-current] { background: light-dark(#f6e2ae, #57452a); }
 b { overflow: hidden; font: 700 1.05rem/1.3 var(--font-heading); text-overflow: ellipsis; white-space: pre; }
 small { color: var(--muted-foreground); }
+
+/* The look doesn't let forced colors replace a current button's, so it has to name the system's own. */
+@media (forced-colors: active) {
+  .open[aria-current] { color: HighlightText; background: Highlight; }
+  .open[aria-current] small { color: inherit; }
+}
