@@ -23,9 +23,9 @@ The browser keeps the map between visits and through a crash, and all of its tab
 
 ## Tunes
 
-**Writing.** A tune has a name of 1 to 40 characters, and up to 32 steps. A step is a setting held for 1 to 64 blows, and at 0% it's a rest. "Add this setting" appends the knob's setting for 8 blows, and begins "Untitled" if no tune is open. Move a step by its handle: drag it, tap it and then its new place, or use Space and the arrow keys. Deleting a tune asks first. Anything past a limit is refused with a sentence, and changes nothing.
+**Writing.** A tune has a name of 1 to 40 characters, and up to 32 steps. A step is a setting held for 1 to 64 blows, and at 0% it's a rest. "Add this setting" appends the knob's setting for 8 blows, and begins "Untitled" if no tune is open. Move a step by its handle: drag it, tap it and then its new place, or use Space and the arrow keys. Deleting a tune asks first. Removing a step doesn't, and has no undo. Anything past a limit is refused with a sentence, and changes nothing.
 - A character is what a reader sees as one, so a flag or an accented letter counts once. A space counts too, and nothing is trimmed.
-- A name or a number of blows that's typed takes effect at Enter, or on leaving its field.
+- A name or a number of blows that's typed takes effect at Enter, or on leaving its field. A reload before then may lose it.
 - A notice, such as a refusal, goes at the next key or press in the tunes. A tap on it does nothing else. The line that shows it stays as it is until a press there is over, so it never moves or uncovers anything under a finger.
 
 **Playing.** "Play" first lets the cups settle. The blow that's under way ends, and then the driver gives no force, for one whole blow at least, until all five are seated. It looks once a frame, so a cup that's seated only in a blow's last frame adds a blow to the wait. The knob stays where it was meanwhile. Then the driver strikes each step's blows with no gaps, and the knob follows. When the last blow's time is up, the driver stops, unless "Loop" is on. Then the first step follows without settling, so later passes may differ. An empty tune can't be played or sent.
@@ -42,7 +42,7 @@ The browser keeps the map between visits and through a crash, and all of its tab
 - If another tab changes or deletes a tune that's playing, its steps play on, and are shown, as they were until it ends. An edit made here meanwhile goes to the tune as it's now saved.
 - An edit to one tune never touches another. If two tabs change the same tune in the same instant, the later save wins.
 
-**Sending.** "Copy link" gives an address with the name and the steps after its `#`, which no server sees. If the browser won't copy it, the page shows it. Opening it shows the tune, and stops the driver if that was running. It's silent until "Play", and can't be edited until "Keep", which always adds a new tune. Until then, "Play" also scrolls the picture of the shelf into view, if any cup isn't wholly in view. If the tune in a link is cut short, malformed or past a limit, the page says so and opens none of it.
+**Sending.** "Copy link" gives an address with the name and the steps after its `#`, which no server sees. If the browser won't copy it, the page shows it. Opening it shows the tune, and stops the driver if that was running. It's silent until "Play", and can't be edited until "Keep", which always adds a new tune. Until then, "Play" also scrolls the picture of the shelf into view, if any cup isn't wholly in view, which may leave "Pause" off the screen. If the tune in a link is cut short, malformed or past a limit, the page says so and opens none of it.
 - For half a second after a "Play" that scrolls the page, a second press in the same spot has no effect on whatever has scrolled under it. The same spot means within 24 pixels. A press that begins later or elsewhere counts as usual.
 
 ## Its rules
@@ -61,7 +61,7 @@ A frame is one redrawing of the page. A tick is the shelf's smallest step of tim
 - Only tested: what the speaker hands to Web Audio. test/sound.mjs plays the built page, and checks that each landing that's drawn is booked once, whole, in its cup's voice and within 0.1 ms of its place in the rhythm. After a hidden tab, or a frame so slow that a sound is overdue, the rhythm may stumble, and there it checks that no chime is lost, repeated or booked in the past. A chime's samples and loudness, and the hammer's thuds, are only tested too.
 - Neither: a real audio device. That script supplies the frames and the audio clock, and renders the sound offline.
 
-A bounce may last under a millisecond, and still counts as a landing. While a browser holds sound back, landings are silent, and their chimes aren't saved up.
+A bounce may last under a millisecond, too short to hear. It still counts as a landing, and can make a "Hop and rattle". While a browser holds sound back, landings are silent, and their chimes aren't saved up.
 
 **A cup stays seated until the shelf drops away faster than it can fall.**
 - Proved, for every cup in every tick: a seated cup moves with its saucer, and leaves exactly when the saucer ends up below where free fall would take the cup. A cup never sinks through its saucer, and only gravity acts on it in the air. Neither a blow nor a new setting moves, unseats or lands a cup by itself, or changes its real speed by more than rounding. The plank is level when either comes.
@@ -122,8 +122,8 @@ A link has no checksum, so one with a character changed in its middle may be ano
 - Proved: an edit is refused just if it's past a limit or its step has gone, and then the tune is as it was. Otherwise it changes just what it names. A move loses, repeats and changes no step. "Delete" goes ahead only after a yes.
 - Only tested: that nothing else deletes a tune, where a moved step lands, a tune's length in seconds, the fields and their sentences, and saving. test/mishaps.mjs edits a tune in each of two tabs, clears the map, and kills the browser three seconds later.
 
-**Up to 1,000 regions, a discovery leaves the beat steady, and outlasts a crash.**
-- Not proved, and on a slow machine the beat doesn't always hold.
+**A discovery outlasts a crash. It can make the beat stumble once if its frame takes over about 45 ms, as it may at 1,000 regions on a slow machine.**
+- Not proved.
 - Only tested: test/sound.mjs lets the frames after a discovery take as long as their scripts really do, and test/mishaps.mjs kills the browser after one.
 - Measured: slow/beat.mjs uses Chromium's own frames and audio clock. Each row is sixteen runs, over two settings, on four cores with no GPU. No phone has been measured.
 
