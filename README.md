@@ -26,7 +26,7 @@ The browser keeps the map between visits and through a crash, and all of its tab
 **Writing.** A tune has a name of 1 to 40 characters, and up to 32 steps. A step is a setting held for 1 to 64 blows, and at 0% it's a rest. "Add this setting" appends the knob's setting for 8 blows, and begins "Untitled" if no tune is open. Move a step by its handle: drag it, tap it and then its new place, or use Space and the arrow keys. Deleting a tune asks first. Removing a step doesn't, and has no undo. Anything past a limit is refused with a sentence, and changes nothing.
 - A character is what a reader sees as one, so a flag or an accented letter counts once. A space counts too, and nothing is trimmed.
 - A name or a number of blows that's typed takes effect at Enter, or on leaving its field. A reload before then may lose it.
-- A notice, such as a refusal, goes at the next key or press in the tunes. A tap on it does nothing else. The line that shows it stays as it is until a press there is over, so it never moves or uncovers anything under a finger.
+- A notice, such as a refusal, goes at the next key or press in the tunes, other than a press on a step's handle. It stays until that press is over, so it moves and uncovers nothing under the finger. A tap on a notice does nothing else.
 
 **Playing.** "Play" first lets the cups settle. The blow that's under way ends, and then the driver gives no force, for one whole blow at least, until all five are seated. It looks once a frame, so a cup that's seated only in a blow's last frame adds a blow to the wait. The knob stays where it was meanwhile. Then the driver strikes each step's blows with no gaps, and the knob follows. When the last blow's time is up, the driver stops, unless "Loop" is on. Then the first step follows without settling, so later passes may differ. An empty tune can't be played or sent.
 
@@ -121,6 +121,16 @@ A link has no checksum, so one with a character changed in its middle may be ano
 **An edit past a limit changes nothing, and every other edit is kept.**
 - Proved: an edit is refused just if it's past a limit or its step has gone, and then the tune is as it was. Otherwise it changes just what it names. A move loses, repeats and changes no step. "Delete" goes ahead only after a yes.
 - Only tested: that nothing else deletes a tune, where a moved step lands, a tune's length in seconds, the fields and their sentences, and saving. test/mishaps.mjs edits a tune in each of two tabs, clears the map, and kills the browser three seconds later.
+
+**A press deletes a tune or removes a step only if that one's button was in sight under the finger.**
+- Not proved, since it's about where things are drawn. Every press is checked as it happens: presses.stet drops one that ends on another button or field than it began on.
+- Only tested: that check, that a notice moves nothing in mid-press, and the half second after a "Play" that scrolls. test/mishaps.mjs taps a notice's edge with a broad fingertip. Touch was emulated, and no real phone has been tried.
+
+Chromium counts a fingertip that just misses a button as on it, and the page accepts that unless the finger is on a notice.
+
+**After a press on "Stop the driver", the driver is stopped.**
+- Proved: if the button's action is told that the driver was going as the press began, or finds it going, it leaves the driver stopped and no tune playing. Otherwise it starts the driver by hand.
+- Only tested: that the button notes the start of a press, by mouse, finger or key, and that what was being typed is entered.
 
 **A discovery outlasts a crash. It can make the beat stumble once if its frame takes over about 45 ms, as it may at 1,000 regions on a slow machine.**
 - Not proved.
