@@ -13,7 +13,7 @@ It's written in Stet, whose pages are experimental. It has been tried only in Ch
 
 A press on the knob takes hold of it, even over a region. A press anywhere else is a click until it has moved ten pixels.
 
-A press on a button or a field counts only if it began there. If the page moves under a finger, as when another tab removes a step, the tap does nothing. A press that begins on "Stop the driver" leaves the driver stopped, even if a tune ends before the press does. Whatever was being typed is entered too.
+A press on a button or a field counts only if it began there. If another one slides under the finger, as when another tab removes a step, the tap does nothing. A press that begins on "Stop the driver" leaves the driver stopped, even if a tune ends before the press does. Whatever was being typed is entered too.
 
 On a phone, the cups, the whole map and the driver's button are in view together, and side by side if it's held sideways. That's tested down to 320 by 660, and 740 by 280. The tunes come below all of that, so adding a setting there takes a scroll. "New in the book" lies on the readings there, so it covers none of those, nor the title, and only the latest one shows. A browser without CSS anchors leaves it in the bottom corner.
 
