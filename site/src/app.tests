@@ -1,10 +1,7 @@
 import test_tabs { BrowserTab, becomes_true, css, open_blank_tab, open_tab, wait }
-import ./helpers {
-  click_at, draft_of, enter, nap, open_tune, open_with_finds, open_with_tune, save_tune, start_at,
-  wait_blows,
-}
 import ./cups { Cup }
-import ./link
+import ./helpers { click_at, open_with_finds, start_at, wait_blows }
+import ./tune_helpers { address_of, enter, nap, open_tune, open_with_tune, save_tune }
 
 with test_tabs
 
@@ -143,9 +140,9 @@ const longest_tune = List.filled(32, (240, 100, 64))
 
 test "at 1280 by 900, the cups, the map, Add this setting, Play and Pause are in view together" {
   set_time_limit(120s)
-  tab = open_with_tune(longest_tune)
+  tab = open_with_tune("Etude", longest_tune)
   tab.resize(1280, 900)
-  for address in ["/", "/#{link.write(draft_of("W".repeat(40), longest_tune).tune())}"] {
+  for address in ["/", address_of("W".repeat(40), longest_tune)] {
     if address != "/" { tab.visit(address) }
     tab.click("Play")
     for selector in [".scene", ".pad", "#toolbar"] { expect is_in_view(tab, selector, 1280, 900) }
@@ -184,7 +181,7 @@ test "on any phone, Pause is beside Play, works by touch, and stays under the fi
 
 test "the note about the wait doesn't cover Pause at the foot of a phone's screen" {
   set_time_limit(120s)
-  tab = open_with_tune(longest_tune)
+  tab = open_with_tune("Etude", longest_tune)
   tab.resize(390, 800)
   tab.click("Play")
   pause = tab.bounding_box("Pause")
@@ -198,7 +195,7 @@ test "the note about the wait doesn't cover Pause at the foot of a phone's scree
 
 test "on any phone, the longest tune fits, and a refusal is in view" {
   set_time_limit(120s)
-  tab = open_with_tune(longest_tune)
+  tab = open_with_tune("Etude", longest_tune)
   enter(tab, "Name of the tune", "W".repeat(40))
   for (width, height) in phone_screens {
     tab.resize(width, height)
@@ -211,7 +208,7 @@ test "on any phone, the longest tune fits, and a refusal is in view" {
 test "on a phone, a link brings its tune into view, or says why not" {
   tab = open_tab("/")
   tab.resize(360, 740)
-  tab.visit("/#{link.write(draft_of("W".repeat(40), longest_tune).tune())}")
+  tab.visit(address_of("W".repeat(40), longest_tune))
   tab.reload()
   expect is_in_view(tab, "#toolbar", 360, 740) and not tab.overflows_horizontally(css("html"))
   tab.scroll_by(css("html"), 0.0, -3000.0)
@@ -226,7 +223,7 @@ fn cups_in_view(tab: BrowserTab, width: Int, height: Int) -> Int {
 fn open_link_to_nap(width: Int, height: Int) -> BrowserTab {
   tab = open_blank_tab()
   tab.resize(width, height)
-  tab.visit("/#{link.write(draft_of("Nap", nap).tune())}")
+  tab.visit(address_of("Nap", nap))
   tab.set_frame_rate(10)
   tab
 }
@@ -270,7 +267,7 @@ test "random use doesn't break it" {
 
 test "nor does it with a tune playing" {
   set_time_limit(120s)
-  tab = open_with_tune([(240, 40, 3), (140, 0, 1), (200, 70, 3)])
+  tab = open_with_tune("Etude", [(240, 40, 3), (140, 0, 1), (200, 70, 3)])
   tab.click("Loop")
   tab.click("Play")
   tab.run_random_steps(40)

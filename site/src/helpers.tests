@@ -1,11 +1,10 @@
-// Steps that several page tests take.
+// What the page tests share for working the knob, reading the map and hearing the shelf.
 import json
-import test_tabs { BrowserTab, TabStorageArea, becomes_true, css, open_tab, wait }
+import test_tabs { BrowserTab, TabStorageArea, css, open_tab, wait }
 import ./atlas { Atlas, Find }
 import ./cups { Cup }
-import ./draft { Draft }
 import ./plank { ticks_per_blow }
-import ./setting { Setting, Speed }
+import ./setting { Speed }
 import ./shelf { Blow, Landing }
 import ./speaker { Speaker }
 
@@ -63,65 +62,6 @@ pub fn open_with_finds(area: TabStorageArea = :unsent) -> BrowserTab {
   tab.reload()
   tab.set_frame_rate(10)
   tab
-}
-
-// A tune's steps are written as a speed, a force and a number of blows.
-pub const elevenses = [(170, 30, 8), (220, 56, 12), (140, 0, 2), (180, 70, 8)]
-pub const nap = [(150, 24, 6), (200, 26, 8), (120, 0, 2), (170, 30, 4)]
-
-pub fn draft_of(name: Str, steps: [(Int, Int, Int)]) -> Draft {
-  var written = Draft()
-  written.apply(:rename(name))
-  for id, (speed, force, blows) in steps {
-    written.apply(:add(Setting.nearest(speed, force)))
-    written.apply(:set_blows(id, blows))
-  }
-
-  written
-}
-
-// Saves a tune, as another tab would.
-pub fn save_tune(tab: BrowserTab, id: Str, name: Str, steps: [(Int, Int, Int)]) {
-  tab.store_file("tunes/{id}", json.encode(draft_of(name, steps)).bytes)
-}
-
-pub fn open_tune(tab: BrowserTab, name: Str) { tab.click(css(".tune-list b", text: name)) }
-
-// Opens the page, and a tune called Elevenses that has these steps.
-pub fn open_with_tune(steps: [(Int, Int, Int)]) -> BrowserTab {
-  tab = open_tab("/")
-  tab.set_frame_rate(10)
-  save_tune(tab, "01", "Elevenses", steps)
-  open_tune(tab, "Elevenses")
-  tab
-}
-
-pub fn enter(tab: BrowserTab, field: Str, text: Str) {
-  tab.type(field, text)
-  tab.press("enter")
-}
-
-// The open tune's steps, as in "170 at 30% × 8".
-pub fn steps_shown(tab: BrowserTab) -> List<Text> {
-  settings = tab.texts(css(".tile b"))
-  List.filled_by(settings.size, i => "{settings[i]} × {tab.value("Blows in step {i + 1}")}")
-}
-
-pub fn tunes_listed(tab: BrowserTab) -> List<Text> { tab.texts(css(".tune-list .open")) }
-
-pub fn notice_shown(tab: BrowserTab) -> Text { tab.texts(css(".tray .notice")).join("") }
-
-// Which step is playing and which blow it's on, as in "220 at 56%, on blow 3", or "" if none is.
-pub fn place_shown(tab: BrowserTab) -> Text {
-  tab.texts(css(".tile[aria-current] b, .tile[aria-current] strong")).join(", ")
-}
-
-pub fn wait_for_place(tab: BrowserTab, place: Str) {
-  expect becomes_true(30s, () => place_shown(tab) == place)
-}
-
-pub fn wait_for_stop(tab: BrowserTab) {
-  expect becomes_true(30s, () => tab.is_visible("Start the driver"))
 }
 
 pub fn thuds() -> List<Blow> { Speaker.thud.calls.map(call => call.args.blow) }

@@ -1,4 +1,4 @@
-import ./helpers { draft_of, elevenses }
+import ./tune_helpers { draft_of, elevenses }
 
 fn link_with(numbers: [u8], name: [u8]) -> Text {
   "tune={codec.base64_url(concat([numbers, name]))}.tea"

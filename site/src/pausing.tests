@@ -1,14 +1,15 @@
 import test_tabs { BrowserTab, becomes_true, css, open_tab, wait }
-import ./helpers {
-  FakeSpeaker, count_landings, elevenses, enter, nap, notice_shown, open_tune, open_with_tune,
-  place_shown, reading, rung_since, save_tune, thuds, wait_for_place, wait_for_stop,
-}
+import ./helpers { FakeSpeaker, reading, rung_since, thuds }
 import ./speaker { Speaker }
+import ./tune_helpers {
+  elevenses, enter, expect_whole_nap, nap, notice_shown, open_tune, open_with_tune, place_shown,
+  save_tune, wait_for_place, wait_for_stop,
+}
 
 with test_tabs, Speaker = FakeSpeaker {}
 
 fn play_nap() -> BrowserTab {
-  tab = open_with_tune(nap)
+  tab = open_with_tune("Nap", nap)
   tab.click("Play")
   tab
 }
@@ -23,15 +24,6 @@ fn pause_nap_at(place: Str) -> BrowserTab {
 fn is_paused(tab: BrowserTab) -> Bool {
   tab.texts(css(".advice")) == ["The tune is paused. Press Resume to go on."]
     and tab.is_enabled("Resume")
-}
-
-// Waits for the driver to stop, and checks all that it has played since the `earlier` thuds.
-fn expect_whole_nap(tab: BrowserTab, earlier: Int = 0) {
-  wait_for_stop(tab)
-  expect thuds()[earlier..].map(blow => blow.force)
-    == List.filled(6, 24) + List.filled(8, 26) + List.filled(4, 30)
-  expect count_landings(rung_since(thuds()[earlier], 150), 1, 20) == [18, 30, 22, 30, 18]
-  expect tab.is_disabled("Pause")
 }
 
 test "a paused tune keeps its place for a minute, and then goes on with the next blow" {
@@ -152,7 +144,7 @@ test "Pause is disabled with no tune open, before Play, and in play by hand" {
 
 test "a pause isn't saved or sent" {
   set_time_limit(120s)
-  tab = open_with_tune(nap)
+  tab = open_with_tune("Nap", nap)
   tab.click("Copy link")
   (address, saved) = (tab.copied(), tab.stored_file("tunes/01"))
   tab.click("Play")
@@ -161,14 +153,14 @@ test "a pause isn't saved or sent" {
   tab.click("Copy link")
   expect tab.copied() == address and tab.stored_file("tunes/01") == saved
   tab.reload()
-  open_tune(tab, "Elevenses")
+  open_tune(tab, "Nap")
   expect tab.is_disabled("Pause") and tab.is_visible("Start the driver")
 }
 
 // In Elevenses, cups are often in the air from one blow to the next.
 test "a wild tune lands just the same, though it's paused after every few frames" {
   set_time_limit(300s)
-  tab = open_with_tune(elevenses)
+  tab = open_with_tune("Elevenses", elevenses)
   tab.click("Play")
   wait_for_stop(tab)
   wait(3s)

@@ -1,8 +1,8 @@
 import test_tabs { BrowserTab, css, wait }
 import ./helpers {
-  FakeSpeaker, click_at, count_landings, elevenses, open_with_tune, place_shown, reading,
-  rung_since, saved_finds, thuds, wait_blows, wait_for_place, wait_for_stop,
+  FakeSpeaker, count_landings, reading, rung_since, saved_finds, thuds, wait_blows,
 }
+import ./tune_helpers { elevenses, open_with_tune, place_shown, wait_for_place, wait_for_stop }
 
 with test_tabs, Speaker = FakeSpeaker {}
 
@@ -20,7 +20,7 @@ fn hear_elevenses(tab: BrowserTab, meanwhile: fn()) -> List<Landing> {
 
 test "Elevenses has the landings that the ticket counts, and maps one pattern" {
   set_time_limit(120s)
-  tab = open_with_tune(elevenses)
+  tab = open_with_tune("Elevenses", elevenses)
   landings = hear_elevenses(tab, () => {})
   expect count_landings(landings, 1, 30) == [27, 36, 39, 36, 34]
   expect count_landings(landings, 21, 22) == [0, 0, 2, 3, 0]
@@ -31,7 +31,7 @@ test "Elevenses has the landings that the ticket counts, and maps one pattern" {
 
 test "it lands alike after the wildest clatter, at any frame rate, and if the tab is hidden" {
   set_time_limit(300s)
-  tab = open_with_tune(elevenses)
+  tab = open_with_tune("Elevenses", elevenses)
   from_rest = hear_elevenses(tab, () => {})
   tab.set_frame_rate(each(60, 10, 3))
   for _ in 0..6 { tab.press_in(css(".pad"), "shift+right") }
@@ -54,7 +54,7 @@ test "it lands alike after the wildest clatter, at any frame rate, and if the ta
 
 test "the knob, the readings and the steps follow every blow, even while it's muted" {
   set_time_limit(120s)
-  tab = open_with_tune([(200, 40, 2), (140, 0, 2), (130, 90, 1)])
+  tab = open_with_tune("Etude", [(200, 40, 2), (140, 0, 2), (130, 90, 1)])
   tab.click("Mute")
   tab.click("Play")
   var seen = List<Text>()
@@ -77,7 +77,7 @@ test "the knob, the readings and the steps follow every blow, even while it's mu
 }
 
 test "the wait is one whole blow if the cups are already seated" {
-  tab = open_with_tune([(200, 40, 1)])
+  tab = open_with_tune("Etude", [(200, 40, 1)])
   tab.click("Play")
   wait_for_stop(tab)
 
@@ -87,7 +87,7 @@ test "the wait is one whole blow if the cups are already seated" {
 
 test "a loop goes straight on, and stops at the end of the pass in which it's turned off" {
   set_time_limit(120s)
-  tab = open_with_tune(elevenses)
+  tab = open_with_tune("Elevenses", elevenses)
   tab.click("Loop")
   tab.click("Play")
   wait_for_place(tab, "180 at 70%, on blow 8")
@@ -104,7 +104,7 @@ test "a loop goes straight on, and stops at the end of the pass in which it's tu
 
 test "thirty-two steps of one blow each get theirs" {
   set_time_limit(120s)
-  tab = open_with_tune(List.filled_by(32, i => (120 + i % 2 * 120, 100, 1)))
+  tab = open_with_tune("Etude", List.filled_by(32, i => (120 + i % 2 * 120, 100, 1)))
   tab.click("Play")
   wait_for_stop(tab)
   expect thuds().size == 32
@@ -112,7 +112,7 @@ test "thirty-two steps of one blow each get theirs" {
 }
 
 test "an empty tune can't be played" {
-  tab = open_with_tune([(200, 40, 1)])
+  tab = open_with_tune("Etude", [(200, 40, 1)])
   expect tab.is_enabled("Play")
   tab.click("Remove step 1")
   expect tab.is_disabled("Play")

@@ -1,11 +1,12 @@
 // A press does what it was aimed at. These go by where things are on the screen, as a finger does.
 import json
 import test_tabs { BoundingBox, BrowserTab, css, open_blank_tab, role, wait }
-import ./helpers {
-  FakeSpeaker, count_landings, draft_of, enter, nap, notice_shown, open_tune, open_with_tune,
-  reading, rung_since, save_tune, steps_shown, thuds, tunes_listed, wait_for_place, wait_for_stop,
-}
+import ./helpers { FakeSpeaker, count_landings, reading, rung_since, thuds }
 import ./speaker { Speaker }
+import ./tune_helpers {
+  draft_of, enter, expect_whole_nap, nap, notice_shown, open_tune, open_with_tune, save_tune,
+  steps_shown, tunes_listed, wait_for_place, wait_for_stop,
+}
 
 with test_tabs, Speaker = FakeSpeaker {}
 
@@ -226,7 +227,7 @@ test "nor is another tune asked about or opened, nor another field entered" {
 // Nap is kept and open, on a phone for a finger and on a desktop for a mouse.
 fn open_nap_for(pointer: Pointer) -> BrowserTab {
   if pointer is :finger { return open_on_phone(nap) }
-  tab = open_with_tune(nap)
+  tab = open_with_tune("Nap", nap)
   tab.resize(1280, 900)
   tab
 }
@@ -339,9 +340,7 @@ test "a double tap on a linked tune's Play brings the cups into view, and plays 
   wait(each(110ms, 300ms))
   tap_at(tab, spot)
   expect are_cups_in_view(tab, height) and tab.is_enabled("Pause")
-  wait_for_stop(tab)
-  expect thuds().size == 18
-  expect count_landings(rung_since(thuds()[0], 150), 1, 20) == [18, 30, 22, 30, 18]
+  expect_whole_nap(tab)
 }
 
 test "a tap on the map there a second later ends it, and the driver goes on by hand" {

@@ -1,11 +1,10 @@
 import test_tabs { css, open_tab, wait }
-import ./helpers {
-  FakeSpeaker, count_landings, draft_of, elevenses, enter, notice_shown, open_tune, open_with_tune,
-  place_shown, rung_since, save_tune, steps_shown, thuds, tunes_listed, wait_for_place,
-  wait_for_stop,
-}
-import ./link
+import ./helpers { FakeSpeaker, count_landings, rung_since, thuds }
 import ./speaker { Speaker }
+import ./tune_helpers {
+  address_of, elevenses, enter, jig, notice_shown, open_tune, open_with_tune, place_shown,
+  save_tune, steps_shown, tunes_listed, wait_for_place, wait_for_stop,
+}
 
 with test_tabs, Speaker = FakeSpeaker {}
 
@@ -14,13 +13,9 @@ const odd_name = "Tea & <b>cake</b> #2, 100% ☕"
 const refusal =
   "The tune in this link is cut short, malformed or past a limit, so it wasn’t opened."
 
-fn address_of(name: Str, steps: [(Int, Int, Int)]) -> Text {
-  "/#{link.write(draft_of(name, steps).tune())}"
-}
-
 test "a link opens in another browser, in silence, and joins its tunes only at Keep" {
   set_time_limit(120s)
-  sender = open_with_tune(elevenses)
+  sender = open_with_tune("Elevenses", elevenses)
   enter(sender, "Name of the tune", odd_name)
   sender.click("Copy link")
   expect notice_shown(sender) == "The link is copied."
@@ -47,7 +42,7 @@ test "a link opens in another browser, in silence, and joins its tunes only at K
 }
 
 test "a linked tune can be edited only once it's kept, and plays on through Keep" {
-  tab = open_tab(address_of("Jig", [(240, 40, 3), (200, 70, 3)]))
+  tab = open_tab(address_of("Jig", jig))
   tab.set_frame_rate(10)
   controls = css(".tray input:not([readonly], [role=switch]), .steps button")
   expect tab.count(controls) == 0 and tab.is_disabled("Add this setting")
@@ -62,7 +57,7 @@ test "a linked tune can be edited only once it's kept, and plays on through Keep
 
 test "a paused one stays paused through Keep, and a pasted link ends it" {
   set_time_limit(120s)
-  tab = open_tab(address_of("Jig", [(240, 40, 3), (200, 70, 3)]))
+  tab = open_tab(address_of("Jig", jig))
   tab.set_frame_rate(10)
   tab.click("Play")
   wait_for_place(tab, "240 at 40%, on blow 2")
@@ -94,7 +89,7 @@ test "so does one whose escapes are broken" {
 }
 
 test "a link that's pasted over a playing tune ends it, and so does leaving the link" {
-  tab = open_with_tune(elevenses)
+  tab = open_with_tune("Elevenses", elevenses)
   tab.click("Play")
   wait_for_place(tab, "170 at 30%, on blow 1")
   tab.visit(address_of("Jig", [(240, 40, 9)]))
@@ -107,7 +102,7 @@ test "a link that's pasted over a playing tune ends it, and so does leaving the 
 }
 
 test "an empty tune can't be sent" {
-  tab = open_with_tune([(200, 40, 1)])
+  tab = open_with_tune("Etude", [(200, 40, 1)])
   expect tab.is_enabled("Copy link")
   tab.click("Remove step 1")
   expect tab.is_disabled("Copy link")

@@ -1,7 +1,7 @@
 import test_tabs { css, open_tab, wait }
-import ./helpers {
-  click_at, elevenses, enter, notice_shown, open_tune, open_with_finds, open_with_tune, save_tune,
-  steps_shown, tunes_listed,
+import ./helpers { click_at, open_with_finds }
+import ./tune_helpers {
+  elevenses, enter, notice_shown, open_tune, open_with_tune, save_tune, steps_shown, tunes_listed,
 }
 
 with test_tabs
@@ -35,13 +35,13 @@ test "a tune is written from the knob's settings, and is there at the next visit
 test "anything past a limit is refused with a sentence, and changes nothing" {
   set_time_limit(120s)
   steps = List.filled_by(32, i => (120 + i % 2 * 120, 100, 1))
-  tab = open_with_tune(steps)
+  tab = open_with_tune("Etude", steps)
   tab.click("Add this setting")
   expect notice_shown(tab) == "A tune can’t have more than 32 steps."
   for name in ["", "a".repeat(41)] {
     enter(tab, "Name of the tune", name)
     expect notice_shown(tab) == "A tune’s name takes 1 to 40 characters."
-    expect tab.value("Name of the tune") == "Elevenses"
+    expect tab.value("Name of the tune") == "Etude"
   }
 
   for blows in ["0", "65", "", "2.5", "99999999999999999999"] {
@@ -51,11 +51,11 @@ test "anything past a limit is refused with a sentence, and changes nothing" {
   }
 
   tab.reload()
-  expect tunes_listed(tab) == ["Elevenses 32 steps, 12.0 seconds"]
+  expect tunes_listed(tab) == ["Etude 32 steps, 12.0 seconds"]
 }
 
 test "a refusal goes at the next edit" {
-  tab = open_with_tune(elevenses)
+  tab = open_with_tune("Elevenses", elevenses)
   enter(tab, "Blows in step 1", "65")
   expect notice_shown(tab) != ""
   enter(tab, "Blows in step 1", "64")
@@ -63,7 +63,7 @@ test "a refusal goes at the next edit" {
 }
 
 test "a step is moved and removed by the keyboard" {
-  tab = open_with_tune(elevenses)
+  tab = open_with_tune("Elevenses", elevenses)
   tab.focus(css(".steps > li:first-child > button"))
   for key in ["space", "right", "right", "space"] { tab.press(key) }
   expect steps_shown(tab) == [1, 2, 0, 3].map(i => elevenses_shown[i])
@@ -73,7 +73,7 @@ test "a step is moved and removed by the keyboard" {
 
 test "a step is moved and removed by touch" {
   set_time_limit(120s)
-  tab = open_with_tune(elevenses)
+  tab = open_with_tune("Elevenses", elevenses)
   tab.resize(360, 740)
   tab.tap(css(".steps > li:last-child > button"))
   tab.tap(css(".steps > li:first-child > button"))
@@ -83,7 +83,7 @@ test "a step is moved and removed by touch" {
 }
 
 test "a new tune leaves the others, and one is deleted only after a yes" {
-  tab = open_with_tune(elevenses)
+  tab = open_with_tune("Elevenses", elevenses)
   tab.click("New tune")
   expect steps_shown(tab) == [] and tab.value("Name of the tune") == "Untitled"
   tab.click("Delete Elevenses")
@@ -116,14 +116,14 @@ test "two tabs edit a tune each, and clearing the map leaves both" {
 }
 
 test "a damaged tune doesn't hide the others" {
-  tab = open_with_tune(elevenses)
+  tab = open_with_tune("Elevenses", elevenses)
   tab.store_file("tunes/00", `{"name":"Cracked","rows":[{"id"`.bytes)
   tab.reload()
   expect tunes_listed(tab) == ["Elevenses 4 steps, 9.6 seconds"]
 }
 
 test "an edit that there's no room for is saved once there is" {
-  tab = open_with_tune(elevenses)
+  tab = open_with_tune("Elevenses", elevenses)
   tab.set_storage_full(true)
   tab.click("Remove step 4")
   tab.set_storage_full(false)
@@ -133,7 +133,7 @@ test "an edit that there's no room for is saved once there is" {
 }
 
 test "a refusal is still seen if the field is left by pressing a button" {
-  tab = open_with_tune(elevenses)
+  tab = open_with_tune("Elevenses", elevenses)
   tab.type("Blows in step 1", "65")
   tab.click(each("Play", "Add this setting", "Copy link", "New tune"))
   expect notice_shown(tab).starts_with("A step takes a whole number of blows, from 1 to 64.")

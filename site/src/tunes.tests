@@ -1,24 +1,24 @@
 // What ends a tune, what leaves it playing or paused, and what it discovers.
 import test_tabs { BrowserTab, css, wait }
-import ./helpers {
-  FakeSpeaker, click_at, elevenses, enter, notice_shown, open_tune, open_with_tune, place_shown,
-  point_at, reading, save_finds, save_tune, saved_finds, steps_shown, thuds, tunes_listed,
-  wait_blows, wait_for_place, wait_for_stop,
-}
 import ./atlas { Find }
+import ./helpers {
+  FakeSpeaker, click_at, point_at, reading, save_finds, saved_finds, thuds, wait_blows,
+}
 import ./setting { Setting }
 import ./shelf { Blow }
 import ./speaker { Speaker }
+import ./tune_helpers {
+  elevenses, enter, jig, notice_shown, open_tune, open_with_tune, place_shown, save_tune,
+  steps_shown, tunes_listed, wait_for_place, wait_for_stop,
+}
 
 with test_tabs, Speaker = FakeSpeaker {}
-
-const jig = [(240, 40, 3), (200, 70, 3)]
 
 fn forces_struck() -> List<Int> { thuds().map(blow => blow.force) }
 
 // Plays the jig up to its second blow, with another tune in the list and a region on the map.
 fn start_jig(is_paused: Bool = false) -> BrowserTab {
-  tab = open_with_tune(jig)
+  tab = open_with_tune("Jig", jig)
   save_tune(tab, "02", "Supper", [(120, 20, 4)])
   once = Find { setting: Setting { speed: 220, force: 20 }, pattern: List.filled(5, :once) }
   save_finds(tab, [once])
@@ -37,7 +37,7 @@ fn resume_jig(tab: BrowserTab) {
 
 test "an arrow key takes over from the next blow, and Play starts again from the wait" {
   set_time_limit(120s)
-  tab = open_with_tune(elevenses)
+  tab = open_with_tune("Elevenses", elevenses)
   written = steps_shown(tab)
   tab.click("Play")
   wait_for_place(tab, "220 at 56%, on blow 3")
@@ -87,7 +87,7 @@ test "a hand takes over in a step or in the wait, paused or not, and the driver 
 
 test "a knob that was held before Play takes over once it's moved" {
   set_time_limit(120s)
-  tab = open_with_tune(jig)
+  tab = open_with_tune("Jig", jig)
   point_at(tab, 170, 30)
   tab.pointer_down()
   tab.press_in("Play", "enter")
@@ -115,7 +115,7 @@ test "these end the tune, paused or not, and stop the driver" {
     }
     :remove => tab.click("Remove step 2")
     :delete => {
-      tab.click("Delete Elevenses")
+      tab.click("Delete Jig")
       tab.click("Delete")
     }
     :open => open_tune(tab, "Supper")
@@ -131,16 +131,16 @@ test "nothing else disturbs it" {
   set_time_limit(120s)
   is_paused = each(false, true)
   tab = start_jig(is_paused: is_paused)
-  enter(tab, "Name of the tune", "Jig")
+  enter(tab, "Name of the tune", "Reel")
   enter(tab, "Blows in step 1", "65")
   enter(tab, "Blows in step 1", "03")
-  open_tune(tab, "Jig")
-  tab.click("Delete Jig")
+  open_tune(tab, "Reel")
+  tab.click("Delete Reel")
   tab.press("escape")
   tab.click("Delete Supper")
   tab.click("Delete")
   tab.click("Willow")
-  expect tab.value("Name of the tune") == "Jig" and place_shown(tab) != ""
+  expect tab.value("Name of the tune") == "Reel" and place_shown(tab) != ""
   if is_paused { resume_jig(tab) }
   wait_for_stop(tab)
   expect forces_struck() == [40, 40, 40, 70, 70, 70]
@@ -149,11 +149,11 @@ test "nothing else disturbs it" {
 test "what's being typed outlasts the tune's blows, and another tab's save" {
   set_time_limit(120s)
   tab = start_jig()
-  tab.type("Name of the tune", "Jig")
+  tab.type("Name of the tune", "Reel")
   save_tune(tab, "02", "Supper", jig)
   wait_for_stop(tab)
   tab.press("enter")
-  expect tunes_listed(tab) == ["Jig 2 steps, 1.6 seconds", "Supper 2 steps, 1.6 seconds"]
+  expect tunes_listed(tab) == ["Reel 2 steps, 1.6 seconds", "Supper 2 steps, 1.6 seconds"]
 }
 
 test "no edit disturbs a driver that's going by hand" {
@@ -176,7 +176,7 @@ test "it plays on as it was, and is shown so, if another tab changes or deletes 
   if is_deleted {
     tab.store_file("tunes/01", none)
   } else {
-    save_tune(tab, "01", "Jig", [(130, 9, 1)])
+    save_tune(tab, "01", "Reel", [(130, 9, 1)])
   }
 
   if is_paused { resume_jig(tab) }
@@ -197,14 +197,14 @@ test "it plays on as it was, and is shown so, if another tab changes or deletes 
 
 test "an edit here keeps what another tab has done to the tune that's playing" {
   tab = start_jig()
-  save_tune(tab, "01", "Jig", jig + [(130, 9, 1)])
+  save_tune(tab, "01", "Reel", jig + [(130, 9, 1)])
   tab.click("Remove step 1")
   expect steps_shown(tab) == ["200 at 70% × 3", "130 at 9% × 1"]
-  expect tunes_listed(tab)[0] == "Jig 2 steps, 1.4 seconds" and tab.is_visible("Start the driver")
+  expect tunes_listed(tab)[0] == "Reel 2 steps, 1.4 seconds" and tab.is_visible("Start the driver")
 }
 
 fn patterns_mapped(steps: [(Int, Int, Int)]) -> Int {
-  tab = open_with_tune(steps)
+  tab = open_with_tune("Etude", steps)
   tab.click("Play")
   wait(1s)
   for (speed, _, blows) in steps { wait_blows(blows, speed) }
@@ -232,7 +232,7 @@ test "a rest takes five too, whatever the wait and the stop add to it" {
 
 test "the wait discovers nothing, even with the knob at no force" {
   set_time_limit(120s)
-  tab = open_with_tune([(240, 100, 1)])
+  tab = open_with_tune("Etude", [(240, 100, 1)])
   for _ in 0..3 { tab.press_in(css(".pad"), "shift+down") }
   wait(1s)
   tab.click("Stop the driver")
@@ -244,7 +244,7 @@ test "the wait discovers nothing, even with the knob at no force" {
 
 test "a hold goes on across a loop's seam" {
   set_time_limit(120s)
-  tab = open_with_tune([(120, 84, 8)])
+  tab = open_with_tune("Etude", [(120, 84, 8)])
   tab.click("Loop")
   tab.click("Play")
   wait_for_place(tab, "120 at 84%, on blow 1")
@@ -257,7 +257,7 @@ test "a hold goes on across a loop's seam" {
 test "and across a pause, which adds nothing to it" {
   set_time_limit(120s)
   blows = each(30, 31)
-  tab = open_with_tune([(120, 84, blows)])
+  tab = open_with_tune("Etude", [(120, 84, blows)])
   tab.click("Play")
   wait_for_place(tab, "120 at 84%, on blow 20")
   tab.click("Pause")
@@ -270,7 +270,7 @@ test "and across a pause, which adds nothing to it" {
 
 test "a paused tune doesn't refill a map that another tab clears, until it's resumed" {
   set_time_limit(120s)
-  tab = open_with_tune([(170, 30, 20)])
+  tab = open_with_tune("Etude", [(170, 30, 20)])
   tab.click("Play")
   wait_for_place(tab, "170 at 30%, on blow 7")
   tab.click("Pause")
