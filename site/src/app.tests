@@ -1,7 +1,7 @@
-import test_tabs { BrowserTab, becomes_true, css, open_blank_tab, open_tab, wait }
-import ./cups { Cup }
+import test_tabs { BrowserTab, becomes_true, css, open_tab, wait }
 import ./helpers { click_at, open_with_finds, start_at, wait_blows }
-import ./tune_helpers { address_of, enter, nap, open_tune, open_with_tune, save_tune }
+import ./screen_helpers { cups_in_view, is_in_view, open_screen }
+import ./tune_helpers { address_of, enter, keep_and_open, link_to_nap, open_with_tune }
 
 with test_tabs
 
@@ -73,12 +73,6 @@ test "it fits a phone, with the shelf and the control both in view" {
   expect not tab.overflows_horizontally(css("html"))
   pad = tab.bounding_box(css(".pad"))
   expect pad.y + pad.height < 740.0
-}
-
-fn is_in_view(tab: BrowserTab, selector: Str, width: Int, height: Int) -> Bool {
-  box = tab.bounding_box(css(selector))
-  0.0 <= box.x < box.x + box.width <= F64(width)
-    and 0.0 <= box.y < box.y + box.height <= F64(height)
 }
 
 // Which of the things that a player needs are under a toast.
@@ -153,12 +147,8 @@ test "at 1280 by 900, the cups, the map, Add this setting, Play and Pause are in
 
 test "on any phone, Pause is beside Play, works by touch, and stays under the finger" {
   set_time_limit(300s)
-  tab = open_blank_tab()
-  tab.add_touch_screen()
-  tab.visit("/")
-  tab.set_frame_rate(10)
-  save_tune(tab, "01", "Jig", [(240, 3, 8)])
-  open_tune(tab, "Jig")
+  tab = open_screen(:finger, 390, 800)
+  keep_and_open(tab, "Etude", [(240, 3, 8)])
   for (width, height) in phone_screens[..] + [(390, 800)] {
     tab.resize(width, height)
 
@@ -216,22 +206,12 @@ test "on a phone, a link brings its tune into view, or says why not" {
   expect is_in_view(tab, ".notice", 360, 740)
 }
 
-fn cups_in_view(tab: BrowserTab, width: Int, height: Int) -> Int {
-  Cup.all.count(cup => is_in_view(tab, ".scene .{cup.name} .cup", width, height))
-}
-
-fn open_link_to_nap(width: Int, height: Int) -> BrowserTab {
-  tab = open_blank_tab()
-  tab.resize(width, height)
-  tab.visit(address_of("Nap", nap))
-  tab.set_frame_rate(10)
-  tab
-}
-
 test "on a phone, Play brings the cups into view, until a linked tune is kept" {
   set_time_limit(120s)
   (width, height) = each((390, 800), (320, 660), (740, 280))
-  tab = open_link_to_nap(width, height)
+
+  // In a touch screen's layout, a scroll by whole pixels leaves a tenth of one cut off the scene.
+  tab = open_screen(:mouse, width, height, address: link_to_nap)
   expect cups_in_view(tab, width, height) == 0
   tab.tap("Play")
   expect cups_in_view(tab, width, height) == 5 and is_in_view(tab, ".scene", width, height)
@@ -250,7 +230,7 @@ test "on a phone, Play brings the cups into view, until a linked tune is kept" {
 
 test "it scrolls if even the rim of one cup is cut off, and not if only the wall is" {
   set_time_limit(120s)
-  tab = open_link_to_nap(1280, 800)
+  tab = open_screen(:mouse, 1280, 800, address: link_to_nap)
   rim = tab.bounding_boxes(css(".scene .cup")).map(box => box.y).min() else panic("no cups")
   is_cut = each(false, true)
   tab.scroll_by(css("html"), 0.0, if is_cut { rim + 2.0 } else { rim - 2.0 })

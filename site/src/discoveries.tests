@@ -1,13 +1,8 @@
 import test_tabs { BrowserTab, becomes_true, css, open_tab, wait }
-import ./helpers { click_at, open_with_finds, save_finds, saved_finds, start_at, wait_blows }
+import ./helpers { click_at, open_with_finds, save_finds, saved_finds, start_at, tally, wait_blows }
 import ./setting { Setting }
 
 with test_tabs
-
-// How many patterns the page counts, and how many rhythms are in its book.
-fn tally(tab: BrowserTab) -> Text {
-  "{tab.texts(css(".readings dd"))[2]}, {tab.texts(css(".book header b"))[0]}"
-}
 
 fn asks_for(tab: BrowserTab, blows: Str) -> Bool {
   tab.texts(css(".advice")) == ["Hold it for {blows}, to see if it lasts…"]

@@ -41,6 +41,13 @@ pub fn wait_blows(blows: Int, speed: Int) { wait(1m * blows / speed) }
 // The speed and the force that the page shows, as in "170 30%".
 pub fn reading(tab: BrowserTab) -> Text { tab.texts(css(".readings dd"))[..2].join(" ") }
 
+pub fn patterns_found(tab: BrowserTab) -> Text { tab.texts(css(".readings dd"))[2] }
+
+// How many patterns the page counts, and how many rhythms are in its book.
+pub fn tally(tab: BrowserTab) -> Text {
+  "{patterns_found(tab)}, {tab.texts(css(".book header b"))[0]}"
+}
+
 // Saves a map, as another tab would.
 pub fn save_finds(tab: BrowserTab, finds: List<Find>) {
   tab.store(:unsent, "atlas", `{"finds":` + json.encode(finds) + "}")

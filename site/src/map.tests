@@ -1,11 +1,11 @@
 import test_tabs { BrowserTab, css, open_tab, wait }
 import ./atlas { Find }
-import ./helpers { click_at, open_with_finds, point_at, reading, save_finds, saved_finds }
+import ./helpers {
+  click_at, open_with_finds, patterns_found, point_at, reading, save_finds, saved_finds,
+}
 import ./setting { Setting }
 
 with test_tabs
-
-fn patterns_found(tab: BrowserTab) -> Text { tab.texts(css(".readings dd"))[2] }
 
 fn nudge(tab: BrowserTab, steps: Int, less: Str, more: Str) {
   key = if steps < 0 { less } else { more }

@@ -2,8 +2,8 @@ import test_tabs { BrowserTab, becomes_true, css, open_tab, wait }
 import ./helpers { FakeSpeaker, reading, rung_since, thuds }
 import ./speaker { Speaker }
 import ./tune_helpers {
-  elevenses, enter, expect_whole_nap, nap, notice_shown, open_tune, open_with_tune, place_shown,
-  save_tune, wait_for_place, wait_for_stop,
+  elevenses, enter, expect_whole_nap, keep_and_open, nap, notice_shown, open_tune, open_with_tune,
+  place_shown, wait_for_place, wait_for_stop,
 }
 
 with test_tabs, Speaker = FakeSpeaker {}
@@ -133,8 +133,7 @@ test "a new name, a link and a refusal leave it paused, and Play starts it from 
 test "Pause is disabled with no tune open, before Play, and in play by hand" {
   tab = open_tab("/")
   expect tab.is_disabled("Pause")
-  save_tune(tab, "01", "Nap", nap)
-  open_tune(tab, "Nap")
+  keep_and_open(tab, "Nap", nap)
   expect tab.is_disabled("Pause")
   tab.click("Start the driver")
   expect tab.is_disabled("Pause")

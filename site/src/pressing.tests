@@ -1,75 +1,22 @@
 // A press does what it was aimed at. These go by where things are on the screen, as a finger does.
 import json
-import test_tabs { BoundingBox, BrowserTab, css, open_blank_tab, role, wait }
+import test_tabs { BrowserTab, css, role, wait }
 import ./helpers { FakeSpeaker, count_landings, reading, rung_since, thuds }
+import ./screen_helpers {
+  Pointer, Position, cups_in_view, hit, middle, middle_of, open_nap_for, open_screen, press,
+  press_at, release, scroll_to, tap_at,
+}
 import ./speaker { Speaker }
 import ./tune_helpers {
-  draft_of, enter, expect_whole_nap, nap, notice_shown, open_tune, open_with_tune, save_tune,
+  draft_of, enter, expect_whole_nap, keep_and_open, link_to_nap, nap, notice_shown, save_tune,
   steps_shown, tunes_listed, wait_for_place, wait_for_stop,
 }
 
 with test_tabs, Speaker = FakeSpeaker {}
 
-// In pixels, from the window's top left corner.
-data Spot { x: F64, y: F64 }
-
-fn open_phone(width: Int, height: Int, address: Str = "/") -> BrowserTab {
-  tab = open_blank_tab()
-  tab.add_touch_screen()
-  tab.resize(width, height)
-  tab.visit(address)
-  tab.set_frame_rate(10)
-  tab
-}
-
-fn middle(box: BoundingBox) -> Spot {
-  Spot { x: box.x + box.width / 2.0, y: box.y + box.height / 2.0 }
-}
-
-fn middle_of(tab: BrowserTab, target: Str, lower_by: F64 = 0.0) -> Spot {
-  spot = middle(tab.bounding_box(target))
-  Spot { ..spot, y: spot.y + lower_by }
-}
-
-type Pointer = finger | mouse
-
-fn press_at(tab: BrowserTab, pointer: Pointer, spot: Spot) {
-  whole = tab.bounding_box(css("body"))
-  (x, y) = (spot.x - whole.x, spot.y - whole.y)
-  match pointer {
-    :finger => tab.finger_down(css("body"), x, y)
-    :mouse => {
-      tab.point_at(css("body"), x, y)
-      tab.pointer_down()
-    }
-  }
-}
-
-fn press(tab: BrowserTab, pointer: Pointer, target: Str) {
-  press_at(tab, pointer, middle_of(tab, target))
-}
-
-fn tap_at(tab: BrowserTab, spot: Spot) {
-  press_at(tab, :finger, spot)
-  tab.finger_up()
-}
-
-fn release(tab: BrowserTab, pointer: Pointer) {
-  match pointer {
-    :finger => tab.finger_up()
-    :mouse => tab.pointer_up()
-  }
-}
-
-// Scrolls until the target's lower edge is this far down the window.
-fn scroll_to(tab: BrowserTab, target: Str, foot: F64) {
-  box = tab.bounding_box(target)
-  tab.scroll_by(css("html"), 0.0, box.y + box.height - foot)
-}
-
 // Three tunes named "Untitled", of one, two and three steps, below a bad link's sentence.
 fn open_bad_link(width: Int) -> BrowserTab {
-  tab = open_phone(width, 740)
+  tab = open_screen(:finger, width, 740)
   for steps in 1..=3 {
     save_tune(tab, "0{steps}", "Untitled", List.filled(steps, (170, 30, 8)))
   }
@@ -99,26 +46,20 @@ test "and one low on the tune itself opens it" {
   expect steps_shown(tab).size == 2 and notice_shown(tab) == ""
 }
 
-fn open_on_phone(steps: [(Int, Int, Int)], width: Int = 390) -> BrowserTab {
-  tab = open_phone(width, 800)
-  save_tune(tab, "01", "Nap", steps)
-  open_tune(tab, "Nap")
-  tab
-}
-
 test "a tap on a notice that covers the steps dismisses it, and does nothing else" {
   set_time_limit(300s)
   (steps, button, sentence) = each(
     (nap[..].list(), "Copy link", "The link is copied."),
     (List.filled(32, (170, 30, 8)), "Add this setting", "A tune can’t have more than 32 steps."),
   )
-  tab = open_on_phone(steps)
+  tab = open_screen(:finger, 390, 800)
+  keep_and_open(tab, "Etude", steps)
   (written, listed) = (steps_shown(tab), tunes_listed(tab))
   scroll_to(tab, "Remove step 2", 798.0)
   tab.tap(button)
   expect notice_shown(tab) == sentence
   expect tab.bounding_box(css(".urgent")).overlaps(tab.bounding_box("Remove step 2"))
-  tap_at(tab, Spot { x: each(40.0, 195.0, 342.0), y: each(778.0, 797.0) })
+  tap_at(tab, Position { x: each(40.0, 195.0, 342.0), y: each(778.0, 797.0) })
   expect steps_shown(tab) == written and notice_shown(tab) == ""
   expect tab.count(css(".steps :focus, input:focus")) == 0
   tab.reload()
@@ -127,7 +68,7 @@ test "a tap on a notice that covers the steps dismisses it, and does nothing els
 
 test "one tap removes a step that's in plain sight, whether or not a notice is showing" {
   set_time_limit(120s)
-  tab = open_on_phone(nap)
+  tab = open_nap_for(:finger)
   scroll_to(tab, "Remove step 2", 700.0)
   if each(false, true) { tab.tap("Copy link") }
   tap_at(tab, middle_of(tab, "Remove step 2"))
@@ -159,7 +100,8 @@ fn layout_of_tunes(tab: BrowserTab) -> List<Text> {
 
 test "whatever the tunes have to say, nothing there moves or is uncovered while it's pressed" {
   set_time_limit(300s)
-  tab = open_on_phone(nap, width: each(320, 768))
+  tab = open_screen(:finger, each(320, 768), 800)
+  keep_and_open(tab, "Nap", nap)
   stir_up(tab, News.all[each(0..6)])
 
   // The line lies either over the steps, or above the list.
@@ -186,7 +128,7 @@ fn remove_in_another_tab(tab: BrowserTab, step: Int) {
 
 test "a step that slides under a finger isn't removed" {
   set_time_limit(120s)
-  tab = open_on_phone(nap)
+  tab = open_nap_for(:finger)
   scroll_to(tab, "Remove step 2", 500.0)
   press(tab, :finger, "Remove step 2")
   remove_in_another_tab(tab, 1)
@@ -196,7 +138,7 @@ test "a step that slides under a finger isn't removed" {
 
 test "whichever step is pressed, and whichever goes meanwhile, no other is removed" {
   set_time_limit(300s)
-  tab = open_on_phone(nap)
+  tab = open_nap_for(:finger)
   written = steps_shown(tab)
   (aimed, gone) = (each(1..=3), each(1..=4))
   scroll_to(tab, "Remove step 1", 500.0)
@@ -211,7 +153,7 @@ test "whichever step is pressed, and whichever goes meanwhile, no other is remov
 
 test "nor is another tune asked about or opened, nor another field entered" {
   set_time_limit(300s)
-  tab = open_on_phone(nap)
+  tab = open_nap_for(:finger)
   for id in 2..=4 { save_tune(tab, "0{id}", "Jig {id}", nap) }
   scroll_to(tab, css(".tune-list"), 790.0)
   target = each("Blows in step 2", "Delete Jig 3", "Jig 3 4 steps, 7.2 seconds")
@@ -222,18 +164,6 @@ test "nor is another tune asked about or opened, nor another field entered" {
   release(tab, pointer)
   expect tab.count(role(:dialog)) == 0 and tab.value("Name of the tune") == "Nap"
   expect not tab.is_focused("Blows in step 2")
-}
-
-// Nap is kept and open, on a phone for a finger and on a desktop for a mouse.
-fn open_nap_for(pointer: Pointer) -> BrowserTab {
-  if pointer is :finger { return open_on_phone(nap) }
-  tab = open_with_tune("Nap", nap)
-  tab.resize(1280, 900)
-  tab
-}
-
-fn hit(tab: BrowserTab, pointer: Pointer, target: Str) {
-  if pointer is :finger { tab.tap(target) } else { tab.click(target) }
 }
 
 fn expect_silence(tab: BrowserTab) {
@@ -306,7 +236,8 @@ test "Stop the driver stops it, however it was going and whatever was being type
 
 test "it stays stopped if the tune runs out while the button is held, until the next press" {
   set_time_limit(120s)
-  tab = open_on_phone([(240, 40, 2)])
+  tab = open_screen(:finger, 390, 800)
+  keep_and_open(tab, "Etude", [(240, 40, 2)])
   tab.tap("Play")
   tab.focus("Stop the driver")
   scroll_to(tab, "Stop the driver", 800.0)
@@ -325,55 +256,49 @@ test "it stays stopped if the tune runs out while the button is held, until the 
   expect tab.is_visible("Stop the driver")
 }
 
-const link_to_nap = "/#tune=BJYYBsgaCHgAAqoeBE5hcA.tea"
-
-fn are_cups_in_view(tab: BrowserTab, height: Int) -> Bool {
-  tab.bounding_boxes(css(".scene .cup")).all(box => 0.0 <= box.y <= F64(height) - box.height)
-}
-
 test "a double tap on a linked tune's Play brings the cups into view, and plays it whole" {
   set_time_limit(300s)
   (width, height) = each((375, 667), (320, 660), (768, 1024), (844, 390))
-  tab = open_phone(width, height, address: link_to_nap)
-  spot = middle_of(tab, "Play")
-  tap_at(tab, spot)
+  tab = open_screen(:finger, width, height, address: link_to_nap)
+  position = middle_of(tab, "Play")
+  tap_at(tab, position)
   wait(each(110ms, 300ms))
-  tap_at(tab, spot)
-  expect are_cups_in_view(tab, height) and tab.is_enabled("Pause")
+  tap_at(tab, position)
+  expect cups_in_view(tab, width, height) == 5 and tab.is_enabled("Pause")
   expect_whole_nap(tab)
 }
 
 test "a tap on the map there a second later ends it, and the driver goes on by hand" {
   set_time_limit(120s)
   (width, height) = each((375, 667), (320, 660), (768, 1024), (844, 390))
-  tab = open_phone(width, height, address: link_to_nap)
-  spot = middle_of(tab, "Play")
-  tap_at(tab, spot)
+  tab = open_screen(:finger, width, height, address: link_to_nap)
+  position = middle_of(tab, "Play")
+  tap_at(tab, position)
   wait(1s)
-  tap_at(tab, spot)
+  tap_at(tab, position)
   expect tab.is_disabled("Pause") and tab.is_visible("Stop the driver")
 }
 
 // Presses the link's Play, with its lower edge this far down a phone's screen, and says where.
-fn play_link_at(tab: BrowserTab, pointer: Pointer, foot: F64) -> Spot {
+fn play_link_at(tab: BrowserTab, pointer: Pointer, foot: F64) -> Position {
   scroll_to(tab, "Play", foot)
-  spot = middle_of(tab, "Play")
-  press_at(tab, pointer, spot)
+  position = middle_of(tab, "Play")
+  press_at(tab, pointer, position)
   release(tab, pointer)
-  expect middle_of(tab, "Play") != spot
-  spot
+  expect middle_of(tab, "Play") != position
+  position
 }
 
 test "whatever has scrolled under Play, a second press there within half a second does nothing" {
   set_time_limit(300s)
-  tab = open_phone(375, 667, address: link_to_nap)
+  tab = open_screen(:finger, 375, 667, address: link_to_nap)
   pointer = each(Pointer.finger, :mouse)
 
   // These come to lie on the scene, the map, its advice and its tabs.
-  spot = play_link_at(tab, pointer, each(120.0, 330.0, 480.0, 600.0, 665.0))
+  position = play_link_at(tab, pointer, each(120.0, 330.0, 480.0, 600.0, 665.0))
   (gap, slip) = each((20ms, 0.0), (480ms, 16.0))
   wait(gap)
-  press_at(tab, pointer, Spot { x: spot.x + slip, y: spot.y - slip })
+  press_at(tab, pointer, Position { x: position.x + slip, y: position.y - slip })
   wait(100ms)
   release(tab, pointer)
   expect tab.is_enabled("Pause") and tab.is_focused("Play") and reading(tab) == "170 30%"
@@ -382,12 +307,12 @@ test "whatever has scrolled under Play, a second press there within half a secon
 
 test "one that's later or elsewhere counts" {
   set_time_limit(120s)
-  tab = open_phone(375, 667, address: link_to_nap)
+  tab = open_screen(:finger, 375, 667, address: link_to_nap)
   pointer = each(Pointer.finger, :mouse)
-  spot = play_link_at(tab, pointer, 400.0)
+  position = play_link_at(tab, pointer, 400.0)
   (gap, slip) = each((520ms, 0.0), (20ms, 26.0))
   wait(gap)
-  press_at(tab, pointer, Spot { ..spot, x: spot.x + slip })
+  press_at(tab, pointer, Position { ..position, x: position.x + slip })
   release(tab, pointer)
   expect tab.is_disabled("Pause") and tab.is_visible("Stop the driver")
 }

@@ -11,6 +11,8 @@ pub const elevenses = [(170, 30, 8), (220, 56, 12), (140, 0, 2), (180, 70, 8)]
 pub const nap = [(150, 24, 6), (200, 26, 8), (120, 0, 2), (170, 30, 4)]
 pub const jig = [(240, 40, 3), (200, 70, 3)]
 
+pub const link_to_nap = "/#tune=BJYYBsgaCHgAAqoeBE5hcA.tea"
+
 pub fn draft_of(name: Str, steps: [(Int, Int, Int)]) -> Draft {
   var written = Draft()
   written.apply(:rename(name))
@@ -33,12 +35,16 @@ pub fn save_tune(tab: BrowserTab, id: Str, name: Str, steps: [(Int, Int, Int)]) 
 
 pub fn open_tune(tab: BrowserTab, name: Str) { tab.click(css(".tune-list b", text: name)) }
 
-// Opens the page, and this tune, which is saved with the id "01".
+// The tune is saved with the id "01".
+pub fn keep_and_open(tab: BrowserTab, name: Str, steps: [(Int, Int, Int)]) {
+  save_tune(tab, "01", name, steps)
+  open_tune(tab, name)
+}
+
 pub fn open_with_tune(name: Str, steps: [(Int, Int, Int)]) -> BrowserTab {
   tab = open_tab("/")
   tab.set_frame_rate(10)
-  save_tune(tab, "01", name, steps)
-  open_tune(tab, name)
+  keep_and_open(tab, name, steps)
   tab
 }
 
