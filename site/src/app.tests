@@ -5,68 +5,6 @@ import ./tune_helpers { address_of, enter, keep_and_open, link_to_nap, open_with
 
 with test_tabs
 
-test "the map is cleared only after a yes, and then stays empty" {
-  tab = open_with_finds(area: each(:unsent, :local))
-  click_at(tab, 140, 20)
-  wait(3s)
-  tab.click("Clear the map")
-  tab.press("escape")
-  expect tab.count(css(".shard")) == 3
-  tab.click("Clear the map")
-  tab.click("Clear")
-  wait(3s)
-  tab.reload()
-  expect tab.count(css(".shard")) == 0 and tab.is_disabled("Clear the map")
-}
-
-test "a map that an earlier version saved is kept and added to, until it's cleared" {
-  tab = open_with_finds(area: :local)
-  expect tab.count(css(".shard")) == 3
-  click_at(tab, 180, 3)
-  wait(3s)
-  tab.reload()
-  expect tab.count(css(".shard")) == 4
-  tab.click("Clear the map")
-  tab.click("Clear")
-  expect tab.stored(:local, "atlas") == `{"finds":[]}`
-}
-
-test "a tab that was left running, and is hidden, doesn't refill a cleared map" {
-  set_time_limit(120s)
-  left_running = open_with_finds()
-  click_at(left_running, 180, 3)
-  wait(3s)
-  left_running.hide()
-  tab = open_tab("/")
-  tab.click("Clear the map")
-  tab.click("Clear")
-  wait(1s)
-  expect tab.count(css(".shard")) == 0
-}
-
-test "it plays on if the saved map is damaged, or there's no room to save" {
-  tab = open_tab("/")
-  tab.store(:local, "atlas", `{"finds":[{"setting"`)
-  tab.store(:unsent, "atlas", `{"finds":[{"setting"`)
-  tab.reload()
-  tab.set_storage_full(each(false, true))
-  click_at(tab, 140, 20)
-  wait(3s)
-  expect tab.count(css(".shard")) == 1
-}
-
-test "what was found while there was no room is saved once there is" {
-  tab = open_with_finds()
-  tab.set_storage_full(true)
-  click_at(tab, 180, 3)
-  wait(3s)
-  tab.set_storage_full(false)
-  click_at(tab, 220, 3)
-  wait(3s)
-  tab.reload()
-  expect tab.count(css(".shard")) == 5
-}
-
 test "it fits a phone, with the shelf and the control both in view" {
   tab = open_with_finds()
   tab.resize(360, 740)

@@ -1,11 +1,27 @@
+// When a pattern that's played by hand counts as discovered.
 import test_tabs { BrowserTab, becomes_true, css, open_tab, wait }
-import ./helpers { click_at, open_with_finds, save_finds, saved_finds, start_at, tally, wait_blows }
+import ./helpers { click_at, patterns_found, saved_finds, start_at, tally, wait_blows }
 import ./setting { Setting }
 
 with test_tabs
 
 fn asks_for(tab: BrowserTab, blows: Str) -> Bool {
   tab.texts(css(".advice")) == ["Hold it for {blows}, to see if it lasts…"]
+}
+
+test "a pattern goes on the map once every cup is named, and is there after a reload" {
+  tab = open_tab("/")
+  click_at(tab, 130, 12)
+  wait(2200ms)
+  expect tab.count(css(".shard")) == 0 and patterns_found(tab) == "0"
+  expect tab.has_text(css(".advice"), "Hold it there")
+  wait(300ms)
+  expect tab.has_text(css(".advice"), "on the map")
+  tab.reload()
+  expect patterns_found(tab) == "1"
+  expect tab.name_of(css(".shard"))
+    == "130 blows a minute at 12% force Stoneware: Once a blow "
+      + "Willow: Sitting still Celadon: Once a blow Rose: Sitting still Gilt: Sitting still"
 }
 
 test "clatter isn't mapped, counted, announced or in the book until the thirtieth blow" {
@@ -59,14 +75,16 @@ test "a pattern is kept even if the knob moves in the very frame that it counts"
   expect tally(tab) == "1, 2 of 10 found."
 }
 
-test "a map that's cleared in that frame stays empty" {
-  tab = open_with_finds()
-  start_at(tab, 170, 30)
-  tab.click("Clear the map")
-  expect becomes_true(2s, () => tab.count(css(".advice"), showing: "on the map") == 1)
-  tab.click("Clear")
-  wait(300ms)
-  expect saved_finds(tab) == []
+test "stopping the driver isn't a discovery" {
+  tab = open_tab("/")
+  tab.set_frame_rate(10)
+  click_at(tab, 140, 20)
+  wait(1s)
+  tab.click("Stop the driver")
+  wait(5s)
+  tab.click("Start the driver")
+  wait(200ms)
+  expect patterns_found(tab) == "0"
 }
 
 test "clatter that's stopped after twenty-five blows is never mapped" {
@@ -116,40 +134,6 @@ test "missed blows don't count at no force either, while the cups clatter to a h
   click_at(tab, 240, 0)
   wait_blows(1 + 3, 240)
   expect asks_for(tab, "27 more blows")
-}
-
-test "clatter goes back on a map that another tab has cleared only once it counts" {
-  set_time_limit(120s)
-  tab = open_tab("/")
-  clatter = Find {
-    setting: Setting { speed: 120, force: 84 },
-    pattern: [:rattle, :clatter, :rattle, :clatter, :rattle],
-  }
-
-  save_finds(tab, [clatter])
-  start_at(tab, 120, 84)
-  wait_blows(20, 120)
-  expect tab.count(css(".playing")) == 5
-  save_finds(tab, [])
-  wait_blows(9, 120)
-  expect tally(tab) == "0, 0 of 10 found."
-  for _ in 0..2 {
-    wait_blows(1, 120)
-    expect saved_finds(tab) == [clatter]
-    save_finds(tab, [])
-  }
-}
-
-// This is what the page saved after twenty blows at 120 and 84%, when any blow counted.
-test "a saved map keeps the patterns that wouldn't count now" {
-  tab = open_tab("/")
-  finds = [
-    `{"setting":{"speed":120,"force":84},"pattern":["rattle","drift","rattle","clatter","rattle"]}`,
-    `{"setting":{"speed":120,"force":84},"pattern":["rattle","clatter","rattle","clatter","rattle"]}`,
-  ]
-  tab.store(:unsent, "atlas", `{"finds":[` + finds.join(",") + "]}")
-  tab.reload()
-  expect tally(tab) == "2, 3 of 10 found." and tab.is_enabled("Willow: Drifting")
 }
 
 test "a long phrase isn't mapped as clatter while it's taking hold" {

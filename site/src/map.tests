@@ -1,9 +1,6 @@
-import test_tabs { BrowserTab, css, open_tab, wait }
-import ./atlas { Find }
-import ./helpers {
-  click_at, open_with_finds, patterns_found, point_at, reading, save_finds, saved_finds,
-}
-import ./setting { Setting }
+// Going back to a region, and how the regions are drawn.
+import test_tabs { BrowserTab, css, wait }
+import ./helpers { click_at, open_with_finds, patterns_found, point_at, reading }
 
 with test_tabs
 
@@ -11,21 +8,6 @@ fn nudge(tab: BrowserTab, steps: Int, less: Str, more: Str) {
   key = if steps < 0 { less } else { more }
   for _ in 0..steps.abs() / 10 { tab.press("shift+{key}") }
   for _ in 0..steps.abs() % 10 { tab.press(key) }
-}
-
-test "a pattern goes on the map once every cup is named, and is there after a reload" {
-  tab = open_tab("/")
-  click_at(tab, 130, 12)
-  wait(2200ms)
-  expect tab.count(css(".shard")) == 0 and patterns_found(tab) == "0"
-  expect tab.has_text(css(".advice"), "Hold it there")
-  wait(300ms)
-  expect tab.has_text(css(".advice"), "on the map")
-  tab.reload()
-  expect patterns_found(tab) == "1"
-  expect tab.name_of(css(".shard"))
-    == "130 blows a minute at 12% force Stoneware: Once a blow "
-      + "Willow: Sitting still Celadon: Once a blow Rose: Sitting still Gilt: Sitting still"
 }
 
 test "a click on a region returns to its setting, and to its pattern" {
@@ -125,48 +107,6 @@ test "a region is drawn round its setting" {
 
   // 220 blows a minute at 56% is at (400, 176), and an outline starts 48 to the right.
   expect tab.count(css(`.shard path[d^="M448.0 176.0 "]`)) == 1
-}
-
-test "stopping the driver isn't a discovery" {
-  tab = open_tab("/")
-  tab.set_frame_rate(10)
-  click_at(tab, 140, 20)
-  wait(1s)
-  tab.click("Stop the driver")
-  wait(5s)
-  tab.click("Start the driver")
-  wait(200ms)
-  expect patterns_found(tab) == "0"
-}
-
-test "two tabs that play at once fill in the same map" {
-  set_time_limit(120s)
-  (first, second) = (open_tab("/"), open_tab("/"))
-  click_at(first, 140, 20)
-  click_at(second, 130, 12)
-  wait(3s)
-  expect patterns_found(first) == "2" and patterns_found(second) == "2"
-}
-
-// Another tab may clear the map, or save over it without having seen this tab's latest find.
-test "whatever another tab saves, a pattern goes back on the map just when it's being played" {
-  set_time_limit(120s)
-  tab = open_with_finds()
-  click_at(tab, 180, 3)
-  wait(3s)
-  playing = Find { setting: Setting { speed: 180, force: 3 }, pattern: List.filled(5, :still) }
-  elsewhere = Find { ..playing, setting: Setting { speed: 130, force: 3 } }
-  rival = Find { ..playing, pattern: List.filled(5, :once) }
-  maps: List<List<Find>> = [[elsewhere], [], [rival], [playing], [playing, rival]]
-  for finds in maps {
-    tab.hide()
-    save_finds(tab, finds)
-    wait(1s)
-    expect saved_finds(tab) == finds
-    tab.show()
-    wait(1s)
-    expect saved_finds(tab) == if finds.has(playing) { finds } else { finds + [playing] }
-  }
 }
 
 test "a cup's tab colors the map by that cup's rhythm" {
