@@ -1,9 +1,10 @@
 import test_tabs { css, open_tab, wait }
 import ./helpers { FakeSpeaker, count_landings, rung_since, thuds }
+import ./screen_helpers { cups_in_view, is_in_view, open_screen }
 import ./speaker { Speaker }
 import ./tune_helpers {
-  address_of, elevenses, enter, jig, notice_shown, open_tune, open_with_tune, place_shown,
-  save_tune, steps_shown, tunes_listed, wait_for_place, wait_for_stop,
+  address_of, elevenses, enter, jig, link_to_nap, longest_tune, notice_shown, open_tune,
+  open_with_tune, place_shown, save_tune, steps_shown, tunes_listed, wait_for_place, wait_for_stop,
 }
 
 with test_tabs, Speaker = FakeSpeaker {}
@@ -106,4 +107,49 @@ test "an empty tune can't be sent" {
   expect tab.is_enabled("Copy link")
   tab.click("Remove step 1")
   expect tab.is_disabled("Copy link")
+}
+
+test "on a phone, a link brings its tune into view, or says why not" {
+  tab = open_tab("/")
+  tab.resize(360, 740)
+  tab.visit(address_of("W".repeat(40), longest_tune))
+  tab.reload()
+  expect is_in_view(tab, "#toolbar", 360, 740) and not tab.overflows_horizontally(css("html"))
+  tab.scroll_by(css("html"), 0.0, -3000.0)
+  tab.visit("/#tune=")
+  expect is_in_view(tab, ".notice", 360, 740)
+}
+
+test "on a phone, Play brings the cups into view, until a linked tune is kept" {
+  set_time_limit(120s)
+  (width, height) = each((390, 800), (320, 660), (740, 280))
+
+  // In a touch screen's layout, a scroll by whole pixels leaves a tenth of one cut off the scene.
+  tab = open_screen(:mouse, width, height, address: link_to_nap)
+  expect cups_in_view(tab, width, height) == 0
+  tab.tap("Play")
+  expect cups_in_view(tab, width, height) == 5 and is_in_view(tab, ".scene", width, height)
+  wait(2s)
+  expect cups_in_view(tab, width, height) == 5
+
+  tab.scroll_by(css("html"), 0.0, tab.bounding_box(css("#toolbar")).y - 100.0)
+  tab.tap("Keep")
+  wait(1s)
+  scene = tab.bounding_box(css(".scene"))
+  tab.tap("Play")
+  expect tab.has_text(css(".advice"), "Waiting") and cups_in_view(tab, width, height) == 0
+  wait(2s)
+  expect tab.bounding_box(css(".scene")) == scene
+}
+
+test "it scrolls if even the rim of one cup is cut off, and not if only the wall is" {
+  set_time_limit(120s)
+  tab = open_screen(:mouse, 1280, 800, address: link_to_nap)
+  rim = tab.bounding_boxes(css(".scene .cup")).map(box => box.y).min() else panic("no cups")
+  is_cut = each(false, true)
+  tab.scroll_by(css("html"), 0.0, if is_cut { rim + 2.0 } else { rim - 2.0 })
+  scene = tab.bounding_box(css(".scene"))
+  expect scene.y < 0.0 and (cups_in_view(tab, 1280, 800) < 5) == is_cut
+  tab.click("Play")
+  expect cups_in_view(tab, 1280, 800) == 5 and (tab.bounding_box(css(".scene")) != scene) == is_cut
 }

@@ -10,6 +10,7 @@ import ./setting { Setting }
 pub const elevenses = [(170, 30, 8), (220, 56, 12), (140, 0, 2), (180, 70, 8)]
 pub const nap = [(150, 24, 6), (200, 26, 8), (120, 0, 2), (170, 30, 4)]
 pub const jig = [(240, 40, 3), (200, 70, 3)]
+pub const longest_tune = List.filled(32, (240, 100, 64))
 
 pub const link_to_nap = "/#tune=BJYYBsgaCHgAAqoeBE5hcA.tea"
 
