@@ -1,36 +1,19 @@
-import test_tabs { BrowserTab, becomes_true, css, open_tab, wait }
+// Pausing and resuming a tune. What ends a paused one is in ending.tests.
+import test_tabs { becomes_true, css, open_tab, wait }
 import ./helpers { FakeSpeaker, reading, rung_since, thuds }
 import ./speaker { Speaker }
 import ./tune_helpers {
-  elevenses, enter, expect_whole_nap, keep_and_open, nap, notice_shown, open_tune, open_with_tune,
-  place_shown, wait_for_place, wait_for_stop,
+  elevenses, expect_whole_nap, keep_and_open, nap, open_tune, open_with_tune, pause_nap_at,
+  place_shown, play_nap, shows_pause, wait_for_place, wait_for_stop,
 }
 
 with test_tabs, Speaker = FakeSpeaker {}
-
-fn play_nap() -> BrowserTab {
-  tab = open_with_tune("Nap", nap)
-  tab.click("Play")
-  tab
-}
-
-fn pause_nap_at(place: Str) -> BrowserTab {
-  tab = play_nap()
-  wait_for_place(tab, place)
-  tab.click("Pause")
-  tab
-}
-
-fn is_paused(tab: BrowserTab) -> Bool {
-  tab.texts(css(".advice")) == ["The tune is paused. Press Resume to go on."]
-    and tab.is_enabled("Resume")
-}
 
 test "a paused tune keeps its place for a minute, and then goes on with the next blow" {
   set_time_limit(120s)
   tab = pause_nap_at("200 at 26%, on blow 3")
   wait(1m)
-  expect thuds().size == 9 and place_shown(tab) == "200 at 26%, on blow 3" and is_paused(tab)
+  expect thuds().size == 9 and place_shown(tab) == "200 at 26%, on blow 3" and shows_pause(tab)
   expect reading(tab) == "200 26%"
   expect tab.attribute(css(".knob"), "transform") == "translate(320 296)"
   tab.click("Resume")
@@ -50,7 +33,7 @@ test "Space pauses and resumes in every blow, and none is skipped or struck twic
       tab.press("space")
       struck = thuds().size
       wait(2s)
-      expect is_paused(tab) and tab.is_focused("Resume")
+      expect shows_pause(tab) and tab.is_focused("Resume")
       expect place_shown(tab) == place and thuds().size == struck
       tab.press("space")
       expect tab.is_focused("Pause")
@@ -69,7 +52,7 @@ test "a tune that's paused in its wait stays so through a hidden tab, and then w
   wait(1s)
   tab.show()
   wait(2s)
-  expect thuds().is_empty() and place_shown(tab) == "" and is_paused(tab)
+  expect thuds().is_empty() and place_shown(tab) == "" and shows_pause(tab)
   expect tab.count(css(".waiting")) == 0
   tab.click("Resume")
   expect tab.is_visible("Waiting for the cups to settle…") and tab.count(css(".waiting")) == 1
@@ -85,7 +68,7 @@ test "one that's paused in its last blow stops or loops as Loop is set at Resume
   tab.click("Pause")
   wait(5s)
   if is_looping != was_looping { tab.click("Loop") }
-  expect is_paused(tab) and thuds().size == 18
+  expect shows_pause(tab) and thuds().size == 18
   tab.click("Resume")
   if is_looping {
     expect becomes_true(1s, () => place_shown(tab) == "150 at 24%, on blow 1")
@@ -95,39 +78,6 @@ test "one that's paused in its last blow stops or loops as Loop is set at Resume
     expect tab.is_visible("Start the driver")
     expect_whole_nap(tab)
   }
-}
-
-test "an arrow key takes over from a paused tune" {
-  set_time_limit(120s)
-  tab = pause_nap_at("200 at 26%, on blow 3")
-  wait(1s)
-  tab.press_in(css(".pad"), "up")
-  expect reading(tab) == "200 27%" and place_shown(tab) == "" and tab.is_disabled("Pause")
-  wait(1s)
-  expect thuds()[9..].map(blow => blow.force) == [27, 27, 27]
-}
-
-test "stopping the driver or removing a step ends it, and the cups come down" {
-  set_time_limit(120s)
-  tab = pause_nap_at("200 at 26%, on blow 3")
-  tab.click(each("Stop the driver", "Remove step 4"))
-  expect tab.is_disabled("Pause") and tab.is_visible("Start the driver") and place_shown(tab) == ""
-  wait(3s)
-  expect thuds().size == 9 and tab.texts(css(".verdict b")) == List.filled(5, "Sitting still")
-}
-
-test "a new name, a link and a refusal leave it paused, and Play starts it from the wait" {
-  set_time_limit(120s)
-  tab = pause_nap_at("200 at 26%, on blow 3")
-  enter(tab, "Name of the tune", "Doze")
-  tab.click("Copy link")
-  enter(tab, "Blows in step 1", "65")
-  expect notice_shown(tab) == "A step takes a whole number of blows, from 1 to 64."
-  wait(1s)
-  expect is_paused(tab) and place_shown(tab) == "200 at 26%, on blow 3" and thuds().size == 9
-  tab.click("Play")
-  expect tab.is_visible("Waiting for the cups to settle…") and tab.is_enabled("Pause")
-  expect_whole_nap(tab, earlier: 9)
 }
 
 test "Pause is disabled with no tune open, before Play, and in play by hand" {

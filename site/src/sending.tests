@@ -1,10 +1,11 @@
+// Copying a link, and opening, playing and keeping the tune in one.
 import test_tabs { css, open_tab, wait }
 import ./helpers { FakeSpeaker, count_landings, rung_since, thuds }
 import ./screen_helpers { cups_in_view, is_in_view, open_screen }
 import ./speaker { Speaker }
 import ./tune_helpers {
-  address_of, elevenses, enter, jig, link_to_nap, longest_tune, notice_shown, open_tune,
-  open_with_tune, place_shown, save_tune, steps_shown, tunes_listed, wait_for_place, wait_for_stop,
+  address_of, elevenses, enter, jig, link_to_nap, longest_tune, notice_shown, open_with_tune,
+  save_tune, steps_shown, tunes_listed, wait_for_place, wait_for_stop,
 }
 
 with test_tabs, Speaker = FakeSpeaker {}
@@ -56,20 +57,6 @@ test "a linked tune can be edited only once it's kept, and plays on through Keep
   expect tab.is_visible("Start the driver") and tunes_listed(tab) == ["Jig 1 step, 0.9 seconds"]
 }
 
-test "a paused one stays paused through Keep, and a pasted link ends it" {
-  set_time_limit(120s)
-  tab = open_tab(address_of("Jig", jig))
-  tab.set_frame_rate(10)
-  tab.click("Play")
-  wait_for_place(tab, "240 at 40%, on blow 2")
-  tab.click("Pause")
-  tab.click("Keep")
-  wait(1s)
-  expect place_shown(tab) == "240 at 40%, on blow 2" and tab.is_enabled("Resume")
-  tab.visit(address_of("Elevenses", elevenses))
-  expect tab.is_visible("Start the driver") and tab.is_disabled("Pause") and thuds().size == 2
-}
-
 test "a link with any number of characters cut from its tune says so, and opens nothing" {
   set_time_limit(120s)
   whole = address_of(odd_name, elevenses)
@@ -87,19 +74,6 @@ test "a link with any number of characters cut from its tune says so, and opens 
 test "so does one whose escapes are broken" {
   tab = open_tab(each("/#tune=%E0%A4%A.tea", "/#%", "/#tune=%FF.tea"))
   expect notice_shown(tab) == refusal
-}
-
-test "a link that's pasted over a playing tune ends it, and so does leaving the link" {
-  tab = open_with_tune("Elevenses", elevenses)
-  tab.click("Play")
-  wait_for_place(tab, "170 at 30%, on blow 1")
-  tab.visit(address_of("Jig", [(240, 40, 9)]))
-  expect tab.is_visible("Start the driver") and steps_shown(tab) == ["240 at 40% × 9"]
-  tab.click("Play")
-  wait_for_place(tab, "240 at 40%, on blow 1")
-  if each(false, true) { tab.back() } else { open_tune(tab, "Elevenses") }
-  expect tab.is_visible("Start the driver") and place_shown(tab) == ""
-  expect tab.address() == "/" and not tab.is_visible("Keep") and tunes_listed(tab).size == 1
 }
 
 test "an empty tune can't be sent" {

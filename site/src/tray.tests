@@ -1,7 +1,8 @@
 import test_tabs { css, open_tab, wait }
 import ./helpers { click_at, open_with_finds }
 import ./tune_helpers {
-  elevenses, enter, notice_shown, open_tune, open_with_tune, save_tune, steps_shown, tunes_listed,
+  elevenses, enter, jig, notice_shown, open_tune, open_with_tune, save_tune, steps_shown,
+  tunes_listed, wait_for_place, wait_for_stop,
 }
 
 with test_tabs
@@ -60,6 +61,19 @@ test "a refusal goes at the next edit" {
   expect notice_shown(tab) != ""
   enter(tab, "Blows in step 1", "64")
   expect notice_shown(tab) == "" and tab.texts(css(".length")) == ["29.4 seconds"]
+}
+
+test "what's being typed outlasts the tune's blows, and another tab's save" {
+  set_time_limit(120s)
+  tab = open_with_tune("Jig", jig)
+  save_tune(tab, "02", "Supper", [(120, 20, 4)])
+  tab.click("Play")
+  wait_for_place(tab, "240 at 40%, on blow 2")
+  tab.type("Name of the tune", "Reel")
+  save_tune(tab, "02", "Supper", jig)
+  wait_for_stop(tab)
+  tab.press("enter")
+  expect tunes_listed(tab) == ["Reel 2 steps, 1.6 seconds", "Supper 2 steps, 1.6 seconds"]
 }
 
 test "a step is moved and removed by the keyboard" {

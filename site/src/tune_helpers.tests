@@ -69,12 +69,30 @@ pub fn place_shown(tab: BrowserTab) -> Text {
   tab.texts(css(".tile[aria-current] b, .tile[aria-current] strong")).join(", ")
 }
 
+pub fn shows_pause(tab: BrowserTab) -> Bool {
+  tab.texts(css(".advice")) == ["The tune is paused. Press Resume to go on."]
+    and tab.is_enabled("Resume")
+}
+
 pub fn wait_for_place(tab: BrowserTab, place: Str) {
   expect becomes_true(30s, () => place_shown(tab) == place)
 }
 
 pub fn wait_for_stop(tab: BrowserTab) {
   expect becomes_true(30s, () => tab.is_visible("Start the driver"))
+}
+
+pub fn play_nap() -> BrowserTab {
+  tab = open_with_tune("Nap", nap)
+  tab.click("Play")
+  tab
+}
+
+pub fn pause_nap_at(place: Str) -> BrowserTab {
+  tab = play_nap()
+  wait_for_place(tab, place)
+  tab.click("Pause")
+  tab
 }
 
 // Waits for the driver to stop, and checks all that it has played since the `earlier` thuds.

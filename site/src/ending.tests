@@ -1,15 +1,14 @@
-// What ends a tune, what leaves it playing or paused, and what it discovers.
-import test_tabs { BrowserTab, css, wait }
+// What ends a tune, and what leaves it playing or paused.
+import test_tabs { BrowserTab, css, open_tab, wait }
 import ./atlas { Find }
-import ./helpers {
-  FakeSpeaker, click_at, point_at, reading, save_finds, saved_finds, thuds, wait_blows,
-}
+import ./helpers { FakeSpeaker, click_at, point_at, reading, save_finds, thuds, wait_blows }
 import ./setting { Setting }
 import ./shelf { Blow }
 import ./speaker { Speaker }
 import ./tune_helpers {
-  elevenses, enter, jig, notice_shown, open_tune, open_with_tune, place_shown, save_tune,
-  steps_shown, tunes_listed, wait_for_place, wait_for_stop,
+  address_of, elevenses, enter, expect_whole_nap, jig, notice_shown, open_tune, open_with_tune,
+  pause_nap_at, place_shown, save_tune, shows_pause, steps_shown, tunes_listed, wait_for_place,
+  wait_for_stop,
 }
 
 with test_tabs, Speaker = FakeSpeaker {}
@@ -56,6 +55,16 @@ fn every_gap_is(milliseconds: Int, blows: [Blow]) -> Bool {
   List
     .filled_by(blows.size - 1, i => (blows[i + 1].time - blows[i].time) / 1_000_000)
     .all(gap => gap == milliseconds)
+}
+
+test "an arrow key takes over from a paused tune" {
+  set_time_limit(120s)
+  tab = pause_nap_at("200 at 26%, on blow 3")
+  wait(1s)
+  tab.press_in(css(".pad"), "up")
+  expect reading(tab) == "200 27%" and place_shown(tab) == "" and tab.is_disabled("Pause")
+  wait(1s)
+  expect thuds()[9..].map(blow => blow.force) == [27, 27, 27]
 }
 
 type Hand = map | knob | key | book
@@ -127,6 +136,42 @@ test "these end the tune, paused or not, and stop the driver" {
   expect forces_struck() == [40, 40]
 }
 
+test "stopping the driver or removing a step ends it, and the cups come down" {
+  set_time_limit(120s)
+  tab = pause_nap_at("200 at 26%, on blow 3")
+  tab.click(each("Stop the driver", "Remove step 4"))
+  expect tab.is_disabled("Pause") and tab.is_visible("Start the driver") and place_shown(tab) == ""
+  wait(3s)
+  expect thuds().size == 9 and tab.texts(css(".verdict b")) == List.filled(5, "Sitting still")
+}
+
+test "a link that's pasted over a playing tune ends it, and so does leaving the link" {
+  tab = open_with_tune("Elevenses", elevenses)
+  tab.click("Play")
+  wait_for_place(tab, "170 at 30%, on blow 1")
+  tab.visit(address_of("Jig", [(240, 40, 9)]))
+  expect tab.is_visible("Start the driver") and steps_shown(tab) == ["240 at 40% × 9"]
+  tab.click("Play")
+  wait_for_place(tab, "240 at 40%, on blow 1")
+  if each(false, true) { tab.back() } else { open_tune(tab, "Elevenses") }
+  expect tab.is_visible("Start the driver") and place_shown(tab) == ""
+  expect tab.address() == "/" and not tab.is_visible("Keep") and tunes_listed(tab).size == 1
+}
+
+test "a paused one stays paused through Keep, and a pasted link ends it" {
+  set_time_limit(120s)
+  tab = open_tab(address_of("Jig", jig))
+  tab.set_frame_rate(10)
+  tab.click("Play")
+  wait_for_place(tab, "240 at 40%, on blow 2")
+  tab.click("Pause")
+  tab.click("Keep")
+  wait(1s)
+  expect place_shown(tab) == "240 at 40%, on blow 2" and tab.is_enabled("Resume")
+  tab.visit(address_of("Elevenses", elevenses))
+  expect tab.is_visible("Start the driver") and tab.is_disabled("Pause") and thuds().size == 2
+}
+
 test "nothing else disturbs it" {
   set_time_limit(120s)
   is_paused = each(false, true)
@@ -146,14 +191,18 @@ test "nothing else disturbs it" {
   expect forces_struck() == [40, 40, 40, 70, 70, 70]
 }
 
-test "what's being typed outlasts the tune's blows, and another tab's save" {
+test "a new name, a link and a refusal leave it paused, and Play starts it from the wait" {
   set_time_limit(120s)
-  tab = start_jig()
-  tab.type("Name of the tune", "Reel")
-  save_tune(tab, "02", "Supper", jig)
-  wait_for_stop(tab)
-  tab.press("enter")
-  expect tunes_listed(tab) == ["Reel 2 steps, 1.6 seconds", "Supper 2 steps, 1.6 seconds"]
+  tab = pause_nap_at("200 at 26%, on blow 3")
+  enter(tab, "Name of the tune", "Doze")
+  tab.click("Copy link")
+  enter(tab, "Blows in step 1", "65")
+  expect notice_shown(tab) == "A step takes a whole number of blows, from 1 to 64."
+  wait(1s)
+  expect shows_pause(tab) and place_shown(tab) == "200 at 26%, on blow 3" and thuds().size == 9
+  tab.click("Play")
+  expect tab.is_visible("Waiting for the cups to settle…") and tab.is_enabled("Pause")
+  expect_whole_nap(tab, earlier: 9)
 }
 
 test "no edit disturbs a driver that's going by hand" {
@@ -201,84 +250,4 @@ test "an edit here keeps what another tab has done to the tune that's playing" {
   tab.click("Remove step 1")
   expect steps_shown(tab) == ["200 at 70% × 3", "130 at 9% × 1"]
   expect tunes_listed(tab)[0] == "Reel 2 steps, 1.4 seconds" and tab.is_visible("Start the driver")
-}
-
-fn patterns_mapped(steps: [(Int, Int, Int)]) -> Int {
-  tab = open_with_tune("Etude", steps)
-  tab.click("Play")
-  wait(1s)
-  for (speed, _, blows) in steps { wait_blows(blows, speed) }
-  wait(3s)
-  expect tab.is_visible("Start the driver")
-  saved_finds(tab)?.size else 0
-}
-
-test "four blows map nothing" { expect patterns_mapped([(170, 30, 4)]) == 0 }
-
-test "five do, even in two steps" { expect patterns_mapped([(170, 30, 2), (170, 30, 3)]) == 1 }
-
-test "clatter takes thirty-one" {
-  set_time_limit(120s)
-  blows = each(30, 31)
-  expect patterns_mapped([(120, 84, blows)]) == blows - 30
-}
-
-// The knob starts at 170, so that's the speed at which the driver would wait.
-test "a rest takes five too, whatever the wait and the stop add to it" {
-  set_time_limit(120s)
-  blows = each(4, 5)
-  expect patterns_mapped([(170, 0, blows)]) == blows - 4
-}
-
-test "the wait discovers nothing, even with the knob at no force" {
-  set_time_limit(120s)
-  tab = open_with_tune("Etude", [(240, 100, 1)])
-  for _ in 0..3 { tab.press_in(css(".pad"), "shift+down") }
-  wait(1s)
-  tab.click("Stop the driver")
-  wait(3s)
-  tab.click("Play")
-  wait_for_stop(tab)
-  expect thuds().size == 1 and saved_finds(tab) is none
-}
-
-test "a hold goes on across a loop's seam" {
-  set_time_limit(120s)
-  tab = open_with_tune("Etude", [(120, 84, 8)])
-  tab.click("Loop")
-  tab.click("Play")
-  wait_for_place(tab, "120 at 84%, on blow 1")
-  wait(14_800ms)
-  expect thuds().size == 30 and saved_finds(tab) is none
-  wait(500ms)
-  expect thuds().size == 31 and saved_finds(tab)?.size == 1
-}
-
-test "and across a pause, which adds nothing to it" {
-  set_time_limit(120s)
-  blows = each(30, 31)
-  tab = open_with_tune("Etude", [(120, 84, blows)])
-  tab.click("Play")
-  wait_for_place(tab, "120 at 84%, on blow 20")
-  tab.click("Pause")
-  wait(10s)
-  expect saved_finds(tab) is none
-  tab.click("Resume")
-  wait_for_stop(tab)
-  expect (saved_finds(tab)?.size else 0) == blows - 30
-}
-
-test "a paused tune doesn't refill a map that another tab clears, until it's resumed" {
-  set_time_limit(120s)
-  tab = open_with_tune("Etude", [(170, 30, 20)])
-  tab.click("Play")
-  wait_for_place(tab, "170 at 30%, on blow 7")
-  tab.click("Pause")
-  expect saved_finds(tab)?.size == 1
-  save_finds(tab, [])
-  wait(2s)
-  expect saved_finds(tab)?.size == 0
-  tab.click("Resume")
-  wait(1s)
-  expect saved_finds(tab)?.size == 1
 }
