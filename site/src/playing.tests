@@ -1,7 +1,11 @@
+// Playing a tune: the wait, each step's blows, the landings and the loop.
 import test_tabs { BrowserTab, css, wait }
 import ./helpers {
   FakeSpeaker, count_landings, reading, rung_since, saved_finds, thuds, wait_blows,
 }
+import ./setting { Setting }
+import ./shelf { Landing }
+import ./speaker { Speaker }
 import ./tune_helpers { elevenses, open_with_tune, place_shown, wait_for_place, wait_for_stop }
 
 with test_tabs, Speaker = FakeSpeaker {}

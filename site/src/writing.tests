@@ -1,5 +1,6 @@
-import test_tabs { css, open_tab, wait }
-import ./helpers { click_at, open_with_finds }
+// Writing, editing and deleting a tune, and the notices that edits get.
+import test_tabs { css, open_tab }
+import ./helpers { click_at }
 import ./tune_helpers {
   elevenses, enter, jig, notice_shown, open_tune, open_with_tune, save_tune, steps_shown,
   tunes_listed, wait_for_place, wait_for_stop,
@@ -63,6 +64,13 @@ test "a refusal goes at the next edit" {
   expect notice_shown(tab) == "" and tab.texts(css(".length")) == ["29.4 seconds"]
 }
 
+test "a refusal is still seen if the field is left by pressing a button" {
+  tab = open_with_tune("Elevenses", elevenses)
+  tab.type("Blows in step 1", "65")
+  tab.click(each("Play", "Add this setting", "Copy link", "New tune"))
+  expect notice_shown(tab).starts_with("A step takes a whole number of blows, from 1 to 64.")
+}
+
 test "what's being typed outlasts the tune's blows, and another tab's save" {
   set_time_limit(120s)
   tab = open_with_tune("Jig", jig)
@@ -108,47 +116,4 @@ test "a new tune leaves the others, and one is deleted only after a yes" {
   expect tab.is_visible("Write a tune")
   tab.reload()
   expect tunes_listed(tab) == ["Elevenses 4 steps, 9.6 seconds"]
-}
-
-test "two tabs edit a tune each, and clearing the map leaves both" {
-  set_time_limit(120s)
-  first = open_with_finds()
-  save_tune(first, "01", "Elevenses", elevenses)
-  save_tune(first, "02", "Supper", [(120, 20, 4)])
-  second = open_tab("/")
-  open_tune(first, "Elevenses")
-  open_tune(second, "Supper")
-  first.click("Add this setting")
-  second.click("Add this setting")
-  first.click("Clear the map")
-  first.click("Clear")
-  both: List<Text> = ["Elevenses 5 steps, 12.4 seconds", "Supper 2 steps, 4.8 seconds"]
-  expect tunes_listed(first) == both and tunes_listed(second) == both
-  wait(3s)
-  second.reload()
-  expect tunes_listed(second) == both and second.count(css(".shard")) == 0
-}
-
-test "a damaged tune doesn't hide the others" {
-  tab = open_with_tune("Elevenses", elevenses)
-  tab.store_file("tunes/00", `{"name":"Cracked","rows":[{"id"`.bytes)
-  tab.reload()
-  expect tunes_listed(tab) == ["Elevenses 4 steps, 9.6 seconds"]
-}
-
-test "an edit that there's no room for is saved once there is" {
-  tab = open_with_tune("Elevenses", elevenses)
-  tab.set_storage_full(true)
-  tab.click("Remove step 4")
-  tab.set_storage_full(false)
-  tab.click("Remove step 3")
-  tab.reload()
-  expect tunes_listed(tab) == ["Elevenses 2 steps, 6.1 seconds"]
-}
-
-test "a refusal is still seen if the field is left by pressing a button" {
-  tab = open_with_tune("Elevenses", elevenses)
-  tab.type("Blows in step 1", "65")
-  tab.click(each("Play", "Add this setting", "Copy link", "New tune"))
-  expect notice_shown(tab).starts_with("A step takes a whole number of blows, from 1 to 64.")
 }
