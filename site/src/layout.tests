@@ -21,14 +21,6 @@ fn covered(tab: BrowserTab) -> List<Text> {
   needed.filter(selector => notices.any(box => box.overlaps(tab.bounding_box(css(selector)))))
 }
 
-test "a phone that's held sideways shows the cups, the whole map and the driver's button" {
-  tab = open_tab("/")
-  tab.resize(844, 390)
-  for selector in [".scene", ".pad", ".driver-switch"] {
-    expect is_in_view(tab, selector, 844, 390)
-  }
-}
-
 test "on an upright phone, the first announcement covers nothing that a player needs" {
   tab = open_tab("/")
   tab.resize(390, 800)
@@ -44,11 +36,22 @@ const phone_screens = [
   (1004, 412), (960, 600),
 ]
 
+fn expect_instrument_in_view(tab: BrowserTab, width: Int, height: Int) {
+  for selector in [".scene", ".pad", ".driver-switch"] {
+    expect is_in_view(tab, selector, width, height)
+  }
+}
+
 test "on any phone, either way up, the instrument is in view and clear of announcements" {
   set_time_limit(120s)
   tab = open_tab("/")
+  for (width, height) in phone_screens {
+    tab.resize(width, height)
+    expect_instrument_in_view(tab, width, height)
+  }
 
-  // This leaves two announcements up at once, and the later one is long.
+  // This leaves two announcements up at once, as a desktop shows, and the later one is long.
+  tab.resize(1280, 900)
   start_at(tab, 240, 3)
   wait_blows(4, 240)
   click_at(tab, 225, 27)
@@ -56,10 +59,8 @@ test "on any phone, either way up, the instrument is in view and clear of announ
   expect tab.is_visible("New in the book: Sitting still")
   for (width, height) in phone_screens {
     tab.resize(width, height)
-    for selector in [".scene", ".pad", ".driver-switch", ".toasts"] {
-      expect is_in_view(tab, selector, width, height)
-    }
-
+    expect_instrument_in_view(tab, width, height)
+    expect is_in_view(tab, ".toasts", width, height)
     expect tab.is_visible("New in the book: Once a blow, Hop and rattle, Limp")
     expect tab.bounding_boxes(css(".scene, .pad")).all(box => box.width > 240.0)
     expect covered(tab) == [] and not tab.overflows_horizontally(css("html"))

@@ -126,16 +126,6 @@ fn remove_in_another_tab(tab: BrowserTab, step: Int) {
   tab.store_file("tunes/01", json.encode(changed).bytes)
 }
 
-test "a step that slides under a finger isn't removed" {
-  set_time_limit(120s)
-  tab = open_nap_for(:finger)
-  scroll_to(tab, "Remove step 2", 500.0)
-  press(tab, :finger, "Remove step 2")
-  remove_in_another_tab(tab, 1)
-  release(tab, :finger)
-  expect steps_shown(tab) == ["200 at 26% × 8", "Rest at 120 × 2", "170 at 30% × 4"]
-}
-
 test "whichever step is pressed, and whichever goes meanwhile, no other is removed" {
   set_time_limit(300s)
   tab = open_nap_for(:finger)
