@@ -98,7 +98,7 @@ test("uneven frames don't disturb the rhythm", async () => {
 });
 
 // At this setting, the cups are all down again by the middle of each half-second blow.
-test("a slow frame doesn't disturb the rhythm either, unless it makes a sound late", async () => {
+test("a slow frame doesn't disturb the rhythm, unless it makes a sound late", async () => {
   const take = await play(async () => {
     await studio.drive(120, 20);
     await studio.run(0.85);
@@ -212,10 +212,10 @@ async function assertSteadyDiscovery(finds, regionsAfter, tries = 3) {
 test("the chimes keep their places after a discovery on a map of 1,000 regions", () =>
   assertSteadyDiscovery(scatterRegions(1000), 1001));
 
-test("they do even if all 1,000 are the new region's neighbors", () =>
+test("the chimes keep their places after a discovery that has 1,000 neighbors", () =>
   assertSteadyDiscovery(scatterRegions(1000, 16), 1001));
 
-test("they do if the discovery is a second pattern at a region's setting", () => {
+test("the chimes keep their places after a second pattern is found at a region's setting", () => {
   const rival = { setting: { speed: 170, force: 30 }, pattern: Array(5).fill("limp") };
   return assertSteadyDiscovery([rival, ...scatterRegions(999)], 1000);
 });

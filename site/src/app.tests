@@ -5,12 +5,12 @@ import ./tune_helpers { open_with_tune }
 
 with test_tabs
 
-test "random use doesn't break it" {
+test "random use doesn't break the page" {
   set_time_limit(120s)
   open_with_finds().run_random_steps(40)
 }
 
-test "nor does it with a tune playing" {
+test "random use doesn't break the page while a tune is playing" {
   set_time_limit(120s)
   tab = open_with_tune("Etude", [(240, 40, 3), (140, 0, 1), (200, 70, 3)])
   tab.click("Loop")

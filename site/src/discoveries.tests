@@ -97,7 +97,7 @@ test "clatter that's stopped after twenty-five blows is never mapped" {
   expect tally(tab) == "0, 0 of 10 found." and saved_finds(tab) is none
 }
 
-test "the count starts again after a missed blow or another setting, but not after a short stop" {
+test "the thirty blows start again after a missed blow or another setting, but not a short stop" {
   set_time_limit(120s)
   tab = open_tab("/")
   start_at(tab, 120, 84)
@@ -124,7 +124,7 @@ test "the count starts again after a missed blow or another setting, but not aft
 }
 
 // The shelf can't tell a stopped driver from one that has no force.
-test "missed blows don't count at no force either, while the cups clatter to a halt" {
+test "missed blows don't count toward a hold at no force, while the cups clatter to a halt" {
   set_time_limit(120s)
   tab = open_tab("/")
   start_at(tab, 240, 100)

@@ -45,7 +45,7 @@ test "an edit to a step that has gone doesn't reach the one that took its place"
   expect forces(draft) == [0, 30]
 }
 
-test "anything past a limit is refused, and changes nothing" {
+test "an edit past a limit is refused, and leaves the draft as it was" {
   var draft = draft_with(32)
   expect draft.apply(:add(gentle)) fails :too_many_steps
   expect draft.apply(:set_blows(0, each(-1, 0, 65))) fails :bad_blows

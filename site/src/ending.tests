@@ -34,7 +34,7 @@ fn resume_jig(tab: BrowserTab) {
   tab.click("Resume")
 }
 
-test "an arrow key takes over from the next blow, and Play starts again from the wait" {
+test "an arrow key takes over from a tune at the next blow, and Play starts again from the wait" {
   set_time_limit(120s)
   tab = open_with_tune("Elevenses", elevenses)
   written = steps_shown(tab)
@@ -107,7 +107,7 @@ test "a knob that was held before Play takes over once it's moved" {
 
 type Ending = stop | clear | add | blows | move | remove | delete | open | start_new
 
-test "these end the tune, paused or not, and stop the driver" {
+test "stopping, clearing, changing a step or leaving a tune ends it and stops the driver" {
   set_time_limit(300s)
   tab = start_jig(is_paused: each(false, true))
   match Ending.all[each(0..9)] {
@@ -136,7 +136,7 @@ test "these end the tune, paused or not, and stop the driver" {
   expect forces_struck() == [40, 40]
 }
 
-test "stopping the driver or removing a step ends it, and the cups come down" {
+test "stopping the driver or removing a step ends a paused tune, and the cups come down" {
   set_time_limit(120s)
   tab = pause_nap_at("200 at 26%, on blow 3")
   tab.click(each("Stop the driver", "Remove step 4"))
@@ -158,7 +158,7 @@ test "a link that's pasted over a playing tune ends it, and so does leaving the 
   expect tab.address() == "/" and not tab.is_visible("Keep") and tunes_listed(tab).size == 1
 }
 
-test "a paused one stays paused through Keep, and a pasted link ends it" {
+test "a linked tune stays paused through Keep, and a pasted link ends it" {
   set_time_limit(120s)
   tab = open_tab(address_of("Jig", jig))
   tab.set_frame_rate(10)
@@ -172,7 +172,7 @@ test "a paused one stays paused through Keep, and a pasted link ends it" {
   expect tab.is_visible("Start the driver") and tab.is_disabled("Pause") and thuds().size == 2
 }
 
-test "nothing else disturbs it" {
+test "edits that change no step, and deleting another tune, leave a tune playing or paused" {
   set_time_limit(120s)
   is_paused = each(false, true)
   tab = start_jig(is_paused: is_paused)
@@ -191,7 +191,7 @@ test "nothing else disturbs it" {
   expect forces_struck() == [40, 40, 40, 70, 70, 70]
 }
 
-test "a new name, a link and a refusal leave it paused, and Play starts it from the wait" {
+test "a new name, Copy link and a refusal leave a tune paused, and Play starts it from the wait" {
   set_time_limit(120s)
   tab = pause_nap_at("200 at 26%, on blow 3")
   enter(tab, "Name of the tune", "Doze")
@@ -217,7 +217,7 @@ test "no edit disturbs a driver that's going by hand" {
   expect tab.is_visible("Stop the driver") and steps_shown(tab) == ["240 at 41% × 8"]
 }
 
-test "it plays on as it was, and is shown so, if another tab changes or deletes it" {
+test "a tune plays on as it was, and is shown so, if another tab changes or deletes it" {
   set_time_limit(120s)
   is_paused = each(false, true)
   tab = start_jig(is_paused: is_paused)

@@ -6,7 +6,7 @@ import ./tune_helpers { address_of, enter, keep_and_open, longest_tune, open_wit
 
 with test_tabs
 
-test "it fits a phone, with the shelf and the control both in view" {
+test "the page fits a phone, with the shelf and the control both in view" {
   tab = open_with_finds()
   tab.resize(360, 740)
   expect not tab.overflows_horizontally(css("html"))

@@ -41,7 +41,7 @@ test "a link that's past a limit gives nothing" {
   expect read(link_with(too_long, "a")) is none
 }
 
-test "so does one that's malformed" {
+test "a link that's malformed gives nothing" {
   good = link_with([1, 120, 0, 1], "a")
   expect read(link_with([1, 120, 0, 1], [0xff])) is none
   for bad in ["tune=.tea", "tune=!!!!.tea", good + "x", "x" + good, good.replace("AX", "A X")] {

@@ -61,7 +61,7 @@ test "on any screen, a press on a region becomes a drag after ten pixels" {
   }
 }
 
-test "the keyboard can return to a region too" {
+test "the keyboard can return to a region" {
   tab = open_with_finds()
   for key in ["shift+left", "shift+left", "shift+left", "enter"] { tab.press_in(css(".pad"), key) }
   expect reading(tab) == "140 20%"

@@ -70,7 +70,7 @@ test "a second finger is ignored, and an interrupted touch lets go" {
   expect reading(tab) == "220 15%"
 }
 
-test "a right click does nothing" {
+test "a right click on the map does nothing" {
   tab = open_tab("/")
   tab.right_click(css(".pad"))
   expect reading(tab) == "170 30%" and tab.is_visible("Start the driver")

@@ -59,7 +59,7 @@ test "a tune that's paused in its wait stays so through a hidden tab, and then w
   expect_whole_nap(tab)
 }
 
-test "one that's paused in its last blow stops or loops as Loop is set at Resume" {
+test "a tune that's paused in its last blow stops or loops as Loop is set at Resume" {
   set_time_limit(120s)
   (was_looping, is_looping) = each((false, true), (false, false), (true, false))
   tab = play_nap()

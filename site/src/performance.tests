@@ -26,7 +26,7 @@ test "after one blow of no force, each step gets its blows, once or over and ove
   expect strike(steps, true, 1 + 2 * pass.size)[1..] == pass + pass
 }
 
-test "it waits for as long as the cups take to settle" {
+test "a tune waits for as long as the cups take to settle" {
   var now = start([Step { setting: Setting { speed: 200, force: 50 }, blows: 1 }])
   for _ in 0..50 {
     now = now.next(false, false) else panic("it gave up")
@@ -38,7 +38,8 @@ test "it waits for as long as the cups take to settle" {
 
 expect Performance.of([], 170) is none
 
-type Milliseconds = Int where 1 <= it <= 4000
+// A longer hold can throw the cups so high that they take over six seconds to settle.
+type ShortHoldMilliseconds = Int where 1 <= it <= 4000
 type FrameMilliseconds = Int where 5 <= it <= 100
 
 // Plays the steps as the page does, and gives who landed, when from the first blow, and how hard.
@@ -66,9 +67,9 @@ fn landings_of(edit shelf: Shelf, steps: [Step], frame: Int) -> List<(Cup, Int, 
   }
 }
 
-test "the cups settle within six seconds, and a tune then lands as it does on a new shelf" (
+test "after a short hold, the cups settle within six seconds, and a tune lands as on a new shelf" (
   earlier: Setting,
-  held: Milliseconds,
+  held: ShortHoldMilliseconds,
   frame: FrameMilliseconds,
   first: Setting,
   second: Setting,

@@ -22,7 +22,7 @@ fn hear_elevenses(tab: BrowserTab, meanwhile: fn()) -> List<Landing> {
   rung_since(thuds()[earlier], 170)
 }
 
-test "Elevenses has the landings that the ticket counts, and maps one pattern" {
+test "Elevenses has its known number of landings for each cup, and maps one pattern" {
   set_time_limit(120s)
   tab = open_with_tune("Elevenses", elevenses)
   landings = hear_elevenses(tab, () => {})
@@ -33,7 +33,7 @@ test "Elevenses has the landings that the ticket counts, and maps one pattern" {
   expect saved_finds(tab) is some([only]) and only.setting == Setting { speed: 170, force: 30 }
 }
 
-test "it lands alike after the wildest clatter, at any frame rate, and if the tab is hidden" {
+test "a tune lands alike after the wildest clatter, at any frame rate, and if the tab is hidden" {
   set_time_limit(300s)
   tab = open_with_tune("Elevenses", elevenses)
   from_rest = hear_elevenses(tab, () => {})
@@ -56,7 +56,7 @@ test "it lands alike after the wildest clatter, at any frame rate, and if the ta
   expect after_clatter == from_rest
 }
 
-test "the knob, the readings and the steps follow every blow, even while it's muted" {
+test "the knob, the readings and the steps follow every blow, even while the page is muted" {
   set_time_limit(120s)
   tab = open_with_tune("Etude", [(200, 40, 2), (140, 0, 2), (130, 90, 1)])
   tab.click("Mute")
@@ -106,7 +106,7 @@ test "a loop goes straight on, and stops at the end of the pass in which it's tu
   expect count_landings(rung_since(thuds()[0], 170), 31, 60) == [28, 36, 40, 37, 34]
 }
 
-test "thirty-two steps of one blow each get theirs" {
+test "each of thirty-two steps of one blow gets its blow" {
   set_time_limit(120s)
   tab = open_with_tune("Etude", List.filled_by(32, i => (120 + i % 2 * 120, 100, 1)))
   tab.click("Play")

@@ -39,7 +39,7 @@ test "after a bad link, a tap high or low on a tune's bin deletes that tune" {
   expect tunes_listed(tab) == left
 }
 
-test "and one low on the tune itself opens it" {
+test "after a bad link, a tap low on a tune in the list opens that tune" {
   set_time_limit(120s)
   tab = open_bad_link(each(320, 344, 360, 390))
   tap_at(tab, middle_of(tab, css(".tune-list li:nth-child(2) .open"), lower_by: 12.0))
@@ -141,7 +141,7 @@ test "whichever step is pressed, and whichever goes meanwhile, no other is remov
   expect steps_shown(tab) == left.map(step => written[step - 1])
 }
 
-test "nor is another tune asked about or opened, nor another field entered" {
+test "a tune or a field that slides under a press isn't asked about, opened or entered" {
   set_time_limit(300s)
   tab = open_nap_for(:finger)
   for id in 2..=4 { save_tune(tab, "0{id}", "Jig {id}", nap) }
@@ -193,7 +193,7 @@ test "with blows being typed, a driver that's played by hand starts and stops as
   }
 }
 
-test "and Play starts the tune again from the wait, with those blows" {
+test "with blows being typed, Play starts the tune again from the wait, with those blows" {
   set_time_limit(120s)
   pointer = each(Pointer.mouse, :finger)
   tab = open_nap_for(pointer)
@@ -224,7 +224,7 @@ test "Stop the driver stops it, however it was going and whatever was being type
   expect_silence(tab)
 }
 
-test "it stays stopped if the tune runs out while the button is held, until the next press" {
+test "the driver stays stopped if its tune runs out while Stop the driver is held" {
   set_time_limit(120s)
   tab = open_screen(:finger, 390, 800)
   keep_and_open(tab, "Etude", [(240, 40, 2)])
@@ -258,7 +258,7 @@ test "a double tap on a linked tune's Play brings the cups into view, and plays 
   expect_whole_nap(tab)
 }
 
-test "a tap on the map there a second later ends it, and the driver goes on by hand" {
+test "a tap on the map a second after a linked tune's Play ends the tune, and drives by hand" {
   set_time_limit(120s)
   (width, height) = each((375, 667), (320, 660), (768, 1024), (844, 390))
   tab = open_screen(:finger, width, height, address: link_to_nap)
@@ -295,7 +295,7 @@ test "whatever has scrolled under Play, a second press there within half a secon
   expect tab.attribute("All cups", "aria-selected") == "true"
 }
 
-test "one that's later or elsewhere counts" {
+test "after Play scrolls, a second press counts if it's half a second later, or elsewhere" {
   set_time_limit(120s)
   tab = open_screen(:finger, 375, 667, address: link_to_nap)
   pointer = each(Pointer.finger, :mouse)

@@ -32,7 +32,7 @@ test "a round is named as it ends for the fourth time, and no sooner" {
   expect listener.verdict.rhythm() == rhythm
 }
 
-test "the rounds are counted while it listens" {
+test "a cup's rounds are counted while it's being listened to" {
   expect listener_after([[7]]).verdict == :listening(1)
   expect listener_after([[7], [7], [7]]).verdict == :listening(3)
   expect listener_after([[2], [], [7], [], [7]]).verdict == :listening(2)

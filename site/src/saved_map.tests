@@ -32,7 +32,7 @@ test "a saved map keeps the patterns that wouldn't count now" {
   expect tally(tab) == "2, 3 of 10 found." and tab.is_enabled("Willow: Drifting")
 }
 
-test "it plays on if the saved map is damaged, or there's no room to save" {
+test "the page plays on if the saved map is damaged, or there's no room to save" {
   tab = open_tab("/")
   tab.store(:local, "atlas", `{"finds":[{"setting"`)
   tab.store(:unsent, "atlas", `{"finds":[{"setting"`)
@@ -99,7 +99,7 @@ test "the map is cleared only after a yes, and then stays empty" {
   expect tab.count(css(".shard")) == 0 and tab.is_disabled("Clear the map")
 }
 
-test "a map that's cleared in that frame stays empty" {
+test "a map that's cleared in the very frame that a pattern counts stays empty" {
   tab = open_with_finds()
   start_at(tab, 170, 30)
   tab.click("Clear the map")

@@ -71,7 +71,7 @@ test "a link with any number of characters cut from its tune says so, and opens 
   expect notice_shown(tab) == refusal and tunes_listed(tab) == []
 }
 
-test "so does one whose escapes are broken" {
+test "a link whose escapes are broken says that it wasn't opened" {
   tab = open_tab(each("/#tune=%E0%A4%A.tea", "/#%", "/#tune=%FF.tea"))
   expect notice_shown(tab) == refusal
 }
@@ -116,7 +116,7 @@ test "on a phone, Play brings the cups into view, until a linked tune is kept" {
   expect tab.bounding_box(css(".scene")) == scene
 }
 
-test "it scrolls if even the rim of one cup is cut off, and not if only the wall is" {
+test "a linked tune's Play scrolls if even one cup's rim is cut off, and not if only the wall is" {
   set_time_limit(120s)
   tab = open_screen(:mouse, 1280, 800, address: link_to_nap)
   rim = tab.bounding_boxes(css(".scene .cup")).map(box => box.y).min() else panic("no cups")

@@ -22,7 +22,7 @@ test "the page chimes once for each landing, at any frame rate"
   expect Speaker.thud.calls.size == 4
 }
 
-test "nothing sounds while it's muted, and nothing is saved up"
+test "nothing sounds while the page is muted, and nothing is saved up"
     with test_tabs, Speaker = FakeSpeaker {} {
   tab = open_tab("/")
   tab.click("Mute")

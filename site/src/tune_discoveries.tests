@@ -16,18 +16,22 @@ fn patterns_mapped(steps: [(Int, Int, Int)]) -> Int {
   saved_finds(tab)?.size else 0
 }
 
-test "four blows map nothing" { expect patterns_mapped([(170, 30, 4)]) == 0 }
+test "a tune that holds a steady pattern for four blows maps nothing" {
+  expect patterns_mapped([(170, 30, 4)]) == 0
+}
 
-test "five do, even in two steps" { expect patterns_mapped([(170, 30, 2), (170, 30, 3)]) == 1 }
+test "a tune that holds a steady pattern for five blows maps it, even in two steps" {
+  expect patterns_mapped([(170, 30, 2), (170, 30, 3)]) == 1
+}
 
-test "clatter takes thirty-one" {
+test "a tune has to hold clatter for thirty-one blows to map it" {
   set_time_limit(120s)
   blows = each(30, 31)
   expect patterns_mapped([(120, 84, blows)]) == blows - 30
 }
 
 // The knob starts at 170, so that's the speed at which the driver would wait.
-test "a rest takes five too, whatever the wait and the stop add to it" {
+test "a tune has to hold a rest for five blows to map it, whatever the wait and the stop add" {
   set_time_limit(120s)
   blows = each(4, 5)
   expect patterns_mapped([(170, 0, blows)]) == blows - 4
@@ -57,7 +61,7 @@ test "a hold goes on across a loop's seam" {
   expect thuds().size == 31 and saved_finds(tab)?.size == 1
 }
 
-test "and across a pause, which adds nothing to it" {
+test "a hold goes on across a pause, which adds nothing to it" {
   set_time_limit(120s)
   blows = each(30, 31)
   tab = open_with_tune("Etude", [(120, 84, blows)])
