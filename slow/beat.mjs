@@ -2,8 +2,8 @@
 // Measures what a discovery does to the beat, with Chromium's own frames and audio clock. It needs
 // a machine that's otherwise idle, and fails if a map of up to 1,000 regions stumbles.
 import { setTimeout as sleep } from "node:timers/promises";
-import { startChromium } from "../test/sound/chromium.mjs";
-import { saveMap, scatterRegions } from "../test/sound/maps.mjs";
+import { startChromium } from "../test/support/chromium.mjs";
+import { saveMap, scatterRegions } from "../test/support/maps.mjs";
 
 const runs = 4;
 

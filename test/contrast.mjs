@@ -2,8 +2,8 @@
 // Reads the built page in Chromium with forced colors, which a page test can't turn on.
 import assert from "node:assert/strict";
 import { test } from "node:test";
-import { startChromium } from "./sound/chromium.mjs";
-import { installHelpers } from "./sound/helpers.mjs";
+import { startChromium } from "./support/chromium.mjs";
+import { installHelpers } from "./support/helpers.mjs";
 
 // This runs inside the page.
 function installMeter() {

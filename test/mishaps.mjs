@@ -3,9 +3,9 @@
 import assert from "node:assert/strict";
 import { after, test } from "node:test";
 import { setTimeout as sleep } from "node:timers/promises";
-import { startChromium } from "./sound/chromium.mjs";
-import { installHelpers } from "./sound/helpers.mjs";
-import { saveMap, scatterRegions } from "./sound/maps.mjs";
+import { startChromium } from "./support/chromium.mjs";
+import { installHelpers } from "./support/helpers.mjs";
+import { saveMap, scatterRegions } from "./support/maps.mjs";
 
 let chromium = await startChromium(process.env.SITE, `(${installHelpers})()`);
 after(() => chromium.close());
@@ -32,31 +32,25 @@ test("the knob is let go even if the button's release is lost", async () => {
   assert.deepEqual((await readings()).slice(0, 2), [180, 40]);
 });
 
-test("a discovery outlasts a crash of the browser", async () => {
+// Makes a discovery on a map that has this many regions, and kills the browser three seconds later.
+async function assertDiscoveryOutlastsCrash(regions) {
+  const discovery = `waitFor(".shard:nth-of-type(${regions + 1})")`;
+  if (regions > 0) await saveMap(chromium, scatterRegions(regions));
   await chromium.openAndRun(`waitFor(".driver-switch").then(button => button.click())`);
-  await chromium.run(`waitFor(".shard").then(() => {})`);
+  await chromium.run(`${discovery}.then(() => {})`);
   const [, , found] = await readings();
   await sleep(3000);
   chromium = await chromium.crash();
   await chromium.openAndRun(
-    `Promise.race([waitFor(".shard"), new Promise(done => setTimeout(done, 20_000))]).then(() => {})`,
+    `Promise.race([${discovery}, new Promise(done => setTimeout(done, 20_000))]).then(() => {})`,
   );
   assert.deepEqual(await readings(), [170, 30, found]);
-});
+}
 
-test("a discovery on a map of 1,000 regions outlasts one too", async () => {
-  const last = `waitFor(".shard:nth-of-type(1001)")`;
-  await saveMap(chromium, scatterRegions(1000));
-  await chromium.openAndRun(`waitFor(".driver-switch").then(button => button.click())`);
-  await chromium.run(`${last}.then(() => {})`);
-  const [, , found] = await readings();
-  await sleep(3000);
-  chromium = await chromium.crash();
-  await chromium.openAndRun(
-    `Promise.race([${last}, new Promise(done => setTimeout(done, 20_000))]).then(() => {})`,
-  );
-  assert.deepEqual(await readings(), [170, 30, found]);
-});
+test("a first discovery outlasts a crash of the browser", () => assertDiscoveryOutlastsCrash(0));
+
+test("a discovery on a map of 1,000 regions outlasts a crash of the browser", () =>
+  assertDiscoveryOutlastsCrash(1000));
 
 test("edits in two tabs, and clearing the map, outlast a crash", async () => {
   const addStep = `press("Add this setting")`;

@@ -3,9 +3,9 @@
 // that it draws. A page test can't do that, since its fake takes the place of web_audio.stet.
 import assert from "node:assert/strict";
 import { after, test } from "node:test";
-import { startChromium } from "./sound/chromium.mjs";
-import { saveMap, scatterRegions } from "./sound/maps.mjs";
 import { installStudio } from "./sound/studio.mjs";
+import { startChromium } from "./support/chromium.mjs";
+import { saveMap, scatterRegions } from "./support/maps.mjs";
 
 // In hertz, and the cups from left to right.
 const pitches = { hammer: 49, mug: 392, willow: 880, celadon: 587.33, rose: 987.77, gilt: 1318.51 };
