@@ -6,9 +6,9 @@ import ./setting { Setting }
 import ./shelf { Blow }
 import ./speaker { Speaker }
 import ./tune_helpers {
-  address_of, elevenses, enter, expect_whole_nap, jig, notice_shown, open_tune, open_with_tune,
-  pause_nap_at, place_shown, save_tune, shows_pause, steps_shown, tunes_listed, wait_for_place,
-  wait_for_stop,
+  address_of, elevenses, enter, expect_whole_nap, jig, length_shown, nap_shown, notice_shown,
+  open_tune, open_with_tune, pause_nap_at, place_shown, save_tune, shows_pause, steps_shown,
+  tunes_listed, wait_for_place, wait_for_stop,
 }
 
 with test_tabs, Speaker = FakeSpeaker {}
@@ -242,6 +242,22 @@ test "a tune plays on as it was, and is shown so, if another tab changes or dele
   wait_for_stop(tab)
   expect forces_struck() == [40, 40, 40, 70, 70, 70]
   expect steps_shown(tab) == if is_deleted { [] } else { ["130 at 9% × 1"] }
+}
+
+test "a paused tune takes a name from another tab at once, and its steps only once it ends" {
+  set_time_limit(120s)
+  tab = pause_nap_at("150 at 24%, on blow 2")
+  second = open_tab("/")
+  open_tune(second, "Nap")
+  enter(second, "Name of the tune", "Doze")
+  second.click("Remove step 4")
+  expect tab.value("Name of the tune") == "Doze" and steps_shown(tab) == nap_shown
+  expect length_shown(tab) == "7.2 seconds" and tunes_listed(tab) == ["Doze 3 steps, 5.8 seconds"]
+  tab.click("Copy link")
+  expect tab.copied() is some(address) and address.ends_with("#tune=BJYYBsgaCHgAAqoeBERvemU.tea")
+  tab.click("Resume")
+  expect_whole_nap(tab)
+  expect steps_shown(tab) == nap_shown[..3] and length_shown(tab) == "5.8 seconds"
 }
 
 test "an edit here keeps what another tab has done to the tune that's playing" {

@@ -1,12 +1,14 @@
 // Playing a tune: the wait, each step's blows, the landings and the loop.
-import test_tabs { BrowserTab, css, wait }
+import test_tabs { BrowserTab, becomes_true, css, wait }
 import ./helpers {
-  FakeSpeaker, count_landings, reading, rung_since, saved_finds, thuds, wait_blows,
+  FakeSpeaker, click_at, count_landings, reading, rung_since, saved_finds, thuds, wait_blows,
 }
 import ./setting { Setting }
 import ./shelf { Landing }
 import ./speaker { Speaker }
-import ./tune_helpers { elevenses, open_with_tune, place_shown, wait_for_place, wait_for_stop }
+import ./tune_helpers {
+  elevenses, expect_whole_nap, nap, open_with_tune, place_shown, wait_for_place, wait_for_stop,
+}
 
 with test_tabs, Speaker = FakeSpeaker {}
 
@@ -87,6 +89,20 @@ test "the wait is one whole blow if the cups are already seated" {
 
   // The page's first blow takes half a second, and the wait is at 170.
   expect thuds().map(blow => blow.time / 1_000_000) == [852]
+}
+
+test "after fifty blows at 203 and 86%, the wait takes 23 blows, at either frame rate" {
+  set_time_limit(300s)
+  tab = open_with_tune("Nap", nap)
+  tab.set_frame_rate(each(10, 60))
+  click_at(tab, 203, 86)
+  wait(15s)
+  expect becomes_true(1s, () => thuds().size == 51)
+  tab.click("Play")
+  expect_whole_nap(tab, earlier: 51)
+
+  // That's the 51st blow itself and 23 more, at 203 a minute.
+  expect (thuds()[51].time - thuds()[50].time) / 1_000_000 == 7093
 }
 
 test "a loop goes straight on, and stops at the end of the pass in which it's turned off" {

@@ -4,12 +4,12 @@ import test_tabs { BrowserTab, css, role, wait }
 import ./helpers { FakeSpeaker, count_landings, reading, rung_since, thuds }
 import ./screen_helpers {
   Pointer, Position, cups_in_view, hit, middle, middle_of, open_nap_for, open_screen, press,
-  press_at, release, scroll_to, tap_at,
+  press_at, release, scroll_to, slide, tap_at,
 }
 import ./speaker { Speaker }
 import ./tune_helpers {
-  draft_of, enter, expect_whole_nap, keep_and_open, link_to_nap, nap, notice_shown, save_tune,
-  steps_shown, tunes_listed, wait_for_place, wait_for_stop,
+  draft_of, enter, expect_whole_nap, keep_and_open, length_shown, link_to_nap, nap, nap_shown,
+  notice_shown, save_tune, steps_shown, tunes_listed, wait_for_place, wait_for_stop,
 }
 
 with test_tabs, Speaker = FakeSpeaker {}
@@ -156,11 +156,53 @@ test "a tune or a field that slides under a press isn't asked about, opened or e
   expect not tab.is_focused("Blows in step 2")
 }
 
+fn press_word_beside(tab: BrowserTab, pointer: Pointer, field: Str) {
+  box = tab.bounding_box(field)
+  press_at(tab, pointer, Position { ..middle(box), x: box.x + box.width + 25.0 })
+  release(tab, pointer)
+}
+
+test "a press on a label's words reaches its control, and Loop lasts until a reload" {
+  set_time_limit(120s)
+  pointer = each(Pointer.mouse, :finger)
+  tab = open_nap_for(pointer)
+  scroll_to(tab, css(".steps"), 700.0)
+  press_word_beside(tab, pointer, "Loop")
+  expect tab.is_checked("Loop")
+  press_word_beside(tab, pointer, "Blows in step 2")
+  expect tab.is_focused("Blows in step 2")
+  hit(tab, pointer, "New tune")
+  expect tab.is_checked("Loop")
+  tab.reload()
+  expect not tab.is_checked("Loop") and tab.is_visible("Write a tune")
+  expect tunes_listed(tab) == ["Nap 4 steps, 7.2 seconds", "Untitled 0 steps, 0.0 seconds"]
+}
+
 fn expect_silence(tab: BrowserTab) {
   struck = thuds().size
   expect tab.is_visible("Start the driver")
   wait(4s)
   expect thuds().size == struck and tab.is_visible("Start the driver")
+}
+
+test "a press that slides off its button does nothing, and the next ones count" {
+  set_time_limit(120s)
+  pointer = each(Pointer.mouse, :finger)
+  tab = open_nap_for(pointer)
+  scroll_to(tab, css(".steps"), 700.0)
+  slide(tab, pointer, "Remove step 1", "Remove step 4")
+  expect steps_shown(tab) == nap_shown
+  hit(tab, pointer, "Remove step 1")
+  expect steps_shown(tab) == nap_shown[1..]
+
+  hit(tab, pointer, "Start the driver")
+  scroll_to(tab, "Stop the driver", 800.0)
+  slide(tab, pointer, "Stop the driver", css("h1"))
+  for button in ["Stop the driver", "Start the driver", "Stop the driver"] {
+    hit(tab, pointer, button)
+  }
+
+  expect_silence(tab)
 }
 
 test "Stop the driver keeps the blows that were being typed, and stops a tune, paused or not" {
@@ -172,7 +214,7 @@ test "Stop the driver keeps the blows that were being typed, and stops a tune, p
   if each(false, true) { hit(tab, pointer, "Pause") }
   tab.type("Blows in step 1", "12")
   hit(tab, pointer, "Stop the driver")
-  expect steps_shown(tab)[0] == "150 at 24% × 12" and tab.texts(css(".length")) == ["9.6 seconds"]
+  expect steps_shown(tab)[0] == "150 at 24% × 12" and length_shown(tab) == "9.6 seconds"
   expect_silence(tab)
 }
 
@@ -184,7 +226,7 @@ test "with blows being typed, a driver that's played by hand starts and stops as
   if was_going { hit(tab, pointer, "Start the driver") }
   tab.type("Blows in step 1", "12")
   hit(tab, pointer, if was_going { "Stop the driver" } else { "Start the driver" })
-  expect tab.texts(css(".length")) == ["9.6 seconds"]
+  expect length_shown(tab) == "9.6 seconds"
   if was_going {
     expect_silence(tab)
   } else {

@@ -1,5 +1,5 @@
 // What the page tests share for screens of a given size, and for pressing what's drawn on them.
-import test_tabs { BoundingBox, BrowserTab, css, open_blank_tab }
+import test_tabs { BoundingBox, BrowserTab, css, open_blank_tab, wait }
 import ./cups { Cup }
 import ./tune_helpers { keep_and_open, nap }
 
@@ -51,10 +51,15 @@ pub fn middle_of(tab: BrowserTab, target: Str, lower_by: F64 = 0.0) -> Position 
   Position { ..position, y: position.y + lower_by }
 }
 
+// A pointer's steps take a position from their target's corner, which scrolls with the page.
+fn in_body(tab: BrowserTab, position: Position) -> (F64, F64) {
+  body = tab.bounding_box(css("body"))
+  (position.x - body.x, position.y - body.y)
+}
+
 // Puts the pointer down, and leaves it there until `release`.
 pub fn press_at(tab: BrowserTab, pointer: Pointer, position: Position) {
-  whole = tab.bounding_box(css("body"))
-  (x, y) = (position.x - whole.x, position.y - whole.y)
+  (x, y) = in_body(tab, position)
   match pointer {
     :finger => tab.finger_down(css("body"), x, y)
     :mouse => {
@@ -73,6 +78,27 @@ pub fn release(tab: BrowserTab, pointer: Pointer) {
     :finger => tab.finger_up()
     :mouse => tab.pointer_up()
   }
+}
+
+// Presses on one target, slides to the other in a few moves, and lets go.
+pub fn slide(tab: BrowserTab, pointer: Pointer, from: Str, to: Str) {
+  (start, end) = (middle_of(tab, from), middle_of(tab, to))
+  press_at(tab, pointer, start)
+  for done in [0.25, 0.5, 0.75, 1.0] {
+    wait(100ms)
+    (x, y) = in_body(tab, Position {
+      x: start.x + done * (end.x - start.x),
+      y: start.y + done * (end.y - start.y),
+    })
+
+    match pointer {
+      :finger => tab.finger_move(css("body"), x, y)
+      :mouse => tab.point_at(css("body"), x, y)
+    }
+  }
+
+  wait(100ms)
+  release(tab, pointer)
 }
 
 pub fn tap_at(tab: BrowserTab, position: Position) {

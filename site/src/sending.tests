@@ -4,8 +4,8 @@ import ./helpers { FakeSpeaker, count_landings, rung_since, thuds }
 import ./screen_helpers { cups_in_view, is_in_view, open_screen }
 import ./speaker { Speaker }
 import ./tune_helpers {
-  address_of, elevenses, enter, jig, link_to_nap, longest_tune, notice_shown, open_with_tune,
-  save_tune, steps_shown, tunes_listed, wait_for_place, wait_for_stop,
+  address_of, elevenses, enter, expect_whole_nap, jig, link_to_nap, longest_tune, notice_shown,
+  open_with_tune, save_tune, steps_shown, tunes_listed, wait_for_place, wait_for_stop,
 }
 
 with test_tabs, Speaker = FakeSpeaker {}
@@ -114,6 +114,16 @@ test "on a phone, Play brings the cups into view, until a linked tune is kept" {
   expect tab.has_text(css(".advice"), "Waiting") and cups_in_view(tab, width, height) == 0
   wait(2s)
   expect tab.bounding_box(css(".scene")) == scene
+}
+
+test "Enter on a linked tune's Play brings the cups into view, and plays it whole" {
+  set_time_limit(120s)
+  tab = open_screen(:finger, 375, 667, address: link_to_nap)
+  tab.focus("Play")
+  expect cups_in_view(tab, 375, 667) < 5
+  tab.press("enter")
+  expect cups_in_view(tab, 375, 667) == 5
+  expect_whole_nap(tab)
 }
 
 test "a linked tune's Play scrolls if even one cup's rim is cut off, and not if only the wall is" {

@@ -12,6 +12,10 @@ pub const nap = [(150, 24, 6), (200, 26, 8), (120, 0, 2), (170, 30, 4)]
 pub const jig = [(240, 40, 3), (200, 70, 3)]
 pub const longest_tune = List.filled(32, (240, 100, 64))
 
+pub const nap_shown: List<Text> = [
+  "150 at 24% × 6", "200 at 26% × 8", "Rest at 120 × 2", "170 at 30% × 4",
+]
+
 pub const link_to_nap = "/#tune=BJYYBsgaCHgAAqoeBE5hcA.tea"
 
 pub fn draft_of(name: Str, steps: [(Int, Int, Int)]) -> Draft {
@@ -61,6 +65,8 @@ pub fn steps_shown(tab: BrowserTab) -> List<Text> {
 }
 
 pub fn tunes_listed(tab: BrowserTab) -> List<Text> { tab.texts(css(".tune-list .open")) }
+
+pub fn length_shown(tab: BrowserTab) -> Text { tab.texts(css(".length")).join("") }
 
 pub fn notice_shown(tab: BrowserTab) -> Text { tab.texts(css(".tray .notice")).join("") }
 

@@ -1,9 +1,10 @@
 // Writing, editing and deleting a tune, and the notices that edits get.
 import test_tabs { css, open_tab }
 import ./helpers { click_at }
+import ./screen_helpers { Pointer, hit, open_nap_for, scroll_to, slide }
 import ./tune_helpers {
-  elevenses, enter, jig, notice_shown, open_tune, open_with_tune, save_tune, steps_shown,
-  tunes_listed, wait_for_place, wait_for_stop,
+  elevenses, enter, jig, length_shown, link_to_nap, nap, nap_shown, notice_shown, open_tune,
+  open_with_tune, save_tune, steps_shown, tunes_listed, wait_for_place, wait_for_stop,
 }
 
 with test_tabs
@@ -24,7 +25,7 @@ test "a tune is written from the knob's settings, and is there at the next visit
   }
 
   enter(tab, "Name of the tune", "Elevenses")
-  expect tab.texts(css(".length")) == ["9.6 seconds"]
+  expect length_shown(tab) == "9.6 seconds"
 
   // None of that has disturbed the driver.
   expect tab.is_visible("Stop the driver")
@@ -56,12 +57,31 @@ test "anything past a limit is refused with a sentence, and changes nothing" {
   expect tunes_listed(tab) == ["Etude 32 steps, 12.0 seconds"]
 }
 
+test "blows may have spaces around them or zeros in front, and a name keeps its spaces" {
+  set_time_limit(120s)
+  tab = open_with_tune("Nap", nap)
+  enter(tab, "Blows in step 1", "007")
+  expect tab.value("Blows in step 1") == "7" and length_shown(tab) == "7.6 seconds"
+  enter(tab, "Blows in step 1", " 12 ")
+  expect tab.value("Blows in step 1") == "12" and length_shown(tab) == "9.6 seconds"
+  for blows in ["1e1", "0x10", "1 2"] {
+    enter(tab, "Blows in step 1", blows)
+    expect notice_shown(tab) == "A step takes a whole number of blows, from 1 to 64."
+    expect tab.value("Blows in step 1") == "12"
+  }
+
+  enter(tab, "Name of the tune", " Nap ")
+  tab.reload()
+  open_tune(tab, "Nap")
+  expect tab.value("Name of the tune") == " Nap "
+}
+
 test "a refusal goes at the next edit" {
   tab = open_with_tune("Elevenses", elevenses)
   enter(tab, "Blows in step 1", "65")
   expect notice_shown(tab) != ""
   enter(tab, "Blows in step 1", "64")
-  expect notice_shown(tab) == "" and tab.texts(css(".length")) == ["29.4 seconds"]
+  expect notice_shown(tab) == "" and length_shown(tab) == "29.4 seconds"
 }
 
 test "a refusal is still seen if the field is left by pressing a button" {
@@ -69,6 +89,21 @@ test "a refusal is still seen if the field is left by pressing a button" {
   tab.type("Blows in step 1", "65")
   tab.click(each("Play", "Add this setting", "Copy link", "New tune"))
   expect notice_shown(tab).starts_with("A step takes a whole number of blows, from 1 to 64.")
+}
+
+test "one press can bring two notices, and the next press clears both" {
+  set_time_limit(120s)
+  pointer = each(Pointer.mouse, :finger)
+  tab = open_nap_for(pointer)
+  tab.type("Blows in step 1", "65")
+  hit(tab, pointer, "Copy link")
+  expect notice_shown(tab)
+    == "A step takes a whole number of blows, from 1 to 64. The link is copied."
+  expect tab.copied() is some(address) and address.ends_with(link_to_nap)
+  expect steps_shown(tab) == nap_shown
+  hit(tab, pointer, "Name of the tune")
+  expect tab.texts(css(".tray footer"))
+    == ["Find a rhythm that you like, and add its setting. At 0%, it’s a rest."]
 }
 
 test "what's being typed outlasts the tune's blows, and another tab's save" {
@@ -102,6 +137,24 @@ test "a step is moved and removed by touch" {
   expect steps_shown(tab) == [3, 0, 1, 2].map(i => elevenses_shown[i])
   tab.tap("Remove step 2")
   expect steps_shown(tab) == [3, 1, 2].map(i => elevenses_shown[i])
+}
+
+test "a step is dragged by its handle to another's place, and keeps its blows" {
+  set_time_limit(120s)
+  pointer = each(Pointer.mouse, :finger)
+  tab = open_nap_for(pointer)
+  scroll_to(tab, css(".steps"), 700.0)
+  slide(
+    tab,
+    pointer,
+    css(".steps > li:nth-child(1) > button"),
+    css(".steps > li:nth-child(3) > button"),
+  )
+  moved = [1, 2, 0, 3].map(i => nap_shown[i])
+  expect steps_shown(tab) == moved
+  tab.reload()
+  open_tune(tab, "Nap")
+  expect steps_shown(tab) == moved
 }
 
 test "a new tune leaves the others, and one is deleted only after a yes" {
