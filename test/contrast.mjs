@@ -70,7 +70,7 @@ async function openFirstTune(t, theme, forcedColors = "active") {
 const scenes = [
   `press("Play").then(() => waitFor(".waiting"))`,
   `waitFor(".tile[aria-current]").then(() => waitFor(".toasts > *"))`,
-  `press("Copy link").then(() => waitFor(".urgent, .address"))`,
+  `press("Copy link").then(() => waitFor(".pinned, .address"))`,
   `waitFor(".open + button").then(bin => bin.click()).then(() => waitFor("dialog"))`,
 ];
 

@@ -114,7 +114,7 @@ test("a fingertip on a notice doesn't press a button that peeps out above it", a
   async function tapBelowEdge(pixels, radius) {
     const { x, y } = await phone.run(`(async () => {
       await press("Copy link");
-      const notice = await waitFor(".urgent");
+      const notice = await waitFor(".pinned");
       const button = document.querySelector("[aria-label='Remove step 2']");
       scrollBy(0, button.getBoundingClientRect().y + 20 + notice.offsetHeight - innerHeight);
       return { x: button.getBoundingClientRect().x + 18, y: notice.getBoundingClientRect().y };

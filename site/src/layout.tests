@@ -107,7 +107,7 @@ test "on any phone, Pause is beside Play, works by touch, and stays under the fi
   }
 }
 
-test "the note about the wait doesn't cover Pause at the foot of a phone's screen" {
+test "the footnote about the wait doesn't cover Pause at the foot of a phone's screen" {
   set_time_limit(120s)
   tab = open_with_tune("Etude", longest_tune)
   tab.resize(390, 800)

@@ -9,7 +9,7 @@ type Aim = control(Element) | background | stray
 var aim: Aim? = none
 
 // Notices that may lie over a control.
-const covers = ".urgent, .toasts > *"
+const covers = ".pinned, .toasts > *"
 
 // Where the page has just moved from under a press, in pixels from the window's corner.
 var vacated: Point? = none

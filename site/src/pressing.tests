@@ -58,7 +58,7 @@ test "a tap on a notice that covers the steps dismisses it, and does nothing els
   scroll_to(tab, "Remove step 2", 798.0)
   tab.tap(button)
   expect notice_shown(tab) == sentence
-  expect tab.bounding_box(css(".urgent")).overlaps(tab.bounding_box("Remove step 2"))
+  expect tab.bounding_box(css(".pinned")).overlaps(tab.bounding_box("Remove step 2"))
   tap_at(tab, Position { x: each(40.0, 195.0, 342.0), y: each(778.0, 797.0) })
   expect steps_shown(tab) == written and notice_shown(tab) == ""
   expect tab.count(css(".steps :focus, input:focus")) == 0
@@ -75,7 +75,7 @@ test "one tap removes a step that's in plain sight, whether or not a notice is s
   expect steps_shown(tab) == ["150 at 24% × 6", "Rest at 120 × 2", "170 at 30% × 4"]
 }
 
-// Each way that the line under the steps can be about to change.
+// Each way that the footnote can be about to change.
 type News = bad_link | copied | refused | refused_on_leaving | wait_ending | wait_cut_short
 
 fn stir_up(tab: BrowserTab, news: News) {
@@ -104,7 +104,7 @@ test "whatever the tunes have to say, nothing there moves or is uncovered while 
   keep_and_open(tab, "Nap", nap)
   stir_up(tab, News.all[each(0..6)])
 
-  // The line lies either over the steps, or above the list.
+  // The footnote lies either over the steps, or above the list.
   (target, foot) = each(("Remove step 1", 720.0), ("Delete Nap", 790.0))
   scroll_to(tab, target, foot)
   before = layout_of_tunes(tab)

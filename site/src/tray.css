@@ -35,10 +35,9 @@ footer { display: grid; align-content: center; min-height: 2.1rem; margin: 0.5re
 footer p { margin: 0; }
 .hint { color: var(--muted-foreground); font: italic 1rem/1.15 var(--font-heading); }
 
-/* This stays in view, however many steps there are. */
-footer.urgent { position: sticky; bottom: 0; background: light-dark(#f6e2ae, #57452a); }
+footer.pinned { position: sticky; bottom: 0; background: light-dark(#f6e2ae, #57452a); }
 
-/* Pause works during the wait, so the note about that goes behind it. */
+/* Pause works during the wait, so the footnote about that goes behind it. */
 .tray:has(.waiting) header { position: relative; z-index: 1; background: var(--panel); }
 
 @media (max-width: 60rem) {

@@ -2,33 +2,22 @@
 import icons { Icon }
 import extra/sortable { Sortable }
 import ./draft { Row }
+import ./footnote
 import ./geometry { Point }
+import ./notices
 import ./player
 import ./tune { Step }
 import ./tune_list { TuneList, length_of }
 import ./tunes
 
-// The line under the steps. Its height varies, and it may lie over them.
-type Note = notices(Text) | waiting | linked | hint
+// The footnote stays as it was until a press is over, so that the press ends on what it began on.
+var held_footnote: footnote.Content? = none
+live steady_footnote = @held_footnote else footnote.latest
 
-live latest_note: Note = if not tunes.notices.is_empty() {
-  :notices(tunes.notices.join(" "))
-} else if player.is_waiting and not player.is_paused {
-  :waiting
-} else if tunes.is_linked {
-  :linked
-} else {
-  :hint
-}
-
-// It stays as it was until a press is over, so that the press ends on what it began on.
-var held_note: Note? = none
-live note = @held_note else @latest_note
-
-action hold_note() {
+action hold_footnote() {
   restart if running
 
-  @held_note = @note
+  @held_footnote = @steady_footnote
   await race(
     () => await Window.wait_for(["click", "keydown"]),
     () => {
@@ -39,16 +28,16 @@ action hold_note() {
     },
   )
 
-  @held_note = none
+  @held_footnote = none
 }
 
 pub view Tunes() {
   fn press() {
-    hold_note()
-    tunes.clear_notices()
+    hold_footnote()
+    notices.clear()
   }
 
-  <div class="tunes" on.pointerdown={press()} on.keydown={tunes.clear_notices()}>
+  <div class="tunes" on.pointerdown={press()} on.keydown={notices.clear()}>
     <section class="tray" aria-label="The open tune" tabindex="-1">
       <Toolbar/>
       if tunes.is_showing_link and tunes.can_send and tunes.shown is some(open) {
@@ -64,18 +53,18 @@ pub view Tunes() {
       } else if tunes.shown is some(open) and not open.rows.is_empty() {
         <Steps rows={open.rows} key={tunes.open_id}/>
       }
-      <Footnote/>
+      <Footnote content={@steady_footnote}/>
     </section>
     <TuneList/>
   </div>
 }
 
-view Footnote() {
-  <footer class.urgent={@note is :notices(_) | :waiting}>
+view Footnote(content: footnote.Content) {
+  <footer class.pinned={content.is_pinned()}>
     <p class="notice" role="alert">
-      if @note is :notices(said) { {said} }
+      if content is :notices(said) { {said} }
     </p>
-    match @note {
+    match content {
       :notices(_) => {}
       :waiting => <p class="waiting">"The tune begins once every cup is seated."</p>
       :linked => <p class="hint">

@@ -8,6 +8,7 @@ import widgets/dialog
 import ./draft { Draft, Edit }
 import ./geometry { Point }
 import ./link
+import ./notices
 import ./player
 import ./presses
 
@@ -47,18 +48,8 @@ pub live shown: Draft? = if player.is_playing_tune {
 
 pub live can_send = @shown is some(open) and not open.rows.is_empty()
 
-// What has come of the latest press, such as why an edit was refused. One press can do two things,
-// since leaving a field enters what's typed there.
-pub var notices: List<Text> = []
-
 // The browser wouldn't copy the link, so the page shows it.
 pub var is_showing_link = false
-
-fn say(sentence: Text) {
-  if not @notices.has(sentence) { @notices.push(sentence) }
-}
-
-pub fn clear_notices() { @notices = [] }
 
 fn save_new(draft: Draft) -> Text {
   id = "{uuid.v7(Clock.now(), Random.bytes(16))}"
@@ -89,12 +80,12 @@ pub fn add_setting() {
 pub fn change(wanted: Edit) {
   id = @open_id else return
   is_there = @saved.change(id, it => it.apply(wanted)) catch refusal {
-    say(refusal.sentence())
+    notices.say(refusal.sentence())
     return
   }
 
   if not is_there {
-    say("This tune has been deleted in another tab.")
+    notices.say("This tune has been deleted in another tab.")
   } else if wanted is not :rename(_) and @latest?.rows != @played.rows {
     player.stop_tune()
   }
@@ -104,7 +95,7 @@ pub fn set_blows(id: Size, typed: Str) {
   if typed.trim().to_int() is some(blows) {
     change(:set_blows(id, blows))
   } else {
-    say(draft.Refusal.bad_blows.sentence())
+    notices.say(draft.Refusal.bad_blows.sentence())
   }
 }
 
@@ -145,7 +136,7 @@ pub action copy_link() {
   written = @shown else return
   is_copied = await Clipboard.write(link_to(written))
   @is_showing_link = not is_copied
-  if is_copied { say("The link is copied.") }
+  if is_copied { notices.say("The link is copied.") }
 }
 
 // A link may also be pasted into a tab that's playing, or left by Back.
@@ -158,12 +149,14 @@ task follow_link {
   }
 
   if router.fragment().is_empty() { return }
-  clear_notices()
+  notices.clear()
   if link.read(router.fragment()) is some(sent) {
     player.stop()
     show(:linked(Draft.of(sent)))
   } else {
-    say("The tune in this link is cut short, malformed or past a limit, so it wasn’t opened.")
+    notices.say(
+      "The tune in this link is cut short, malformed or past a limit, so it wasn’t opened."
+    )
   }
 
   Window.scroll_into_view("toolbar")
