@@ -80,16 +80,7 @@ view SoundSwitch() {
 }
 
 view DriverSwitch() {
-  // This is noted as a press begins, since a tune may run out or be edited before the click.
-  var was_running = false
-
-  <button
-    class="primary driver-switch"
-    on.pointerdown={@was_running = player.is_running}
-    on.keydown={if not event.repeat { @was_running = player.is_running }}
-    on.blur={@was_running = false}
-    on.click={player.switch_driver(replace(edit @was_running, false))}
-  >
+  <presses.DriverButton class="primary driver-switch">
     if player.is_running {
       <Icon name={icons.square}/>
       "Stop the driver"
@@ -97,7 +88,7 @@ view DriverSwitch() {
       <Icon name={icons.play}/>
       "Start the driver"
     }
-  </button>
+  </presses.DriverButton>
 }
 
 view Footer() {

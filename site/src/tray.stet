@@ -3,37 +3,17 @@ import icons { Icon }
 import extra/sortable { Sortable }
 import ./draft { Row }
 import ./footnote
-import ./geometry { Point }
 import ./notices
 import ./player
+import ./presses
+import ./scrolling
 import ./tune { Step }
 import ./tune_list { TuneList, length_of }
 import ./tunes
 
-// The footnote stays as it was until a press is over, so that the press ends on what it began on.
-var held_footnote: footnote.Content? = none
-live steady_footnote = @held_footnote else footnote.latest
-
-action hold_footnote() {
-  restart if running
-
-  @held_footnote = @steady_footnote
-  await race(
-    () => await Window.wait_for(["click", "keydown"]),
-    () => {
-      await Window.wait_for(["pointerup", "pointercancel", "contextmenu"])
-
-      // A finger's click comes a moment after it lifts, and some presses have none.
-      await sleep(300ms)
-    },
-  )
-
-  @held_footnote = none
-}
-
 pub view Tunes() {
   fn press() {
-    hold_footnote()
+    presses.hold_footnote()
     notices.clear()
   }
 
@@ -53,14 +33,14 @@ pub view Tunes() {
       } else if tunes.shown is some(open) and not open.rows.is_empty() {
         <Steps rows={open.rows} key={tunes.open_id}/>
       }
-      <Footnote content={@steady_footnote}/>
+      <Footnote content={presses.steady_footnote}/>
     </section>
     <TuneList/>
   </div>
 }
 
 view Footnote(content: footnote.Content) {
-  <footer class.pinned={content.is_pinned()}>
+  <footer class={if content.is_pinned() { "pinned {presses.cover_class}" }}>
     <p class="notice" role="alert">
       if content is :notices(said) { {said} }
     </p>
@@ -77,11 +57,12 @@ view Footnote(content: footnote.Content) {
   </footer>
 }
 
-fn spot_of(click: PointerEvent) -> Point? {
-  if click.click_count > 0 { Point { x: click.client_x, y: click.client_y } } else { none }
-}
-
 view Toolbar() {
+  fn play(click: PointerEvent) {
+    tunes.play()
+    if tunes.is_linked and scrolling.reveal_cups() { presses.ignore_second_press(click) }
+  }
+
   <header id="toolbar">
     <div class="title">
       if tunes.is_linked and tunes.shown is some(sent) {
@@ -107,7 +88,7 @@ view Toolbar() {
       "Add this setting"
     </button>
     <div class="transport">
-      <button disabled={not tunes.can_play} on.click={tunes.play(spot_of(event))}>
+      <button disabled={not tunes.can_play} on.click={play(event)}>
         <Icon name={icons.play}/>
         "Play"
       </button>

@@ -1,16 +1,14 @@
 // The player's tunes, which the browser keeps, and the one that's open.
 import browser
-import page
 import router
 import storage
 import uuid
 import widgets/dialog
 import ./draft { Draft, Edit }
-import ./geometry { Point }
 import ./link
 import ./notices
 import ./player
-import ./presses
+import ./scrolling
 
 // Each tune is saved by itself, so an edit to one can't lose another.
 live saved = storage.records<Draft>("tunes")
@@ -99,21 +97,9 @@ pub fn set_blows(id: Size, typed: Str) {
   }
 }
 
-// `pressed_at` is none if a key did it.
-pub fn play(pressed_at: Point?) {
+pub fn play() {
   @played = @latest else return
   player.play_tune(@played.tune().steps)
-  if @is_linked { bring_cups_into_view(pressed_at) }
-}
-
-// The whole scene comes with them, so that they have room to hop.
-fn bring_cups_into_view(pressed_at: Point?) {
-  cups = page.rect("#cups") else panic("the cups are always drawn")
-  (_, height) = Window.size()
-  if cups.y < 0.0 or cups.y + cups.height > F64(height) {
-    Window.scroll_into_view("scene")
-    if pressed_at is some(spot) { presses.ignore_second_press(spot) }
-  }
 }
 
 pub action ask_to_delete(tune: Kept) {
@@ -159,7 +145,7 @@ task follow_link {
     )
   }
 
-  Window.scroll_into_view("toolbar")
+  scrolling.reveal_toolbar()
 }
 
 // It's still the same tune, so it plays on.
