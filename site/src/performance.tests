@@ -1,8 +1,11 @@
 import ./cups { Cup }
 import ./plank { ticks_per_blow }
 import ./shelf { Shelf }
+import ./tune { Step, Tune }
 
-fn start(steps: [Step]) -> Performance { Performance.of(steps, 170) else panic("it has no steps") }
+fn start(steps: [Step]) -> Performance {
+  Performance.of(Draft.of(Tune { name: "Etude", steps }), 170) else panic("it has no steps")
+}
 
 // The settings of up to `most` blows, with cups that are always settled.
 fn strike(steps: [Step], is_looping: Bool, most: Int) -> List<Setting> {
@@ -36,7 +39,7 @@ test "a tune waits for as long as the cups take to settle" {
   expect now.next(true, false)?.stage == Stage.playing(0, 1)
 }
 
-expect Performance.of([], 170) is none
+expect Performance.of(Draft(), 170) is none
 
 // A longer hold can throw the cups so high that they take over six seconds to settle.
 type ShortHoldMilliseconds = Int where 1 <= it <= 4000

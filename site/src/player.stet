@@ -1,10 +1,10 @@
 // The page's state: the control, any tune that has it, and the shelf that it plays.
+import ./draft { Draft }
 import ./performance { Performance }
 import ./speaker { Speaker }
 import ./setting { Setting }
 import ./shelf { Landing, Shelf }
 import ./plank { ticks_per_blow }
-import ./tune { Step }
 
 // How many blows back the landings are kept, for drawing.
 pub const blows_remembered = 12
@@ -21,6 +21,7 @@ pub var recent_landings: List<Landing> = []
 pub var recital: Performance? = none
 pub var is_looping = false
 
+pub live playing_draft = @recital?.draft
 pub live is_playing_tune = @recital is not none
 pub live is_waiting = @recital is some(now) and now.is_waiting()
 pub live is_paused = @recital is some(now) and now.is_paused
@@ -63,8 +64,8 @@ pub fn stop() {
   @is_running = false
 }
 
-pub fn play_tune(steps: [Step]) {
-  called = Performance.of(steps, @control.speed) else return
+pub fn play_tune(draft: Draft) {
+  called = Performance.of(draft, @control.speed) else return
   start()
   @recital = called
 }
@@ -83,7 +84,7 @@ fn pause_or_resume() {
   claim @recital?.is_paused == (old @recital).map(was => not was.is_paused)
 
   // The tune keeps its place, and the shelf and the knob keep theirs, so no blow is lost or added.
-  claim @recital?.steps == old @recital?.steps and @recital?.stage == old @recital?.stage
+  claim @recital?.draft == old @recital?.draft and @recital?.stage == old @recital?.stage
   claim identical(@tea_shelf, old @tea_shelf) and @control == old @control
   claim @is_running == old @is_running
 

@@ -19,29 +19,28 @@ pub data Kept { key id: Text, draft: Draft }
 pub live kept = @saved.all.map((id, draft) => Kept { id, draft }).sorted_by(it => it.id)
 pub live is_loading = @saved.is_loading
 
-// A tune from a link has no id until it's kept, so no edit can reach it.
-type Open = nothing | own(id: Text) | linked(Draft)
+// Where the open tune is from. One from a link has no id until it's kept, so no edit can reach it.
+type Source = nothing | own(id: Text) | linked(Draft)
 
-var opened = Open.nothing
-pub live open_id: Text? = if @opened is :own(id) { id } else { none }
-pub live is_linked = @opened is :linked(_)
+var source = Source.nothing
+pub live open_id: Text? = if @source is :own(id) { id } else { none }
+pub live is_linked = @source is :linked(_)
 
-live latest: Draft? = match @opened {
+// The open tune as it's now saved, or as it came in its link. "Play" and edits go by this.
+live current: Draft? = match @source {
   :nothing => none
   :own(id) => @saved.all.get(id)
   :linked(sent) => sent
 }
 
-pub live can_play = @latest is some(open) and not open.rows.is_empty()
+pub live can_play = @current is some(open) and not open.rows.is_empty()
 
 // Only the open tune ever plays. Until it ends, it shows the steps that it had at "Play", whatever
 // another tab does to them.
-var played = Draft()
-
-pub live shown: Draft? = if player.is_playing_tune {
-  @played.with_name(@latest?.name else @played.name)
+pub live shown: Draft? = if player.playing_draft is some(playing) {
+  playing.with_name(@current?.name else playing.name)
 } else {
-  @latest
+  @current
 }
 
 pub live can_send = @shown is some(open) and not open.rows.is_empty()
@@ -55,9 +54,9 @@ fn save_new(draft: Draft) -> Text {
   id
 }
 
-fn show(next: Open) {
+fn show(next: Source) {
   @is_showing_link = false
-  @opened = next
+  @source = next
 
   // Otherwise a reload would bring the link back.
   if next is :own(_) and not router.fragment().is_empty() { router.replace("/") }
@@ -71,7 +70,7 @@ pub fn open(id: Str) {
 pub fn start_new() { open(save_new(Draft())) }
 
 pub fn add_setting() {
-  if @latest is none { start_new() }
+  if @current is none { start_new() }
   change(:add(player.control))
 }
 
@@ -84,7 +83,7 @@ pub fn change(wanted: Edit) {
 
   if not is_there {
     notices.say("This tune has been deleted in another tab.")
-  } else if wanted is not :rename(_) and @latest?.rows != @played.rows {
+  } else if wanted is not :rename(_) and @current?.rows != player.playing_draft?.rows {
     player.stop_tune()
   }
 }
@@ -97,10 +96,7 @@ pub fn set_blows(id: Size, typed: Str) {
   }
 }
 
-pub fn play() {
-  @played = @latest else return
-  player.play_tune(@played.tune().steps)
-}
+pub fn play() { player.play_tune(@current else return) }
 
 pub action ask_to_delete(tune: Kept) {
   skip if running
@@ -150,6 +146,6 @@ task follow_link {
 
 // It's still the same tune, so it plays on.
 pub fn keep() {
-  :linked(sent) = copy @opened else return
+  :linked(sent) = copy @source else return
   show(:own(save_new(sent)))
 }
