@@ -8,6 +8,8 @@ import ./discoveries
 import ./map { RhythmMap }
 import ./player
 import ./presses
+import ./receiving  // This starts its task, which follows links.
+import ./saved_tunes
 import ./scene { Scene }
 import ./score { Score }
 import ./shelf { Shelf }
@@ -40,6 +42,7 @@ claim never uses discoveries.save_and_announce except [
 
 // A tune is deleted only after a yes.
 claim before tunes.delete(_) { dialog.confirm returned true }
+claim never uses saved_tunes.remove except [tunes.delete]
 
 view Page() {
   // A new shelf would seat the cups in mid-air, so the page has only the one that it starts with.

@@ -7,6 +7,7 @@ import ./notices
 import ./player
 import ./presses
 import ./scrolling
+import ./sending
 import ./tune { Step }
 import ./tune_list { TuneList, length_of }
 import ./tunes
@@ -20,10 +21,10 @@ pub view Tunes() {
   <div class="tunes" on.pointerdown={press()} on.keydown={notices.clear()}>
     <section class="tray" aria-label="The open tune" tabindex="-1">
       <Toolbar/>
-      if tunes.is_showing_link and tunes.can_send and tunes.shown is some(open) {
+      if sending.is_showing_link and tunes.can_send and tunes.shown is some(open) {
         <label class="address">
           "This browser wouldn’t copy the link, so here it is."
-          <input readonly autofocus value={tunes.link_to(open)}/>
+          <input readonly autofocus value={sending.link_to(open)}/>
         </label>
       }
       if tunes.is_linked and tunes.shown is some(sent) {
@@ -103,7 +104,11 @@ view Toolbar() {
       />
       "Loop"
     </label>
-    <button class="ghost" disabled={not tunes.can_send} on.click={tunes.copy_link()}>
+    <button
+      class="ghost"
+      disabled={not tunes.can_send}
+      on.click={sending.copy_link(tunes.shown else return)}
+    >
       <Icon name={icons.link}/>
       "Copy link"
     </button>

@@ -1,6 +1,7 @@
 // The tunes that the player has kept.
 import icons { Icon }
 import ./draft { Draft }
+import ./saved_tunes
 import ./tunes
 
 pub fn length_of(draft: Draft) -> Text { "{draft.tune().seconds().to_fixed(1)} seconds" }
@@ -14,9 +15,9 @@ pub view TuneList() {
         "New tune"
       </button>
     </header>
-    if tunes.kept.is_empty() and not tunes.is_loading { <p>"None yet."</p> }
+    if saved_tunes.kept.is_empty() and not saved_tunes.is_loading { <p>"None yet."</p> }
     <ul tabindex="-1">
-      for tune in tunes.kept {
+      for tune in saved_tunes.kept {
         <li>
           <button
             class="plain open"

@@ -1,23 +1,11 @@
-// The player's tunes, which the browser keeps, and the one that's open.
-import browser
+// The tune that's open, and what the player can do to it.
 import router
-import storage
-import uuid
 import widgets/dialog
 import ./draft { Draft, Edit }
-import ./link
 import ./notices
 import ./player
-import ./scrolling
-
-// Each tune is saved by itself, so an edit to one can't lose another.
-live saved = storage.records<Draft>("tunes")
-
-pub data Kept { key id: Text, draft: Draft }
-
-// The oldest comes first, since an id begins with the time.
-pub live kept = @saved.all.map((id, draft) => Kept { id, draft }).sorted_by(it => it.id)
-pub live is_loading = @saved.is_loading
+import ./saved_tunes { Kept }
+import ./sending
 
 // Where the open tune is from. One from a link has no id until it's kept, so no edit can reach it.
 type Source = nothing | own(id: Text) | linked(Draft)
@@ -29,7 +17,7 @@ pub live is_linked = @source is :linked(_)
 // The open tune as it's now saved, or as it came in its link. "Play" and edits go by this.
 live current: Draft? = match @source {
   :nothing => none
-  :own(id) => @saved.all.get(id)
+  :own(id) => saved_tunes.get(id)
   :linked(sent) => sent
 }
 
@@ -45,17 +33,8 @@ pub live shown: Draft? = if player.playing_draft is some(playing) {
 
 pub live can_send = @shown is some(open) and not open.rows.is_empty()
 
-// The browser wouldn't copy the link, so the page shows it.
-pub var is_showing_link = false
-
-fn save_new(draft: Draft) -> Text {
-  id = "{uuid.v7(Clock.now(), Random.bytes(16))}"
-  @saved.set(id, draft)
-  id
-}
-
 fn show(next: Source) {
-  @is_showing_link = false
+  sending.hide_link()
   @source = next
 
   // Otherwise a reload would bring the link back.
@@ -67,7 +46,24 @@ pub fn open(id: Str) {
   show(:own(id))
 }
 
-pub fn start_new() { open(save_new(Draft())) }
+pub fn start_new() { open(saved_tunes.add(Draft())) }
+
+pub fn open_linked(sent: Draft) {
+  player.stop()
+  show(:linked(sent))
+}
+
+pub fn close_linked() {
+  if not @is_linked { return }
+  player.stop_tune()
+  show(:nothing)
+}
+
+// It's still the same tune, so it plays on.
+pub fn keep() {
+  :linked(sent) = copy @source else return
+  show(:own(saved_tunes.add(sent)))
+}
 
 pub fn add_setting() {
   if @current is none { start_new() }
@@ -76,7 +72,7 @@ pub fn add_setting() {
 
 pub fn change(wanted: Edit) {
   id = @open_id else return
-  is_there = @saved.change(id, it => it.apply(wanted)) catch refusal {
+  is_there = saved_tunes.change(id, wanted) catch refusal {
     notices.say(refusal.sentence())
     return
   }
@@ -107,45 +103,5 @@ pub action ask_to_delete(tune: Kept) {
 
 fn delete(id: Str) {
   if @open_id == id { player.stop_tune() }
-  @saved.remove(id)
-}
-
-pub fn link_to(written: Draft) -> Text { "{window.origin}/#{link.write(written.tune())}" }
-
-pub action copy_link() {
-  skip if running
-
-  written = @shown else return
-  is_copied = await Clipboard.write(link_to(written))
-  @is_showing_link = not is_copied
-  if is_copied { notices.say("The link is copied.") }
-}
-
-// A link may also be pasted into a tab that's playing, or left by Back.
-task follow_link {
-  restart on router.fragment()
-
-  if @is_linked {
-    player.stop_tune()
-    show(:nothing)
-  }
-
-  if router.fragment().is_empty() { return }
-  notices.clear()
-  if link.read(router.fragment()) is some(sent) {
-    player.stop()
-    show(:linked(Draft.of(sent)))
-  } else {
-    notices.say(
-      "The tune in this link is cut short, malformed or past a limit, so it wasn’t opened."
-    )
-  }
-
-  scrolling.reveal_toolbar()
-}
-
-// It's still the same tune, so it plays on.
-pub fn keep() {
-  :linked(sent) = copy @source else return
-  show(:own(save_new(sent)))
+  saved_tunes.remove(id)
 }
