@@ -52,9 +52,9 @@ fn landings_of(edit shelf: Shelf, steps: [Step], frame: Int) -> List<(Cup, Int, 
   loop {
     next = now.next(shelf.is_settled(), false)
     wanted = next?.setting() else Setting { ..now.setting(), force: 0 }
-    last_blow = shelf.tick / ticks_per_blow
+    last_blow = shelf.blow_number()
     landings = shelf.run_until(shelf.time + frame * 1_000_000, wanted).landings
-    is_struck = shelf.tick / ticks_per_blow > last_blow
+    is_struck = shelf.blow_number() > last_blow
     struck_at = shelf.time - shelf.tick % ticks_per_blow * plank.tick_nanoseconds(wanted.speed)
     if is_struck and next?.stage == Stage.playing(0, 1) { began = struck_at }
     if began is some(first) {

@@ -3,7 +3,7 @@ import ./draft { Draft }
 import ./performance { Performance }
 import ./speaker { Speaker }
 import ./setting { Setting }
-import ./shelf { Landing, Shelf }
+import ./shelf { Landing, Shelf, blow_at }
 import ./plank { ticks_per_blow }
 
 // How many blows back the landings are kept, for drawing.
@@ -32,7 +32,7 @@ pub live is_driving = @is_running and not @is_waiting
 // The latest blow that came while the driver was stopped or waiting. To the shelf, it just had no
 // force.
 var missed_blow = 0
-pub live blows_since_stop = max(@tea_shelf.tick / ticks_per_blow - @missed_blow - 1, 0)
+pub live blows_since_stop = max(@tea_shelf.blow_number() - @missed_blow - 1, 0)
 
 live is_settled = @tea_shelf.is_settled()
 live coming = @recital?.next(@is_settled, @is_looping)
@@ -133,7 +133,7 @@ fn play_until(time: Int) {
   // Nothing else can run the shelf, so a paused tune has no blow.
   proved require not @is_paused
 
-  spec began_in = (old @tea_shelf).tick / ticks_per_blow
+  spec began_in = blow_at((old @tea_shelf).tick)
   claim @tea_shelf.time >= time
 
   // The shelf that's heard is the one that's drawn.
@@ -146,17 +146,17 @@ fn play_until(time: Int) {
   // A running driver takes the control's setting at its next blow.
   claim if old @is_running
       and old @recital is none
-      and @tea_shelf.tick / ticks_per_blow > (old @tea_shelf).tick / ticks_per_blow {
+      and blow_at(@tea_shelf.tick) > blow_at((old @tea_shelf).tick) {
     @tea_shelf.setting == old @control
   }
 
   // No frame has two blows. A tune moves on by one just when the shelf does, and that blow is its.
-  claim began_in <= @tea_shelf.tick / ticks_per_blow <= began_in + 1
-  claim if @tea_shelf.tick / ticks_per_blow == began_in or old @recital is none {
+  claim began_in <= blow_at(@tea_shelf.tick) <= began_in + 1
+  claim if blow_at(@tea_shelf.tick) == began_in or old @recital is none {
     follow_tune.calls.is_empty()
   }
 
-  claim if @tea_shelf.tick / ticks_per_blow > began_in and old @recital is some(was) {
+  claim if blow_at(@tea_shelf.tick) > began_in and old @recital is some(was) {
     performance.follows(was, @recital, (old @tea_shelf).is_settled(), old @is_looping)
       and if @recital is some(now) {
         @is_running
@@ -167,10 +167,10 @@ fn play_until(time: Int) {
       }
   }
 
-  last_blow = @tea_shelf.tick / ticks_per_blow
+  last_blow = @tea_shelf.blow_number()
   (has_tune, after_blow) = (@is_playing_tune, copy @coming)
   landings = speaker.play(edit @tea_shelf, time, @next_blow, @is_muted)
-  blow = @tea_shelf.tick / ticks_per_blow
+  blow = @tea_shelf.blow_number()
   if blow > last_blow and has_tune { follow_tune(after_blow) }
   if blow > last_blow and not @is_driving { @missed_blow = blow }
   if landings.is_empty() { return }

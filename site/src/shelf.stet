@@ -158,7 +158,13 @@ fn Place.retune(edit self, from: Setting, to: Setting) {
   @saucer.speed = @saucer.speed * from.speed / to.speed
 }
 
-// Which 48th of its blow a landing came in. Its tick is counted as that tick ends.
+// Which blow is under way after this many ticks. The code has its own, `Shelf.blow_number`.
+pub spec fn blow_at(tick: Int) -> Int { tick / ticks_per_blow }
+
+// Which blow a landing came in. Its tick is counted as that tick ends.
+spec fn blow_of(landing: Landing) -> Int { blow_at(landing.tick - 1) }
+
+// Which 48th of that blow it came in.
 spec fn slot_of(landing: Landing) -> Int {
   (landing.tick - 1) % ticks_per_blow * 48 / ticks_per_blow
 }
@@ -166,7 +172,7 @@ spec fn slot_of(landing: Landing) -> Int {
 // When a cup landed during one blow.
 spec fn slots_of(landings: [Landing], cup: Cup, blow: Int) -> [Int] {
   landings
-    .filter(landing => landing.cup == cup and (landing.tick - 1) / ticks_per_blow == blow)
+    .filter(landing => landing.cup == cup and blow_of(landing) == blow)
     .map(landing => slot_of(landing))
 }
 
@@ -189,16 +195,16 @@ pub type Shelf {
   pub readonly time: Int = 0,
   pub readonly tick: Size = 0,
 
-  // Every landing that a run has returned, and the blow at which the setting last changed.
+  // The blow at which the setting last changed.
+  tuned_at: Int = 0,
+
+  // Every landing that a run has returned.
   pub readonly reported: ProofOnly<List<Landing>> = proof_only([]),
-  tuned_at: ProofOnly<Int> = proof_only(0),
 }
   claim @places.size == Cup.all.size and every i in 0..@places.size { Int(@places[i].cup) == i }
   claim every place in @places { is_supported(place) and is_tuned(place, @setting) }
   claim every landing in @reported { 0 < landing.tick <= @tick }
-  claim every place in @places {
-    has_heard(place, @reported, @tuned_at, @tick / ticks_per_blow)
-  }
+  claim every place in @places { has_heard(place, @reported, @tuned_at, blow_at(@tick)) }
 
 // It begins with a blow of no force, during which the hammer is raised.
 pub fn Shelf.new() -> Shelf {
@@ -210,6 +216,13 @@ pub fn Shelf.new() -> Shelf {
   })
 
   Shelf { setting: idle, places }
+}
+
+// Which blow is under way. The one that the shelf begins with is 0.
+pub fn Shelf.blow_number(self) -> Int {
+  claim result == blow_at(@tick)
+
+  @tick / ticks_per_blow
 }
 
 // Where the plank will be after the next tick.
@@ -266,8 +279,7 @@ pub fn Shelf.run_until(edit self, time: Int, wanted: Setting) -> Events {
   claim @tick >= old @tick
     and if time <= old @time { @tick == old @tick } else { time <= @time < time + longest_tick }
   claim @time - old @time >= (@tick - old @tick) * shortest_tick
-  claim @setting
-    == if @tick / ticks_per_blow > old @tick / ticks_per_blow { wanted } else { old @setting }
+  claim @setting == if blow_at(@tick) > blow_at(old @tick) { wanted } else { old @setting }
 
   var events = Events {}
   while @time < time {
@@ -299,7 +311,7 @@ fn Shelf.step(edit self, wanted: Setting) -> List<Landing> {
 
   claim @tick == old @tick + 1 and @time == old @time + plank.tick_nanoseconds(old @setting.speed)
   claim @setting == if @tick % ticks_per_blow == 0 { wanted } else { old @setting }
-  claim @tuned_at == if @setting == old @setting { old @tuned_at } else { @tick / ticks_per_blow }
+  claim @tuned_at == if @setting == old @setting { old @tuned_at } else { blow_at(@tick) }
 
   // The plank is level at a blow, so a new setting never makes a saucer jump.
   claim if @tick % ticks_per_blow == 0 {
@@ -326,7 +338,7 @@ fn Shelf.step(edit self, wanted: Setting) -> List<Landing> {
 
     invariant every landing in landings { landing.tick == @tick and Int(landing.cup) < at }
     invariant every i in 0..@places.size {
-      has_heard(@places[i], @reported + landings, @tuned_at, old @tick / ticks_per_blow)
+      has_heard(@places[i], @reported + landings, @tuned_at, blow_at(old @tick))
     }
 
     if place.step(swing, phase / ticks_per_slot) is some(speed) {
@@ -339,10 +351,10 @@ fn Shelf.step(edit self, wanted: Setting) -> List<Landing> {
 
   @reported = proof_only(@reported + landings)
   if @tick % ticks_per_blow == 0 {
-    if wanted != @setting { @tuned_at = proof_only(@tick / ticks_per_blow) }
+    if wanted != @setting { @tuned_at = @tick / ticks_per_blow }
     spec moved = @places
     prove every place in moved {
-      has_heard(place, @reported, old @tuned_at, @tick / ticks_per_blow - 1)
+      has_heard(place, @reported, old @tuned_at, blow_at(@tick) - 1)
     }
 
     for at, edit place in @places {
@@ -352,11 +364,11 @@ fn Shelf.step(edit self, wanted: Setting) -> List<Landing> {
           and stays_put(moved[i], @places[i])
           and has_true_speeds((old @places)[i], @setting, @places[i], wanted)
           and is_next_motion((old @places)[i], @setting, @places[i], wanted)
-          and has_heard(@places[i], @reported, @tuned_at, @tick / ticks_per_blow)
+          and has_heard(@places[i], @reported, @tuned_at, blow_at(@tick))
       }
 
       place.strike(@setting, wanted)
-      proof a_blow_starts_a_bar(moved[at], place, @reported, old @tuned_at, @tick / ticks_per_blow)
+      proof a_blow_starts_a_bar(moved[at], place, @reported, old @tuned_at, blow_at(@tick))
     }
 
     @setting = wanted
@@ -370,7 +382,7 @@ fn Shelf.step(edit self, wanted: Setting) -> List<Landing> {
 pub proof fn a_label_is_earned(shelf: Shelf, place: Place, round: List<Bar>) {
   require shelf.places.has(place), place.listener.verdict == :repeating(round)
 
-  spec blows = shelf.tick / ticks_per_blow
+  spec blows = blow_at(shelf.tick)
   claim shelf.tuned_at <= blows - 4 * round.size
   claim every back in 1..=4 {
     every i in 0..round.size {
@@ -384,12 +396,12 @@ pub proof fn a_still_cup_is_silent(shelf: Shelf, place: Place) {
   require shelf.places.has(place), place.listener.verdict is :still
 
   claim every back in 1..=4 {
-    slots_of(shelf.reported, place.cup, shelf.tick / ticks_per_blow - back).is_empty()
+    slots_of(shelf.reported, place.cup, blow_at(shelf.tick) - back).is_empty()
   }
 }
 
 // How many whole blows have been played since the driver's setting last changed.
-pub spec fn blows_at_setting(shelf: Shelf) -> Int { shelf.tick / ticks_per_blow - shelf.tuned_at }
+pub spec fn blows_at_setting(shelf: Shelf) -> Int { blow_at(shelf.tick) - shelf.tuned_at }
 
 // Each cup's rhythm, from left to right, once all of them are known.
 pub fn Shelf.pattern(self) -> List<Rhythm>? {
@@ -414,7 +426,8 @@ pub fn Shelf.blows_to_go(self, blows_since_stop: Int) -> Int {
 
   rhythms = @pattern() else return 0
   if not rhythms.has(:drift) and not rhythms.has(:clatter) { return 0 }
-  trial_blows - min(@places[0].listener.bars.size, blows_since_stop)
+  blows_held = min(@blow_number() - @tuned_at, blows_since_stop)
+  max(trial_blows - blows_held, 0)
 }
 
 // Whether the driver is off, and everything has been still for long enough to say so.

@@ -6,11 +6,7 @@ proof fn a_landing_adds_one_slot(earlier: [Landing], landing: Landing) {
     every blow: Int {
       slots_of(earlier + [landing], cup, blow)
         == slots_of(earlier, cup, blow)
-          + if landing.cup == cup and (landing.tick - 1) / ticks_per_blow == blow {
-            [slot_of(landing)]
-          } else {
-            []
-          }
+          + if landing.cup == cup and blow_of(landing) == blow { [slot_of(landing)] } else { [] }
     }
   }
 }
