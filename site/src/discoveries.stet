@@ -24,7 +24,7 @@ fn find_playing() -> Find? {
   }
 
   // The wait before a tune discovers nothing.
-  claim if player.recital is some(now) and now.is_waiting() { result is none }
+  claim if player.performance is some(now) and now.is_waiting() { result is none }
 
   if not player.is_driving or player.tea_shelf.setting != player.control { return none }
   Find { setting: player.control, pattern: try player.tea_shelf.pattern() }
@@ -32,7 +32,7 @@ fn find_playing() -> Find? {
 
 // The pattern that's playing, once it counts.
 fn find_earned() -> Find? {
-  spec is_waiting = player.recital is some(now) and now.is_waiting()
+  spec is_waiting = player.performance is some(now) and now.is_waiting()
   spec is_going = player.is_running and not is_waiting and not player.is_paused
   spec is_held = is_going and player.tea_shelf.setting == player.control
   spec in_a_row = min(shelf.blows_at_setting(player.tea_shelf), player.blows_since_stop)

@@ -1,6 +1,6 @@
 // The page's state: the control, any tune that has it, and the shelf that it plays.
 import ./draft { Draft }
-import ./performance { Performance }
+import ./performance { Performance, follows }
 import ./speaker { Speaker }
 import ./setting { Setting }
 import ./shelf { Landing, Shelf, blow_at }
@@ -18,13 +18,13 @@ pub var is_running = false
 pub var is_muted = false
 pub var tea_shelf = Shelf()
 pub var recent_landings: List<Landing> = []
-pub var recital: Performance? = none
+pub var performance: Performance? = none
 pub var is_looping = false
 
-pub live playing_draft = @recital?.draft
-pub live is_playing_tune = @recital is not none
-pub live is_waiting = @recital is some(now) and now.is_waiting()
-pub live is_paused = @recital is some(now) and now.is_paused
+pub live playing_draft = @performance?.draft
+pub live is_playing_tune = @performance is not none
+pub live is_waiting = @performance is some(now) and now.is_waiting()
+pub live is_paused = @performance is some(now) and now.is_paused
 
 // Whether the driver is giving the control's setting, by hand or for a tune.
 pub live is_driving = @is_running and not @is_waiting
@@ -35,10 +35,12 @@ var missed_blow = 0
 pub live blows_since_stop = max(@tea_shelf.blow_number() - @missed_blow - 1, 0)
 
 live is_settled = @tea_shelf.is_settled()
-live coming = @recital?.next(@is_settled, @is_looping)
 
-pub live next_blow = if @coming is some(then) {
-  then.setting()
+// Where the next blow will take the tune, and the setting that it will have.
+live next_performance = @performance?.next(@is_settled, @is_looping)
+
+pub live next_blow = if @next_performance is some(next) {
+  next.setting()
 } else if @is_running and not @is_playing_tune {
   @control
 } else {
@@ -49,25 +51,25 @@ pub fn allow_sound() { Speaker.wake() }
 
 // These two are the player's hand, which takes over from a tune.
 pub fn move_control(to: Setting) {
-  @recital = none
+  @performance = none
   @control = to
 }
 
 pub fn start() {
   allow_sound()
-  @recital = none
+  @performance = none
   @is_running = true
 }
 
 pub fn stop() {
-  @recital = none
+  @performance = none
   @is_running = false
 }
 
 pub fn play_tune(draft: Draft) {
-  called = Performance.of(draft, @control.speed) else return
+  next = Performance.of(draft, @control.speed) else return
   start()
-  @recital = called
+  @performance = next
 }
 
 // A driver that's going by hand is left alone.
@@ -80,22 +82,25 @@ pub fn switch_pause() {
   pause_or_resume()
 }
 
+// This is apart from `switch_pause` for its claims' sake. To a proof, a call to the speaker may
+// change any var, so they couldn't be proved of a function that wakes it.
 fn pause_or_resume() {
-  claim @recital?.is_paused == (old @recital).map(was => not was.is_paused)
+  claim @performance?.is_paused == (old @performance).map(was => not was.is_paused)
 
   // The tune keeps its place, and the shelf and the knob keep theirs, so no blow is lost or added.
-  claim @recital?.draft == old @recital?.draft and @recital?.stage == old @recital?.stage
+  claim @performance?.draft == old @performance?.draft
+    and @performance?.stage == old @performance?.stage
   claim identical(@tea_shelf, old @tea_shelf) and @control == old @control
   claim @is_running == old @is_running
 
-  if edit @recital is some(now) { now.switch_pause() }
+  if edit @performance is some(now) { now.switch_pause() }
 }
 
 pub fn set_looping(is_on: Bool) { @is_looping = is_on }
 
 // `was_running` is from when the press began.
 pub fn switch_driver(was_running: Bool) {
-  claim @is_running == not (was_running or old @is_running) and @recital is none
+  claim @is_running == not (was_running or old @is_running) and @performance is none
 
   if was_running or @is_running { stop() } else { start() }
 }
@@ -144,21 +149,19 @@ fn play_until(time: Int) {
   }
 
   // A running driver takes the control's setting at its next blow.
-  claim if old @is_running
-      and old @recital is none
-      and blow_at(@tea_shelf.tick) > blow_at((old @tea_shelf).tick) {
+  claim if old @is_running and old @performance is none and blow_at(@tea_shelf.tick) > began_in {
     @tea_shelf.setting == old @control
   }
 
   // No frame has two blows. A tune moves on by one just when the shelf does, and that blow is its.
   claim began_in <= blow_at(@tea_shelf.tick) <= began_in + 1
-  claim if blow_at(@tea_shelf.tick) == began_in or old @recital is none {
+  claim if blow_at(@tea_shelf.tick) == began_in or old @performance is none {
     follow_tune.calls.is_empty()
   }
 
-  claim if blow_at(@tea_shelf.tick) > began_in and old @recital is some(was) {
-    performance.follows(was, @recital, (old @tea_shelf).is_settled(), old @is_looping)
-      and if @recital is some(now) {
+  claim if blow_at(@tea_shelf.tick) > began_in and old @performance is some(was) {
+    follows(was, @performance, (old @tea_shelf).is_settled(), old @is_looping)
+      and if @performance is some(now) {
         @is_running
           and @tea_shelf.setting == now.setting()
           and (now.is_waiting() or @control == now.setting())
@@ -167,20 +170,27 @@ fn play_until(time: Int) {
       }
   }
 
+  // A blow that the shelf strikes as it runs is the one that was planned before it ran.
   last_blow = @tea_shelf.blow_number()
-  (has_tune, after_blow) = (@is_playing_tune, copy @coming)
+  (has_tune, next) = (@is_playing_tune, copy @next_performance)
   landings = speaker.play(edit @tea_shelf, time, @next_blow, @is_muted)
-  blow = @tea_shelf.blow_number()
-  if blow > last_blow and has_tune { follow_tune(after_blow) }
-  if blow > last_blow and not @is_driving { @missed_blow = blow }
-  if landings.is_empty() { return }
-  oldest = @tea_shelf.tick - blows_remembered * ticks_per_blow
-  @recent_landings = @recent_landings.filter(landing => landing.tick >= oldest) + landings
+  if @tea_shelf.blow_number() > last_blow {
+    if has_tune { follow_tune(next) }
+    if not @is_driving { @missed_blow = @tea_shelf.blow_number() }
+  }
+
+  remember(landings)
 }
 
 // The knob goes with the blow that has just been struck, and stays where the tune leaves it.
-fn follow_tune(take now: Performance?) {
-  if now is some(playing) and not playing.is_waiting() { @control = playing.setting() }
-  @is_running = now is not none
-  @recital = now
+fn follow_tune(take next: Performance?) {
+  @is_running = next is not none
+  @performance = next
+  if @performance is some(now) and not now.is_waiting() { @control = now.setting() }
+}
+
+fn remember(landings: [Landing]) {
+  if landings.is_empty() { return }
+  oldest = @tea_shelf.tick - blows_remembered * ticks_per_blow
+  @recent_landings = @recent_landings.filter(landing => landing.tick >= oldest) + landings
 }

@@ -155,7 +155,8 @@ view Steps(rows: List<Row>) {
 }
 
 view Tile(row: Row, number: Int) {
-  live blow: Size? = if player.recital?.stage is some(:playing(step, at)) and step + 1 == number {
+  live blow: Size? = if player.performance?.stage is some(:playing(step, at))
+      and step + 1 == number {
     at
   } else {
     none
