@@ -124,7 +124,7 @@ fn count_echoes(bars: [Bar], length: Size) -> Size {
 
 fn has_landing(bars: [Bar]) -> Bool { bars.any(bar => not bar.landings.is_empty()) }
 
-fn are_alike(a: Bar, b: Bar) -> Bool {
+fn nearly_matches(a: Bar, b: Bar) -> Bool {
   claim result == is_close(a, b)
 
   if a.landings.size != b.landings.size { return false }
@@ -137,7 +137,7 @@ fn are_alike(a: Bar, b: Bar) -> Bool {
 
 fn has_loose_round(bars: [Bar], from: Size, length: Size) -> Bool {
   for i in from + length..bars.size {
-    if not are_alike(bars[i], bars[i - length]) { return false }
+    if not nearly_matches(bars[i], bars[i - length]) { return false }
   }
 
   true
