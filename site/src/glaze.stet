@@ -1,9 +1,14 @@
 // The colors that stand for rhythms. They run from cool to hot as the rhythms get wilder.
+import styles
 import ./atlas { Pattern }
 import ./rhythm { Rhythm }
 
 // A color as CSS's `hsl` takes it.
 pub data Glaze { hue: Int, saturation: Int, lightness: Int }
+
+// This is for `style.fill` or `style.stroke`. The plain attributes take only a string that's
+// written out in place.
+pub fn Glaze.css(self) -> styles.Style { "hsl({@hue} {@saturation}% {@lightness}%)" }
 
 pub const unlit = Glaze { hue: 25, saturation: 10, lightness: 30 }
 

@@ -96,10 +96,20 @@ test "a drag reaches the settings inside a region, and a click on the knob stays
   expect reading(tab) == "217 54%"
 }
 
+// The glazes of three rhythms, as a browser gives them back.
+const once_blue = "rgb(73, 116, 218)"
+const clatter_red = "rgb(217, 38, 44)"
+const every_other_gold = "rgb(240, 197, 56)"
+
+// A region is a "path", and a petal is an "ellipse".
+fn count_filled(tab: BrowserTab, shape: Str, color: Str) -> Int {
+  tab.count(css(".shard {shape}[style='fill: {color};']"))
+}
+
 test "regions with the same pattern share a color, and count once" {
   tab = open_with_finds()
   expect tab.count(css(".shard")) == 3 and patterns_found(tab) == "2"
-  expect tab.count(css(`.shard path[fill="hsl(222 66% 57%)"]`)) == 2
+  expect count_filled(tab, "path", once_blue) == 2
 }
 
 test "a region is drawn round its setting" {
@@ -112,10 +122,10 @@ test "a region is drawn round its setting" {
 test "a cup's tab colors the map by that cup's rhythm" {
   tab = open_with_finds()
   tab.click("Stoneware")
-  expect tab.count(css(`.shard path[fill="hsl(222 66% 57%)"]`)) == 3
+  expect count_filled(tab, "path", once_blue) == 3
   tab.click("Rose")
-  expect tab.count(css(`.shard path[fill="hsl(222 66% 57%)"]`)) == 2
-  expect tab.count(css(`.shard path[fill="hsl(-2 70% 50%)"]`)) == 1
+  expect count_filled(tab, "path", once_blue) == 2
+  expect count_filled(tab, "path", clatter_red) == 1
   tab.click("All cups")
-  expect tab.count(css(`.shard ellipse[fill="hsl(46 86% 58%)"]`)) == 2
+  expect count_filled(tab, "ellipse", every_other_gold) == 2
 }

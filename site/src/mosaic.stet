@@ -42,7 +42,7 @@ view Piece(shard: Shard, cup: Cup?) {
 
   <g class="shard">
     <title>{describe(shard.find)}</title>
-    <path d={shard.path()} fill="hsl({@color.hue} {@color.saturation}% {@color.lightness}%)"/>
+    <path d={shard.path()} style.fill={@color.css()}/>
     if cup is none and shard.room >= 8.0 {
       <g transform="translate({shard.center.x} {shard.center.y}) scale({min(shard.room / 20.0, 1.0)})">
         <Flower pattern={shard.find.pattern}/>
@@ -55,13 +55,7 @@ view Piece(shard: Shard, cup: Cup?) {
 view Flower(pattern: Pattern) {
   for i, rhythm in pattern key i {
     color = glaze.of_rhythm(rhythm)
-    <ellipse
-      cy="-7"
-      rx="4.2"
-      ry="5.6"
-      transform="rotate({36 + 72 * i})"
-      fill="hsl({color.hue} {color.saturation}% {color.lightness}%)"
-    />
+    <ellipse cy="-7" rx="4.2" ry="5.6" transform="rotate({36 + 72 * i})" style.fill={color.css()}/>
   }
   <circle r="3" fill="#fffaf0"/>
 }

@@ -164,6 +164,6 @@ view Lamp(turn: Int, rhythm: Rhythm?) {
     transform="rotate({turn})"
     fill="none"
     stroke-width="4"
-    stroke="hsl({@color.hue} {@color.saturation}% {@color.lightness}%)"
+    style.stroke={@color.css()}
   />
 }

@@ -6,6 +6,6 @@ pub view Swatch(rhythm: Rhythm) {
   live color = glaze.of_rhythm(rhythm)
 
   <svg class="swatch" viewBox="-8 -8 16 16" aria-hidden="true">
-    <circle r="7" fill="hsl({@color.hue} {@color.saturation}% {@color.lightness}%)"/>
+    <circle r="7" style.fill={@color.css()}/>
   </svg>
 }
