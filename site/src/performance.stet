@@ -89,5 +89,12 @@ pub fn Performance.next(self, is_settled: Bool, is_looping: Bool) -> Performance
     :playing(_, _) => if is_looping { :playing(0, 1) } else { return none }
   }
 
+  // A step's blows come straight after those of the steps before it.
+  if stage is :playing(at, _) {
+    spec rows = @draft.rows
+    prove written_out(rows)
+      == written_out(rows[..at]) + written_out([rows[at]]) + written_out(rows[at + 1..])
+  }
+
   Performance { ..self, stage }
 }
