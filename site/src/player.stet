@@ -36,9 +36,10 @@ pub live blows_since_stop = max(@tea_shelf.blow_number() - @missed_blow - 1, 0)
 
 live is_settled = @tea_shelf.is_settled()
 
-// Where the next blow will take the tune, and the setting that it will have.
+// Where the next blow will take the tune.
 live next_performance = @performance?.next(@is_settled, @is_looping)
 
+// The setting that the next blow will have.
 pub live next_blow = if @next_performance is some(next) {
   next.setting()
 } else if @is_running and not @is_playing_tune {
