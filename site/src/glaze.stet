@@ -1,14 +1,23 @@
 // The colors that stand for rhythms. They run from cool to hot as the rhythms get wilder.
-import styles
+import colors { Color }
 import ./atlas { Pattern }
 import ./rhythm { Rhythm }
 
 // A color as CSS's `hsl` takes it.
 pub data Glaze { hue: Int, saturation: Int, lightness: Int }
 
-// This is for `style.fill` or `style.stroke`. The plain attributes take only a string that's
-// written out in place.
-pub fn Glaze.css(self) -> styles.Style { "hsl({@hue} {@saturation}% {@lightness}%)" }
+// A `fill` or a `stroke` can't be given text that a function has made, but it can be given a Color.
+// `colors.parse` would make one too, at the cost of 5 KB to download.
+pub fn Glaze.color(self) -> Color { colors.rgb(@channel(0), @channel(120), @channel(240)) }
+
+// CSS's formula for the channel that's brightest at this hue, worked in whole numbers.
+fn Glaze.channel(self, brightest_at: Int) -> u8 {
+  turn = (@hue - brightest_at).floor_mod(360)
+  nearness = (90 - min(turn, 360 - turn)).clamp(-30, 30)
+  full = 100 * 100 * 30
+  level = @lightness * 100 * 30 + @saturation * min(@lightness, 100 - @lightness) * nearness
+  u8((level * 255 + full / 2) / full)
+}
 
 pub const unlit = Glaze { hue: 25, saturation: 10, lightness: 30 }
 

@@ -96,14 +96,14 @@ test "a drag reaches the settings inside a region, and a click on the knob stays
   expect reading(tab) == "217 54%"
 }
 
-// The glazes of three rhythms, as a browser gives them back.
-const once_blue = "rgb(73, 116, 218)"
-const clatter_red = "rgb(217, 38, 44)"
-const every_other_gold = "rgb(240, 197, 56)"
+// The glazes of three rhythms.
+const once_blue = "#4974daff"
+const clatter_red = "#d9262cff"
+const every_other_gold = "#f0c538ff"
 
 // A region is a "path", and a petal is an "ellipse".
 fn count_filled(tab: BrowserTab, shape: Str, color: Str) -> Int {
-  tab.count(css(".shard {shape}[style='fill: {color};']"))
+  tab.count(css(".shard {shape}[fill='{color}']"))
 }
 
 test "regions with the same pattern share a color, and count once" {

@@ -36,13 +36,13 @@ pub view Mosaic(finds: List<Find>, cup: Cup?) {
 
 view Piece(shard: Shard, cup: Cup?) {
   live color = match cup {
-    some(only) => glaze.of_rhythm(shard.find.rhythm_of(only))
-    none => glaze.of_pattern(shard.find.pattern)
+    some(only) => glaze.of_rhythm(shard.find.rhythm_of(only)).color()
+    none => glaze.of_pattern(shard.find.pattern).color()
   }
 
   <g class="shard">
     <title>{describe(shard.find)}</title>
-    <path d={shard.path()} style.fill={@color.css()}/>
+    <path d={shard.path()} fill="{@color}"/>
     if cup is none and shard.room >= 8.0 {
       <g transform="translate({shard.center.x} {shard.center.y}) scale({min(shard.room / 20.0, 1.0)})">
         <Flower pattern={shard.find.pattern}/>
@@ -54,8 +54,8 @@ view Piece(shard: Shard, cup: Cup?) {
 // There's a petal for each cup, clockwise from the top.
 view Flower(pattern: Pattern) {
   for i, rhythm in pattern key i {
-    color = glaze.of_rhythm(rhythm)
-    <ellipse cy="-7" rx="4.2" ry="5.6" transform="rotate({36 + 72 * i})" style.fill={color.css()}/>
+    color = glaze.of_rhythm(rhythm).color()
+    <ellipse cy="-7" rx="4.2" ry="5.6" transform="rotate({36 + 72 * i})" fill="{color}"/>
   }
   <circle r="3" fill="#fffaf0"/>
 }

@@ -157,13 +157,13 @@ view Knob(at: Point) {
 
 // The knob has a lamp for each cup, which lights when that cup's rhythm is named.
 view Lamp(turn: Int, rhythm: Rhythm?) {
-  live color = rhythm.map(named => glaze.of_rhythm(named)) else glaze.unlit
+  live color = (rhythm.map(named => glaze.of_rhythm(named)) else glaze.unlit).color()
 
   <path
     d="M1.8 -16.9 A17 17 0 0 1 15.5 -6.9"
     transform="rotate({turn})"
     fill="none"
     stroke-width="4"
-    style.stroke={@color.css()}
+    stroke="{@color}"
   />
 }
